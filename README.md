@@ -1,0 +1,3 @@
+# flatpattern
+
+Unfolds sheet metal trays and brackets into laser cutting outlines and bending sheets.
