@@ -1,0 +1,50 @@
+const header = "material,thickness,radius,correction\n"
+
+fn refusal_of(text: Str) -> Text {
+  _ = parse(text) catch e { return "{e.line}: {e.reason}" }
+  "accepted"
+}
+
+test "a row is read in hundredths, and its hole clearance is twice the thickness" {
+  expect parse("{header}steel,1.5,1,2.61\n") == [
+    Sheet { material: "steel", thickness: 150, radius: 100, correction: 261, hole_clearance: 300 },
+  ]
+}
+
+test "a spreadsheet's export is read, with the shop's own hole clearance" {
+  text = "\u{feff}Radius, Material,Thickness,Correction,Hole_clearance\r\n1, brass ,1,1.8,5\r\n2,brass,1,2.2,\r\n"
+  expect parse(text).map(sheet => (sheet.radius, sheet.hole_clearance)) == [(100, 500), (200, 200)]
+}
+
+test "a bad table is refused at its line" {
+  expect refusal_of("material,thickness,radius\n") == "1: there's no column called correction"
+  expect refusal_of("material,thickness,radius,correction,hole\n")
+    == "1: 'hole' isn't a column of a bend table"
+  expect refusal_of("{header},1,1,2") == "2: the material is missing"
+  expect refusal_of("{header}steel,0,1,1") == "2: thickness must be more than 0"
+  expect refusal_of("{header}steel,1,1,-2")
+    == "2: correction must be 0 to 1000000 mm, with at most two decimals, but it's '-2'"
+  expect refusal_of("{header}steel,1,1,1.755").ends_with("but it's '1.755'")
+  expect refusal_of("{header}steel,1,1,4")
+    == "2: the correction leaves no metal to bend: it must be under 4.00"
+  expect refusal_of("{header}steel,1,1,2\n\nSteel,1.0,1,2.1")
+    == "4: an earlier row has the same material, thickness and radius"
+  expect refusal_of("{header}steel,1,1").starts_with("2: ")
+  expect refusal_of("") == "1: there's no column called material"
+}
+
+test "an order gets exactly one row, or is refused" {
+  sheets = parse("{header}steel,1,1,1.8\nsteel,2,2,3.6\nsteel,2,4,4.4\n")
+  steel = SheetChoice { line: 7, material: "STEEL", thickness: 100, radius: none }
+  expect find(sheets, steel).correction == 180
+  expect find(sheets, SheetChoice { ..steel, thickness: 200, radius: 400 }).correction == 440
+  expect find(sheets, SheetChoice { ..steel, thickness: 150 }) fails Refusal {
+    line: 7,
+    reason: "the bend table has no row for STEEL 1.50 thick",
+  }
+
+  expect find(sheets, SheetChoice { ..steel, thickness: 200 }) fails Refusal {
+    line: 7,
+    reason: "the bend table has several radii for STEEL 2.00 thick, so choose one with radius=: 2.00, 4.00",
+  }
+}
