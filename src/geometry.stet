@@ -1,0 +1,51 @@
+// Every bend is a right angle, so all the shapes here are square to the axes.
+
+pub data Point { x: Int, y: Int }
+
+// A stretch of one axis, which includes both of its ends.
+pub data Span { low: Int, high: Int } where low <= high
+
+pub data Rect { x: Span, y: Span }
+
+pub fn Span.between(a: Int, b: Int) -> Span { Span { low: min(a, b), high: max(a, b) } }
+
+pub fn Span.length(self) -> Int { @high - @low }
+
+// Whether the two have at least a point in common.
+pub fn Span.touches(self, other: Span) -> Bool { @low <= other.high and other.low <= @high }
+
+// Whether the two have more than a point in common.
+pub fn Span.overlaps(self, other: Span) -> Bool { max(@low, other.low) < min(@high, other.high) }
+
+pub fn Span.hull(self, other: Span) -> Span {
+  Span { low: min(@low, other.low), high: max(@high, other.high) }
+}
+
+pub fn Rect.between(a: Point, b: Point) -> Rect {
+  Rect { x: Span.between(a.x, b.x), y: Span.between(a.y, b.y) }
+}
+
+pub spec fn Rect.holds(self, point: Point) -> Bool {
+  @x.low <= point.x <= @x.high and @y.low <= point.y <= @y.high
+}
+
+pub fn Rect.touches(self, other: Rect) -> Bool {
+  claim result == any point: Point { @holds(point) and other.holds(point) }
+
+  spec corner = Point { x: max(@x.low, other.x.low), y: max(@y.low, other.y.low) }
+  prove if @x.touches(other.x) and @y.touches(other.y) { @holds(corner) and other.holds(corner) }
+  @x.touches(other.x) and @y.touches(other.y)
+}
+
+pub fn Rect.overlaps(self, other: Rect) -> Bool { @x.overlaps(other.x) and @y.overlaps(other.y) }
+
+pub fn Rect.hull(self, other: Rect) -> Rect { Rect { x: @x.hull(other.x), y: @y.hull(other.y) } }
+
+pub fn Rect.corners(self) -> [Point; 4] {
+  [
+    Point { x: @x.low, y: @y.low },
+    Point { x: @x.high, y: @y.low },
+    Point { x: @x.high, y: @y.high },
+    Point { x: @x.low, y: @y.high },
+  ]
+}

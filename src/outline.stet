@@ -1,0 +1,115 @@
+// The path that the laser follows around the outside of a blank.
+import ./geometry { Point, Rect }
+
+// A closed path. A side runs from each corner to the next, and from the last back to the first.
+pub type Outline { pub readonly corners: List<Point> }
+  claim is_simple_loop(@corners)
+
+spec fn after(corners: [Point], index: Int) -> Point {
+  corners[if index + 1 == corners.size { 0 } else { index + 1 }]
+}
+
+spec fn before(corners: [Point], index: Int) -> Point {
+  corners[if index == 0 { corners.size - 1 } else { index - 1 }]
+}
+
+// Whether a path through these three points turns a right angle at the middle one.
+spec fn is_square(a: Point, b: Point, c: Point) -> Bool {
+  (a.y == b.y and a.x != b.x and b.x == c.x and b.y != c.y)
+    or (a.x == b.x and a.y != b.y and b.y == c.y and b.x != c.x)
+}
+
+spec fn is_on_side(corners: [Point], index: Int, point: Point) -> Bool {
+  a = corners[index]
+  b = after(corners, index)
+  min(a.x, b.x) <= point.x <= max(a.x, b.x) and min(a.y, b.y) <= point.y <= max(a.y, b.y)
+}
+
+// Neighboring sides meet at a right angle, and no other two have a point in common.
+pub spec fn is_simple_loop(corners: [Point]) -> Bool {
+  corners.size >= 4
+    and (every i in 0..corners.size {
+      is_square(before(corners, i), corners[i], after(corners, i))
+    })
+    and every j in 0..corners.size {
+      every i in 0..j - 1 {
+        (i == 0 and j == corners.size - 1) or every point: Point {
+          not (is_on_side(corners, i, point) and is_on_side(corners, j, point))
+        }
+      }
+    }
+}
+
+// Returns the outline with these corners, or none if such a path would cross or touch itself.
+fn Outline.of(take corners: List<Point>) -> Outline? {
+  count = corners.size
+  if count < 4 { return none }
+
+  for j in 0..count {
+    previous = corners[if j == 0 { count - 1 } else { j - 1 }]
+    next = corners[if j + 1 == count { 0 } else { j + 1 }]
+    if not turns_square(previous, corners[j], next) { return none }
+
+    side = Rect.between(corners[j], next)
+    first_stranger = if j == count - 1 { 1 } else { 0 }
+    for i in first_stranger..j - 1 {
+      if Rect.between(corners[i], corners[i + 1]).touches(side) { return none }
+    }
+  }
+
+  Outline { corners }
+}
+
+fn turns_square(a: Point, b: Point, c: Point) -> Bool {
+  a != b and b != c and ((a.y == b.y and b.x == c.x) or (a.x == b.x and b.y == c.y))
+}
+
+// Traces around rectangles that don't overlap, counterclockwise from the left end of the lowest
+// side. Returns none unless they make one piece, with no gap inside and no joint that's just a
+// point.
+pub fn trace(pieces: [Rect]) -> Outline? {
+  turns = turning_points(pieces)
+  start = try turns.min_by(point => (point.y, point.x))
+
+  // Along any row or column, the outline joins the first turn to the second, the third to the
+  // fourth, and so on.
+  along_row = pair_off(turns.sorted_by(point => (point.y, point.x)))
+  along_column = pair_off(turns.sorted_by(point => (point.x, point.y)))
+
+  var corners = List<Point>(), at = start
+  loop {
+    across = along_row.get(at) else panic("a row has an even number of turns")
+    corners.extend([at, across])
+    at = along_column.get(across) else panic("a column has an even number of turns")
+    if at == start { break }
+  }
+
+  if corners.size < turns.size { return none }
+  Outline.of(corners)
+}
+
+// The outline turns wherever an odd number of the pieces have a corner.
+fn turning_points(pieces: [Rect]) -> List<Point> {
+  var counts = Map<Point, Int>()
+  for piece in pieces {
+    for corner in piece.corners() { counts.increment(corner) }
+  }
+
+  counts.filter_map((point, count) => if count % 2 == 1 { point } else { none })
+}
+
+fn pair_off(points: [Point]) -> Map<Point, Point> {
+  var partners = Map<Point, Point>()
+  for pair in points.chunks(2) {
+    partners[pair[0]] = pair[1]
+    partners[pair[1]] = pair[0]
+  }
+
+  partners
+}
+
+pub fn Outline.bounds(self) -> Rect {
+  var bounds = Rect.between(@corners[0], @corners[0])
+  for corner in @corners { bounds = bounds.hull(Rect.between(corner, corner)) }
+  bounds
+}
