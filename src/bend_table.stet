@@ -18,6 +18,9 @@ pub fn Sheet.setback(self) -> Int { @radius + @thickness }
 // The width of the strip of flat metal that becomes the curve of a bend.
 pub fn Sheet.allowance(self) -> Int { 2 * @setback() - @correction }
 
+// How far a relief is cut into a face from its edge: half a thickness past the curve of the bend.
+pub fn Sheet.relief_depth(self) -> Int { @setback() + @thickness.ceil_div(2) }
+
 // The part of a correction that comes off the face that a flap is on.
 pub fn Sheet.parent_share(self) -> Int { @correction / 2 }
 
