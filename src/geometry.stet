@@ -49,3 +49,28 @@ pub fn Rect.corners(self) -> [Point; 4] {
     Point { x: @x.low, y: @y.high },
   ]
 }
+
+// The rest of this rectangle once `cut` is taken out, as up to four pieces.
+pub fn Rect.without(self, cut: Rect) -> List<Rect> {
+  if not @overlaps(cut) { return [self] }
+
+  rows = Span { low: max(@y.low, cut.y.low), high: min(@y.high, cut.y.high) }
+  var pieces = List<Rect>()
+  if @y.low < cut.y.low {
+    pieces.push(Rect { x: @x, y: Span { low: @y.low, high: cut.y.low } })
+  }
+
+  if cut.y.high < @y.high {
+    pieces.push(Rect { x: @x, y: Span { low: cut.y.high, high: @y.high } })
+  }
+
+  if @x.low < cut.x.low {
+    pieces.push(Rect { x: Span { low: @x.low, high: cut.x.low }, y: rows })
+  }
+
+  if cut.x.high < @x.high {
+    pieces.push(Rect { x: Span { low: cut.x.high, high: @x.high }, y: rows })
+  }
+
+  pieces
+}

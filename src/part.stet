@@ -28,6 +28,10 @@ pub data Part { sheet: Sheet, base_line: Int, width: Int, depth: Int, flaps: Lis
 // A flap's x carries on the coordinate that runs along its parent's edge, and its y is its height.
 pub data Face { name: Text, line: Int, area: Rect, hinge: Hinge? }
 
+pub fn Face.dimension_name(self, is_y: Bool) -> Str {
+  if not is_y { "width" } else if @hinge is none { "depth" } else { "height" }
+}
+
 // Whether the face has every dimension that was ordered for the flap.
 spec fn Face.matches(self, flap: Flap) -> Bool {
   @hinge == flap.hinge
