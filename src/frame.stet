@@ -1,0 +1,57 @@
+// Where a face's own coordinates lie on the flat sheet.
+import ./edges { Edge, End }
+import ./geometry { Point, Rect, Span }
+
+// One of a face's axes, laid along an axis of the sheet or of the folded part.
+pub data Ruler { zero: Int = 0, is_reversed: Bool = false }
+
+pub fn Ruler.at(self, mark: Int) -> Int {
+  if @is_reversed { @zero - mark } else { @zero + mark }
+}
+
+pub fn Ruler.span(self, marks: Span) -> Span { Span.between(@at(marks.low), @at(marks.high)) }
+
+// A ruler that starts at one of this one's marks, and counts toward one of its ends.
+pub fn Ruler.restart(self, mark: Int, toward: End) -> Ruler {
+  Ruler { zero: @at(mark), is_reversed: @is_reversed != (toward == :low) }
+}
+
+// If a frame is turned, the face's x runs along the sheet's y.
+pub data Frame { x: Ruler = Ruler {}, y: Ruler = Ruler {}, is_turned: Bool = false }
+
+// Where a point of the face lies on the sheet, in arithmetic that can't overflow.
+pub spec fn Frame.sheet_x(self, point: Point) -> Int {
+  if @is_turned { @y.exactly_at(point.y) } else { @x.exactly_at(point.x) }
+}
+
+pub spec fn Frame.sheet_y(self, point: Point) -> Int {
+  if @is_turned { @x.exactly_at(point.x) } else { @y.exactly_at(point.y) }
+}
+
+spec fn Ruler.exactly_at(self, mark: Int) -> Int {
+  @zero + if @is_reversed { -mark } else { mark }
+}
+
+pub fn Frame.point(self, point: Point) -> Point {
+  claim result.x == @sheet_x(point) and result.y == @sheet_y(point)
+
+  x = @x.at(point.x)
+  y = @y.at(point.y)
+  if @is_turned { Point { x: y, y: x } } else { Point { x, y } }
+}
+
+pub fn Frame.rect(self, rect: Rect) -> Rect {
+  corners = rect.corners()
+  Rect.between(@point(corners[0]), @point(corners[2]))
+}
+
+// The frame of a flap on an edge of this face. Both are measured to the outside of the bend, so on
+// the sheet the flap starts inside the face, by the correction.
+pub fn Frame.beyond(self, area: Rect, edge: Edge, correction: Int) -> Frame {
+  (along, across) = if edge.runs_along_x { (@x, @y) } else { (@y, @x) }
+  Frame {
+    x: along,
+    y: across.restart(edge.inset(area, correction), edge.side),
+    is_turned: @is_turned == edge.runs_along_x,
+  }
+}
