@@ -16,6 +16,10 @@ pub table Edge | runs_along_x: Bool | side: End {
   right        | false              | :high
 }
 
+pub fn End.opposite(self) -> End {
+  if self == :low { :high } else { :low }
+}
+
 pub fn End.position(self, span: Span) -> Int {
   if self == :low { span.low } else { span.high }
 }

@@ -1,5 +1,6 @@
 // Unfolds a part into its flat pattern, or refuses it.
 import ./bend_table { Sheet }
+import ./folded
 import ./frame { Frame }
 import ./geometry { Rect, Span }
 import ./layout
@@ -24,6 +25,9 @@ pub type Pattern {
 
 pub fn unfold(part: Part) -> Pattern {
   claim if succeeds { result.sheet == part.sheet and part.has_faces(result.faces) }
+  claim if succeeds {
+    folded.fill_no_space_twice(folded.fold(result.faces, result.shapes, result.sheet))
+  }
 
   sheet = part.sheet
   faces = part.faces()
@@ -32,6 +36,10 @@ pub fn unfold(part: Part) -> Pattern {
   pieces = place_pieces(faces, shapes, frames, sheet)
   if overlap.find_clash(pieces) is some(clash) {
     fail clash_refusal(faces, clash, "overlaps or touches", "in the flat pattern")
+  }
+
+  if folded.find_clash(folded.fold(faces, shapes, sheet)) is some(clash) {
+    fail clash_refusal(faces, clash, "overlaps", "once the part is folded")
   }
 
   traced = outline.trace(pieces.map(piece => piece.rect))

@@ -41,3 +41,32 @@ test "a tab can't reach into the next flap along" {
   expect verdict(base_with(ears + [flap("tab", 1, :right, 1175)]))
     == "flap tab overlaps or touches b in the flat pattern"
 }
+
+test "lips that cross at a tray's corner are refused until one is cut back" {
+  lip = flap("lip", 1, :back, 1000)
+  expect verdict(tray_with([lip, flap("other", 3, :back, 1000, from: 1000)])) == "accepted"
+  expect verdict(tray_with([lip, flap("other", 3, :back, 1000, from: 999)]))
+    == "flap other overlaps lip once the part is folded"
+}
+
+test "lips from opposite walls may meet, but not pass" {
+  lip = flap("lip", 1, :back, 3000)
+  expect verdict(tray_with([lip, flap("other", 2, :back, 3000)])) == "accepted"
+  expect verdict(tray_with([lip, flap("other", 2, :back, 3001)]))
+    == "flap other overlaps lip once the part is folded"
+}
+
+test "a flap can't be folded down through the base" {
+  walls = [flap("wall", 0, :front, 2000), flap("top", 1, :back, 3000)]
+  expect verdict(base_with(walls + [flap("prop", 2, :back, 1900)])) == "accepted"
+  expect verdict(base_with(walls + [flap("prop", 2, :back, 1901)]))
+    == "flap prop overlaps base once the part is folded"
+}
+
+test "walls that both run to a corner collide only if they're bent the same way" {
+  front = flap("front", 0, :front, 2000, from: 0)
+  expect verdict(base_with([front, flap("left", 0, :left, 2000, from: 0)]))
+    == "flap left overlaps front once the part is folded"
+  expect verdict(base_with([front, flap("left", 0, :left, 2000, from: 0, direction: :down)]))
+    == "accepted"
+}
