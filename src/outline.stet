@@ -108,6 +108,11 @@ fn pair_off(points: [Point]) -> Map<Point, Point> {
   partners
 }
 
+// Each side, as a rectangle with no thickness.
+pub fn Outline.sides(self) -> List<Rect> {
+  List.filled_by(@corners.size, i => Rect.between(@corners[i], @corners[(i + 1) % @corners.size]))
+}
+
 pub fn Outline.bounds(self) -> Rect {
   var bounds = Rect.between(@corners[0], @corners[0])
   for corner in @corners { bounds = bounds.hull(Rect.between(corner, corner)) }

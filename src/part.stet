@@ -1,7 +1,7 @@
 // One size of a part, in finished outside dimensions, and the rectangular faces that it has.
 import ./bend_table { Sheet }
 import ./edges { Edge, End }
-import ./geometry { Rect, Span }
+import ./geometry { Point, Rect, Span }
 import ./length { mm }
 import ./refusal { Refusal }
 
@@ -22,7 +22,17 @@ pub data Flap {
   to: Int? = none,
 }
 
-pub data Part { sheet: Sheet, base_line: Int, width: Int, depth: Int, flaps: List<Flap> }
+// A round hole, in the coordinates of its face.
+pub data Hole { line: Int, face: Size, center: Point, diameter: Int }
+
+pub data Part {
+  sheet: Sheet,
+  base_line: Int,
+  width: Int,
+  depth: Int,
+  flaps: List<Flap>,
+  holes: List<Hole> = [],
+}
 
 // The base or a flap. `area` has its ordered dimensions, which reach to the outside of each bend.
 // A flap's x carries on the coordinate that runs along its parent's edge, and its y is its height.

@@ -3,14 +3,16 @@ import ./bend_table { Sheet }
 import ./folded
 import ./frame { Frame }
 import ./geometry { Rect, Span }
+import ./holes { Circle }
 import ./layout
+import ./length { mm }
 import ./outline { Outline }
 import ./overlap { Clash, Piece }
-import ./part { Face, Part }
+import ./part { Face, Hole, Part }
 import ./refusal { Refusal }
 import ./relief { Shape }
 
-// `faces`, `shapes` and `frames` have an item for each face. The pieces and the outline are in the
+// `faces`, `shapes` and `frames` have an item for each face. The rest is in the
 // sheet's coordinates.
 pub type Pattern {
   pub readonly sheet: Sheet,
@@ -19,12 +21,17 @@ pub type Pattern {
   pub readonly frames: List<Frame>,
   pub readonly pieces: List<Piece>,
   pub readonly outline: Outline,
+  pub readonly circles: List<Circle>,
 }
   claim layout.every_bend_adds_up(@faces, @frames, @sheet.correction)
   claim overlap.use_no_metal_twice(@pieces)
+  claim every circle in @circles {
+    holes.clears_its_bends(circle, @pieces, @sheet.hole_clearance)
+  }
 
 pub fn unfold(part: Part) -> Pattern {
   claim if succeeds { result.sheet == part.sheet and part.has_faces(result.faces) }
+  claim if succeeds { result.circles.size == part.holes.size }
   claim if succeeds {
     folded.fill_no_space_twice(folded.fold(result.faces, result.shapes, result.sheet))
   }
@@ -44,7 +51,63 @@ pub fn unfold(part: Part) -> Pattern {
 
   traced = outline.trace(pieces.map(piece => piece.rect))
     else panic("faces that are whole and don't clash make one piece")
-  Pattern { sheet, faces, shapes, frames, pieces, outline: traced }
+  var pattern = Pattern { sheet, faces, shapes, frames, pieces, outline: traced, circles: [] }
+  sides = traced.sides()
+  for hole in part.holes {
+    pattern.circles.push(pattern.place_hole(hole, part.holes, sides))
+  }
+
+  pattern
+}
+
+// Puts the next of a part's holes on the sheet. `sides` are those of the outline.
+fn Pattern.place_hole(self, hole: Hole, all_holes: [Hole], sides: [Rect]) -> Circle {
+  claim if succeeds {
+    holes.clears_its_bends(result, @pieces, @sheet.hole_clearance)
+  }
+
+  face = @faces[hole.face]
+  if hole.diameter <= 0 {
+    fail hole_refusal(hole, face, "needs a diameter of more than 0")
+  }
+
+  if not face.area.touches(Rect.between(hole.center, hole.center)) {
+    x = "{mm(face.area.x.low)} to {mm(face.area.x.high)}"
+    y = "{mm(face.area.y.low)} to {mm(face.area.y.high)}"
+    fail hole_refusal(hole, face, "is off that face, where x is {x} and y is {y}")
+  }
+
+  circle = Circle {
+    face: hole.face,
+    center: @frames[hole.face].point(hole.center),
+    diameter: hole.diameter,
+  }
+
+  if circle.find_near_bend(@pieces, @sheet.hole_clearance) is some(strip) {
+    gap = circle.gap_to(strip.rect)
+    where_it_is = if gap < 0 { "cuts into" } else { "is {mm(gap)} from" }
+    bend = "the bend of flap {@faces[strip.face].name}"
+    fail hole_refusal(
+      hole,
+      face,
+      "{where_it_is} {bend}, and has to stay {mm(@sheet.hole_clearance)} clear",
+    )
+  }
+
+  if not circle.is_enclosed(@pieces, sides) {
+    fail hole_refusal(hole, face, "breaks through an edge or a relief")
+  }
+
+  if @circles.find_where(other => other.touches(circle)) is some(index) {
+    fail hole_refusal(hole, face, "runs into the hole on line {all_holes[index].line}")
+  }
+
+  circle
+}
+
+fn hole_refusal(hole: Hole, face: Face, fault: Str) -> Refusal {
+  place = "x={mm(hole.center.x)} y={mm(hole.center.y)} on {face.name}"
+  Refusal { line: hole.line, reason: "the hole at {place} {fault}" }
 }
 
 fn place_pieces(faces: [Face], shapes: [Shape], frames: [Frame], sheet: Sheet) -> List<Piece> {

@@ -1,3 +1,4 @@
+import ./geometry { Point }
 import ./samples { base_with, flap, rect, tray_with }
 
 fn verdict(part: Part) -> Text {
@@ -69,4 +70,51 @@ test "walls that both run to a corner collide only if they're bent the same way"
     == "flap left overlaps front once the part is folded"
   expect verdict(base_with([front, flap("left", 0, :left, 2000, from: 0, direction: :down)]))
     == "accepted"
+}
+
+fn hole(face: Size, x: Int, y: Int, diameter: Int = 600) -> Hole {
+  Hole { line: 12, face, center: Point { x, y }, diameter }
+}
+
+// A base with an ear on its front edge, from 30 to 50 mm.
+fn ear_with(holes: [Hole]) -> Part {
+  Part { ..base_with([flap("ear", 0, :front, 2000, from: 3000, to: 5000)]), holes }
+}
+
+test "a hole in a flap moves in by the correction" {
+  expect unfold(ear_with([hole(1, 3500, 1200)])).circles[0].center == Point { x: 3500, y: -1025 }
+}
+
+test "a hole's rim has to be the clearance away from the curve, on either side of a bend" {
+  expect verdict(ear_with([hole(0, 4000, 700), hole(1, 4000, 700)])) == "accepted"
+  expect verdict(ear_with([hole(0, 4000, 699)]))
+    == "the hole at x=40.00 y=6.99 on base is 1.99 from the bend of flap ear, and has to stay 2.00 clear"
+  expect verdict(ear_with([hole(1, 4000, 700, diameter: 601)]))
+    == "the hole at x=40.00 y=7.00 on ear is 1.99 from the bend of flap ear, and has to stay 2.00 clear"
+  expect verdict(ear_with([hole(1, 4000, 100)]))
+    == "the hole at x=40.00 y=1.00 on ear cuts into the bend of flap ear, and has to stay 2.00 clear"
+}
+
+test "past the end of a bend, the distance is to its corner" {
+  expect verdict(ear_with([hole(0, 5300, 600)])) == "accepted"
+  expect verdict(ear_with([hole(0, 5299, 600)])).contains("is 1.99 from the bend")
+  expect verdict(ear_with([hole(0, 8000, 301)])) == "accepted"
+}
+
+test "a hole needs metal all around it" {
+  expect verdict(ear_with([hole(0, 8000, 300)]))
+    == "the hole at x=80.00 y=3.00 on base breaks through an edge or a relief"
+  expect verdict(ear_with([hole(1, 1000, 1000)]))
+    == "the hole at x=10.00 y=10.00 on ear is off that face, where x is 30.00 to 50.00 and y is 0.00 to 20.00"
+  expect verdict(ear_with([hole(0, 8000, 3000, diameter: each(0, -1))])).ends_with("of more than 0")
+
+  in_relief = ear_with([hole(0, 5050, 100, diameter: 10)])
+  expect verdict(Part { ..in_relief, sheet: Sheet { ..in_relief.sheet, hole_clearance: 0 } })
+    .ends_with("breaks through an edge or a relief")
+}
+
+test "holes can't touch each other" {
+  expect verdict(ear_with([hole(0, 2000, 3000), hole(0, 2601, 3000)])) == "accepted"
+  expect verdict(ear_with([hole(0, 2000, 3000), hole(0, 2600, 3000)]))
+    == "the hole at x=26.00 y=30.00 on base runs into the hole on line 12"
 }

@@ -1,0 +1,79 @@
+// Checks where holes are on the flat sheet. Distances are doubled wherever they're compared with a
+// diameter, so that an odd one needs no rounding.
+import ./geometry { Point, Rect }
+import ./overlap { Piece }
+
+// A hole in the sheet's coordinates, and the face that it's in.
+pub data Circle { face: Size, center: Point, diameter: Int } where diameter > 0
+
+spec fn squared_distance(a: Point, b: Point) -> Int {
+  (a.x - b.x) * (a.x - b.x) + (a.y - b.y) * (a.y - b.y)
+}
+
+// Every point of the strip is at least `clearance` outside the hole's rim.
+spec fn keeps_clear(hole: Circle, strip: Rect, clearance: Int) -> Bool {
+  reach = hole.diameter + 2 * clearance
+  every point: Point {
+    if strip.holds(point) { 4 * squared_distance(hole.center, point) >= reach * reach }
+  }
+}
+
+// A face's bends are its own, and those of the flaps on it.
+pub spec fn clears_its_bends(hole: Circle, pieces: [Piece], clearance: Int) -> Bool {
+  every piece in pieces {
+    if piece.joins == hole.face or (piece.joins is not none and piece.face == hole.face) {
+      keeps_clear(hole, piece.rect, clearance)
+    }
+  }
+}
+
+fn square(n: Int) -> i128 { i128(n) * n }
+
+fn doubled_distance_squared(a: Point, b: Point) -> i128 {
+  4 * (square(a.x - b.x) + square(a.y - b.y))
+}
+
+fn nearest_point(rect: Rect, to: Point) -> Point {
+  Point { x: to.x.clamp(rect.x.low, rect.x.high), y: to.y.clamp(rect.y.low, rect.y.high) }
+}
+
+fn Circle.is_too_near(self, strip: Rect, clearance: Int) -> Bool {
+  claim result == not keeps_clear(self, strip, clearance)
+
+  nearest = nearest_point(strip, @center)
+  prove strip.holds(nearest)
+  doubled_distance_squared(@center, nearest) < square(@diameter + 2 * clearance)
+}
+
+// Returns the first of its face's bends that the hole is too near.
+pub fn Circle.find_near_bend(self, pieces: [Piece], clearance: Int) -> Piece? {
+  claim (result is none) == clears_its_bends(self, pieces, clearance)
+
+  for piece in pieces {
+    parent = piece.joins else continue
+    if (@face == parent or @face == piece.face) and @is_too_near(piece.rect, clearance) {
+      return piece
+    }
+  }
+
+  none
+}
+
+// The distance from the rim to a nearby rectangle, rounded down. It's negative if they overlap.
+pub fn Circle.gap_to(self, rect: Rect) -> Int {
+  doubled = Int(doubled_distance_squared(@center, nearest_point(rect, @center))).isqrt()
+  (doubled - @diameter).floor_div(2)
+}
+
+// Whether the hole has metal all the way around it. `sides` are those of the outline.
+pub fn Circle.is_enclosed(self, pieces: [Piece], sides: [Rect]) -> Bool {
+  spot = Rect.between(@center, @center)
+  pieces.any(piece => piece.face == @face and piece.rect.touches(spot))
+    and sides.all(
+      side => doubled_distance_squared(@center, nearest_point(side, @center)) > square(@diameter)
+    )
+}
+
+pub fn Circle.touches(self, other: Circle) -> Bool {
+  doubled_distance_squared(@center, other.center) <= square(@diameter + other.diameter)
+}
