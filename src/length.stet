@@ -9,7 +9,11 @@ const longest = 100_000_000
 pub type Length = Int where -longest <= it <= longest
 
 // Reads millimeters, such as "12.5". Anything finer than a hundredth is refused, and not rounded.
-pub fn parse(text: Str) -> Length? { Length.of((try Millimeters.read(text)).units) }
+pub fn parse(text: Str) -> Length? {
+  // A Decimal may have an exponent, but in a dimension, 1e3 is more likely a slip.
+  if text.bytes.any(byte => byte.is_letter()) { return none }
+  Length.of((try Millimeters.read(text)).units)
+}
 
 // Shows a length in millimeters, with both decimal places.
 pub fn mm(hundredths: Int) -> Millimeters { Millimeters.units(hundredths) }
@@ -19,6 +23,7 @@ expect parse("-0.01") == -1
 expect parse("0.005") is none
 expect parse("1000000") == 100_000_000
 expect parse("1000000.01") is none
+expect parse("1e3") is none
 expect parse("") is none
 expect "{mm(-5)}" == "-0.05"
 
