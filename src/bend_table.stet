@@ -1,6 +1,6 @@
 // The shop's table of length corrections, which has a row for each material, thickness and radius.
 import csv
-import ./length { mm }
+import ./length { Length, mm }
 import ./refusal { Refusal }
 
 // How one kind of sheet takes a right-angle bend.
@@ -123,7 +123,7 @@ fn length_cell(reader: csv.Reader, column: Str) -> Int {
 }
 
 // The sheet that an order asks for on this line. It needs a radius only if the table has several.
-pub data SheetChoice { line: Int, material: Text, thickness: Int, radius: Int? }
+pub data SheetChoice { line: Int, material: Text, thickness: Length, radius: Length? }
 
 fn SheetChoice.accepts(self, sheet: Sheet) -> Bool {
   sheet.material.equals_no_case_ascii(@material)

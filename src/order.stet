@@ -1,0 +1,215 @@
+// An order: the description of one part, and the sizes of it that are wanted.
+import ./bend_table { Sheet, SheetChoice }
+import ./edges { Edge }
+import ./formula { Formula }
+import ./geometry { Point }
+import ./length { Length }
+import ./part { Direction, Flap, Hinge, Hole, Part }
+import ./refusal { Refusal }
+import ./statement { Statement }
+
+pub type Order {
+  pub readonly name: Text,
+  pub readonly sheet: SheetChoice,
+  pub readonly sizes: List<OrderedSize> = [],
+  base: BaseLine,
+  flaps: List<FlapLine> = [],
+  holes: List<HoleLine> = [],
+}
+
+pub data OrderedSize { name: Text, line: Int, quantity: Int, dimensions: Map<Text, Length> }
+
+data BaseLine { line: Int, width: Formula, depth: Formula }
+data FlapLine { name: Text, line: Int, hinge: Hinge, height: Formula, from: Formula?, to: Formula? }
+data HoleLine { line: Int, face: Size, x: Formula, y: Formula, diameter: Formula }
+
+pub fn parse(text: Str) -> Order {
+  var statements = Deque<Statement>()
+  for index, line in text.trim_prefix("\u{feff}").lines() {
+    if statement.parse(line, index + 1) is some(parsed) { statements.push_back(parsed) }
+  }
+
+  var heading = opening(edit statements, "part", 1)
+  name = heading.name()
+  sheet = SheetChoice {
+    line: heading.line,
+    material: heading.text("material"),
+    thickness: heading.length("thickness"),
+    radius: if heading.has("radius") { heading.length("radius") } else { none },
+  }
+
+  heading.finish()
+
+  var second = opening(edit statements, "base", heading.line)
+  base = BaseLine {
+    line: second.line,
+    width: second.formula("width"),
+    depth: second.formula("depth"),
+  }
+
+  second.finish()
+
+  var order = Order { name, sheet, base }
+  while statements.pop_front() is some(next) { order.add(next) }
+  if order.sizes.is_empty() {
+    fail heading.refusal("no size is ordered: add a line such as `size standard`")
+  }
+
+  order.check_dimensions()
+  order
+}
+
+fn opening(edit statements: Deque<Statement>, keyword: Str, line_if_missing: Int) -> Statement {
+  reason = "an order begins with a part line, and then a base line"
+  next = statements.pop_front() else fail Refusal { line: line_if_missing, reason }
+  if next.keyword != keyword { fail next.refusal(reason) }
+  next
+}
+
+fn Order.add(edit self, take source: Statement) {
+  match source.keyword {
+    "flap" => @flaps.push(@read_flap(edit source))
+    "hole" => @holes.push(@read_hole(edit source))
+    "size" => @sizes.push(@read_size(edit source))
+    else => fail source.refusal("expected flap, hole or size, but found '{source.keyword}'")
+  }
+
+  source.finish()
+}
+
+fn Order.find_face(self, name: Str) -> Size? {
+  if name == "base" { 0 } else { 1 + (try @flaps.find_where(flap => flap.name == name)) }
+}
+
+fn Order.read_face(self, edit source: Statement) -> Size {
+  name = source.text("on")
+  @find_face(name)
+    else fail source.refusal("on={name} should be base, or a flap from an earlier line")
+}
+
+table flap_edge(word: Str) -> Edge? {
+  "tip"   => :back
+  "start" => :left
+  "end"   => :right
+  else    => none
+}
+
+fn Order.read_flap(self, edit source: Statement) -> FlapLine {
+  name = source.name()
+  if @find_face(name) is not none { fail source.refusal("there's already a face called {name}") }
+
+  parent = @read_face(edit source)
+  edge_name = source.text("edge")
+  edge = if parent == 0 {
+    Edge.from_name(edge_name)
+      else fail source.refusal("an edge of the base is front, back, left or right")
+  } else {
+    flap_edge(edge_name) else fail source.refusal("an edge of a flap is tip, start or end")
+  }
+
+  direction: Direction = if source.has("bend") {
+    Direction.from_name(source.text("bend")) else fail source.refusal("a bend is up or down")
+  } else {
+    :up
+  }
+
+  FlapLine {
+    name,
+    line: source.line,
+    hinge: Hinge { parent, edge, direction },
+    height: source.formula("height"),
+    from: if source.has("from") { source.formula("from") } else { none },
+    to: if source.has("to") { source.formula("to") } else { none },
+  }
+}
+
+fn Order.read_hole(self, edit source: Statement) -> HoleLine {
+  HoleLine {
+    line: source.line,
+    face: @read_face(edit source),
+    x: source.formula("x"),
+    y: source.formula("y"),
+    diameter: source.formula("diameter"),
+  }
+}
+
+fn Order.read_size(self, edit source: Statement) -> OrderedSize {
+  // Names that differ only in case would be the same file on some disks.
+  name = source.name()
+  if @sizes.any(size => size.name.equals_no_case_ascii(name)) {
+    fail source.refusal("there's already a size called {name}")
+  }
+
+  quantity = if source.has("quantity") { source.text("quantity").to_int() } else { 1 }
+  if quantity is not some(count) or count < 1 {
+    fail source.refusal("a quantity is a whole number, from 1 up")
+  }
+
+  if source.has("thickness") { fail source.refusal("the thickness is set on the part line") }
+
+  var dimensions = Map<Text, Length>()
+  for key in source.keys() { dimensions[key] = source.length(key) }
+  OrderedSize { name, line: source.line, quantity: count, dimensions }
+}
+
+// A dimension that nothing uses is refused, since the part would be made without it.
+fn Order.check_dimensions(self) {
+  var used = Set.of(@base.width.names() + @base.depth.names())
+  for flap in @flaps {
+    used.extend(flap.height.names())
+    if flap.from is some(from) { used.extend(from.names()) }
+    if flap.to is some(to) { used.extend(to.names()) }
+  }
+
+  for hole in @holes {
+    used.extend(hole.x.names() + hole.y.names() + hole.diameter.names())
+  }
+
+  for size in @sizes {
+    if size.dimensions.keys().first_where(name => not used.has(name)) is some(name) {
+      fail Refusal { line: size.line, reason: "nothing in the part uses {name}" }
+    }
+  }
+}
+
+// The part at one of the order's sizes.
+pub fn Order.part(self, size: OrderedSize, sheet: Sheet) -> Part {
+  var dimensions = copy size.dimensions
+  dimensions["thickness"] = @sheet.thickness
+
+  Part {
+    sheet,
+    base_line: @base.line,
+    width: value(@base.width, @base.line, dimensions),
+    depth: value(@base.depth, @base.line, dimensions),
+    flaps: @flaps.map(flap => Flap {
+      name: flap.name,
+      line: flap.line,
+      hinge: flap.hinge,
+      height: value(flap.height, flap.line, dimensions),
+      from: flap.from.map(from => value(from, flap.line, dimensions)),
+      to: flap.to.map(to => value(to, flap.line, dimensions)),
+    }),
+    holes: @holes.map(hole => Hole {
+      line: hole.line,
+      face: hole.face,
+      center: Point {
+        x: value(hole.x, hole.line, dimensions),
+        y: value(hole.y, hole.line, dimensions),
+      },
+      diameter: value(hole.diameter, hole.line, dimensions),
+    }),
+  }
+}
+
+fn value(written: Formula, line: Int, dimensions: Map<Text, Length>) -> Int {
+  written.evaluate(dimensions) catch fault {
+    reason = match fault {
+      :missing(name) => "{name} isn't given"
+      :inexact => "{written.text} doesn't come to a whole number of hundredths"
+      :out_of_range => "{written.text} comes to more than 1000000 mm"
+    }
+
+    fail Refusal { line, reason }
+  }
+}

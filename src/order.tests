@@ -1,0 +1,92 @@
+import ./samples { steel }
+
+const opening_lines = "part tray material=steel thickness=1\nbase width=W depth=60\n"
+
+const full_order = """
+  # A comment comes first.
+  part tray material="mild steel" thickness=1 radius=2
+  base width=W depth=60
+
+  flap wall on=base edge=back height=H+thickness
+  flap tab on=wall edge=end height=8 bend=down from=5 to=H/2
+  hole on=tab x=7 y=6.5 diameter=3
+  size small W=100 H=20 quantity=12
+  size large W=150.25 H=40
+  """
+
+fn verdict(text: Str) -> Text {
+  {
+    order = parse(text)
+    for size in order.sizes { _ = order.part(size, steel) }
+    "accepted"
+  } catch e {
+    "{e.line}: {e.reason}"
+  }
+}
+
+test "an order gives a part for each size" {
+  order = parse(full_order)
+  expect order.name == "tray"
+  expect order.sheet == SheetChoice { line: 2, material: "mild steel", thickness: 100, radius: 200 }
+  expect order.sizes.map(size => (size.name, size.quantity)) == [("small", 12), ("large", 1)]
+  expect order.part(order.sizes[1], steel) == Part {
+    sheet: steel,
+    base_line: 3,
+    width: 15_025,
+    depth: 6000,
+    flaps: [
+      Flap {
+        name: "wall",
+        line: 5,
+        hinge: Hinge { parent: 0, edge: :back, direction: :up },
+        height: 4100,
+      },
+      Flap {
+        name: "tab",
+        line: 6,
+        hinge: Hinge { parent: 1, edge: :right, direction: :down },
+        height: 800,
+        from: 500,
+        to: 2000,
+      },
+    ],
+    holes: [Hole { line: 7, face: 2, center: Point { x: 700, y: 650 }, diameter: 300 }],
+  }
+}
+
+test "a file from Windows reads the same" {
+  expect parse("\u{feff}" + full_order.replace("\n", "\r\n")) == parse(full_order)
+}
+
+test "an order has a part, a base and a size" {
+  expect verdict("") == "1: an order begins with a part line, and then a base line"
+  expect verdict("\nbase width=1 depth=1")
+    == "2: an order begins with a part line, and then a base line"
+  expect verdict(opening_lines) == "1: no size is ordered: add a line such as `size standard`"
+  expect verdict("{opening_lines}slot x=1") == "3: expected flap, hole or size, but found 'slot'"
+}
+
+test "a flap needs a new name, an earlier parent and one of its edges" {
+  start = "{opening_lines}flap a on=base edge=left height=9\n"
+  expect verdict("{start}flap a") == "4: there's already a face called a"
+  expect verdict("{start}flap base") == "4: there's already a face called base"
+  expect verdict("{start}flap b on=b") == "4: on=b should be base, or a flap from an earlier line"
+  expect verdict("{start}flap b on=a edge=left") == "4: an edge of a flap is tip, start or end"
+  expect verdict("{start}flap b on=base edge=tip")
+    == "4: an edge of the base is front, back, left or right"
+  expect verdict("{start}flap b on=a edge=tip bend=in") == "4: a bend is up or down"
+  expect verdict("{start}flap b on=a edge=tip height=9 angle=45") == "4: flap doesn't take angle="
+}
+
+test "a size gives just the dimensions that the part uses" {
+  expect verdict("{opening_lines}size a W=1") == "accepted"
+  expect verdict("{opening_lines}size a") == "2: W isn't given"
+  expect verdict("{opening_lines}size a W=1 D=2") == "3: nothing in the part uses D"
+  expect verdict("{opening_lines}size a W=1 thickness=2")
+    == "3: the thickness is set on the part line"
+  expect verdict("{opening_lines}size a W=1\nsize A W=2") == "4: there's already a size called A"
+  expect verdict("{opening_lines}size a W=1 quantity={each("0", "-1", "1.5", "x")}")
+    == "3: a quantity is a whole number, from 1 up"
+  expect verdict("{opening_lines}hole on=base x=W/3 y=1 diameter=1\nsize a W=100")
+    == "3: W/3 doesn't come to a whole number of hundredths"
+}
