@@ -1,0 +1,40 @@
+// Turns an order into the files that the shop needs, without writing them.
+import ./bend_table { Sheet }
+import ./drawing
+import ./length { mm }
+import ./order { Order, OrderedSize }
+import ./pattern { Pattern }
+import ./refusal { Refusal }
+
+// The files for one size, which share the name `stem`.
+pub data Output { stem: Text, cutting_svg: Text, summary: Text }
+
+// The first fault of each size that can't be made.
+pub data RefusedSizes { refusals: List<Refusal> }
+
+pub fn prepare(order: Order, sheet: Sheet) -> List<Output> {
+  claim if succeeds { result.size == order.sizes.size }
+
+  var outputs = List<Output>(), refusals = List<Refusal>()
+  for size in order.sizes {
+    unfolded = pattern.unfold(order.part(size, sheet)) catch e {
+      refusals.push(Refusal { line: e.line, reason: "size {size.name}: {e.reason}" })
+      continue
+    }
+
+    outputs.push(output_for(order, size, unfolded))
+  }
+
+  if not refusals.is_empty() { fail RefusedSizes { refusals } }
+  outputs
+}
+
+fn output_for(order: Order, size: OrderedSize, unfolded: Pattern) -> Output {
+  stem = "{order.name}-{size.name}"
+  bounds = unfolded.outline.bounds()
+  Output {
+    stem,
+    cutting_svg: drawing.cutting_svg(stem, unfolded),
+    summary: "{stem}: cut {size.quantity}, blank {mm(bounds.x.length())} x {mm(bounds.y.length())} mm",
+  }
+}
