@@ -1,0 +1,72 @@
+// What the press brake's operator needs to know: where each bend is, and how the lengths add up.
+import ./bend_table { Sheet }
+import ./edges { Edge }
+import ./frame { Frame }
+import ./geometry { Point, Rect, Span }
+import ./part { Face, Hinge }
+import ./pattern { Pattern }
+
+// `line` is where the punch comes down, in the sheet's coordinates, and `gauge` is its distance
+// from the flap's tip.
+pub data Bend { flap: Size, hinge: Hinge, line: Rect, length: Int, gauge: Int }
+
+// Returns the bends from the outermost flaps inward, since a wall that's up hides the lip on it.
+pub fn in_order(pattern: Pattern) -> List<Bend> {
+  var bends = List<Bend>(), levels = List.filled(pattern.faces.size, 0)
+  for flap, face in pattern.faces {
+    hinge = face.hinge else continue
+    span = pattern.shapes[flap].bend else panic("a flap has a bend")
+    levels[flap] = levels[hinge.parent] + 1
+
+    mark = pattern.sheet.flap_share()
+    line = pattern.frames[flap].rect(Rect { x: span, y: Span { low: mark, high: mark } })
+    bends.push(Bend { flap, hinge, line, length: span.length(), gauge: face.area.y.high - mark })
+  }
+
+  bends.sorted_by(bend => -levels[bend.flap])
+}
+
+// A bend line is in the same place whether it's measured on the flap or on its parent, so the flat
+// lengths on the two sides of it meet with nothing lost or counted twice.
+pub proof fn shares_meet(parent: Frame, area: Rect, edge: Edge, sheet: Sheet, along: Int) {
+  claim {
+    mark = edge.inset(area, sheet.parent_share())
+    on_parent = if edge.runs_along_x {
+      Point { x: along, y: mark }
+    } else {
+      Point { x: mark, y: along }
+    }
+
+    on_flap = Point { x: along, y: sheet.flap_share() }
+    parent.beyond(area, edge, sheet.correction).point(on_flap) == parent.point(on_parent)
+  }
+}
+
+// One ordered dimension of a face. `flat` runs from bend line to bend line, or to an edge that has
+// none, and `correction` is this face's share of the corrections for those bends.
+pub data Dimension { name: Text, flat: Int, correction: Int, ordered: Int }
+
+pub fn dimension(faces: [Face], index: Size, is_y: Bool, sheet: Sheet) -> Dimension {
+  claim result.flat + result.correction == result.ordered
+  claim result.ordered
+    == if is_y { faces[index].area.y.length() } else { faces[index].area.x.length() }
+
+  face = faces[index]
+  (near, far) = if is_y { (Edge.front, Edge.back) } else { (Edge.left, Edge.right) }
+  near_share = share_at(faces, index, near, sheet)
+  far_share = share_at(faces, index, far, sheet)
+  Dimension {
+    name: face.dimension_name(is_y),
+    flat: far.inset(face.area, far_share) - near.inset(face.area, near_share),
+    correction: near_share + far_share,
+    ordered: near.across(face.area).length(),
+  }
+}
+
+fn share_at(faces: [Face], index: Size, edge: Edge, sheet: Sheet) -> Int {
+  if edge == :front and faces[index].hinge is not none { return sheet.flap_share() }
+
+  has_flap =
+    faces.any(flap => flap.hinge is some(hinge) and hinge.parent == index and hinge.edge == edge)
+  if has_flap { sheet.parent_share() } else { 0 }
+}
