@@ -1,5 +1,6 @@
 // Turns an order into the files that the shop needs, without writing them.
 import ./bend_table { Sheet }
+import ./bending_sheet
 import ./drawing
 import ./length { mm }
 import ./order { Order, OrderedSize }
@@ -7,7 +8,7 @@ import ./pattern { Pattern }
 import ./refusal { Refusal }
 
 // The files for one size, which share the name `stem`.
-pub data Output { stem: Text, cutting_svg: Text, summary: Text }
+pub data Output { stem: Text, cutting_svg: Text, bending_sheet: Text, summary: Text }
 
 // The first fault of each size that can't be made.
 pub data RefusedSizes { refusals: List<Refusal> }
@@ -35,6 +36,7 @@ fn output_for(order: Order, size: OrderedSize, unfolded: Pattern) -> Output {
   Output {
     stem,
     cutting_svg: drawing.cutting_svg(stem, unfolded),
+    bending_sheet: bending_sheet.page(stem, size.quantity, unfolded),
     summary: "{stem}: cut {size.quantity}, blank {mm(bounds.x.length())} x {mm(bounds.y.length())} mm",
   }
 }

@@ -11,7 +11,8 @@ import ./refusal { Refusal }
 claim before io.save(_, _) { job.prepare returned _ }
 claim never uses files except [files.read, io.make_folders, io.save]
 
-// Unfolds a sheet metal part, and writes a cutting outline for each size ordered.
+// Unfolds a sheet metal part, and writes a cutting outline and a bending sheet for each size
+// ordered.
 data Options {
   order: cli.File,  // the part's description, and the sizes wanted
   table: cli.File,  // the shop's bend corrections, as CSV
@@ -44,7 +45,10 @@ fn prepare(options: Options) -> List<Output> {
 
 fn write(folder: Path, outputs: [Output]) {
   io.make_folders(folder)
-  for output in outputs { io.save("{folder}/{output.stem}.svg", output.cutting_svg) }
+  for output in outputs {
+    io.save("{folder}/{output.stem}.svg", output.cutting_svg)
+    io.save("{folder}/{output.stem}.html", output.bending_sheet)
+  }
 }
 
 fn run(options: Options) {

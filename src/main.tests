@@ -29,6 +29,8 @@ test "each size gets its files" with scenarios {
     expect read_file("cut/angle-short.svg")
         ?.contains("M0.00,48.25 L50.00,48.25 L50.00,0.00 L0.00,0.00 Z")
       == true
+    expect read_file("cut/angle-short.html")?.contains("<b>Make 4</b>") == true
+    expect read_file("cut/angle-long.html")?.contains("50.00 by 73.75") == true
     expect read_file("cut/angle-long.svg")
         ?.contains("M0.00,73.75 L50.00,73.75 L50.00,0.00 L0.00,0.00 Z")
       == true

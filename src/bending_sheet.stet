@@ -1,0 +1,123 @@
+// The page that goes to the press brake with each size.
+import markup
+import ./bends { Bend }
+import ./drawing
+import ./geometry { Point, Rect }
+import ./length { mm }
+import ./pattern { Pattern }
+
+const style: Html = embed "style.html"
+
+pub fn page(title: Str, quantity: Int, pattern: Pattern) -> Text {
+  sheet = pattern.sheet
+  bounds = pattern.outline.bounds()
+  all_bends = bends.in_order(pattern)
+  html: Html = """
+    <!doctype html>
+    <html lang="en">
+    <meta charset="utf-8">
+    <title>{title}: bending sheet</title>
+    {style}<h1>{title}</h1>
+    <p><b>Make {quantity}</b> from {sheet.material}, {mm(sheet.thickness)} thick. All lengths are in mm.<br>
+    The blank is {mm(bounds.x.length())} by {mm(bounds.y.length())}.<br>
+    Every bend is 90°, with an inside radius of {mm(sheet.radius)} and a correction of {mm(sheet.correction)}.</p>
+    {sketch(pattern, all_bends)}
+    <p>The blank is shown as it's cut. Up (blue, dashed) is toward you, and down (red, dotted) is away.</p>
+    <h2>Bends, outermost first</h2>
+    <table>
+    <tr><th>No.</th><th class="word">Flap</th><th class="word">On</th><th class="word">Way</th><th>Length</th><th>Tip to line</th><th>Line on the blank</th></tr>
+    {bend_rows(pattern, all_bends)}</table>
+    <h2>Dimensions</h2>
+    <p>Flat lengths are measured to the bend lines, and finished ones to the outside of the bends.</p>
+    <table>
+    <tr><th class="word">Face</th><th class="word">Dimension</th><th>Flat</th><th>+ Correction</th><th>= Finished</th></tr>
+    {dimension_rows(pattern)}</table>
+    </html>
+
+    """
+  html.into_text()
+}
+
+fn bend_rows(pattern: Pattern, all_bends: [Bend]) -> List<Html> {
+  bounds = pattern.outline.bounds()
+  var rows = List<Html>()
+  for index, bend in all_bends {
+    flap = pattern.faces[bend.flap].name
+    parent = pattern.faces[bend.hinge.parent].name
+    rows.push("""
+      <tr><td>{index + 1}</td><td class="word">{flap}</td><td class="word">{parent}</td><td class="word">{bend.hinge.direction.name}</td><td>{mm(bend.length)}</td><td>{mm(bend.gauge)}</td><td>{line_position(bend.line, bounds)}</td></tr>
+
+      """)
+  }
+
+  rows
+}
+
+fn line_position(line: Rect, bounds: Rect) -> Text {
+  if line.x.length() == 0 {
+    "{mm(line.x.low - bounds.x.low)} from the left"
+  } else {
+    "{mm(line.y.low - bounds.y.low)} from the bottom"
+  }
+}
+
+fn dimension_rows(pattern: Pattern) -> List<Html> {
+  var rows = List<Html>()
+  for index, face in pattern.faces {
+    for is_y in [false, true] {
+      row = bends.dimension(pattern.faces, index, is_y, pattern.sheet)
+      rows.push("""
+        <tr><td class="word">{face.name}</td><td class="word">{row.name}</td><td>{mm(row.flat)}</td><td>{mm(row.correction)}</td><td>{mm(row.ordered)}</td></tr>
+
+        """)
+    }
+  }
+
+  rows
+}
+
+// The blank with its bends numbered. It's scaled to fit the page, so lines and labels are sized in
+// units that grow with the blank.
+fn sketch(pattern: Pattern, all_bends: [Bend]) -> Html {
+  bounds = pattern.outline.bounds()
+  unit = max(bounds.x.length(), bounds.y.length()).ceil_div(500)
+  margin = 12 * unit
+  width = mm(bounds.x.length() + 2 * margin)
+  height = mm(bounds.y.length() + 2 * margin)
+
+  var lines = List<Html>(), labels = List<Html>()
+  for index, bend in all_bends {
+    corners = bend.line.corners()
+    start = drawing.to_svg(corners[0], bounds)
+    end = drawing.to_svg(corners[2], bounds)
+    (color, dash) = if bend.hinge.direction == :up { ("#0b57d0", 6) } else { ("#c5221f", 1) }
+    lines.push("""
+      <line x1="{mm(start.x)}" y1="{mm(start.y)}" x2="{mm(end.x)}" y2="{mm(end.y)}" stroke="{color}" stroke-dasharray="{mm(dash * unit)} {mm(2 * unit)}"/>
+
+      """)
+
+    // Neighboring bends are often parallel and close, so their labels are staggered.
+    eighths = 3 + index % 3
+    spot = Point {
+      x: start.x + (end.x - start.x) * eighths / 8,
+      y: start.y + (end.y - start.y) * eighths / 8,
+    }
+
+    labels.push(label(index + 1, spot, color, unit))
+  }
+
+  """
+    <svg viewBox="{mm(-margin)} {mm(-margin)} {width} {height}" stroke-width="{mm(unit)}" font-size="{mm(11 * unit)}" text-anchor="middle">
+    <path d="{drawing.outline_path(pattern)}" fill="#e8eaed" stroke="black"/>
+    <g fill="white" stroke="black">
+    {drawing.hole_circles(pattern)}</g>
+    {lines}{labels}</svg>
+    """
+}
+
+fn label(number: Int, spot: Point, color: Str, unit: Int) -> Html {
+  """
+    <circle cx="{mm(spot.x)}" cy="{mm(spot.y)}" r="{mm(9 * unit)}" fill="white" stroke="{color}"/><text x="{mm(spot.x)}" y="{mm(spot.y + 4 * unit)}">{number}</text>
+
+    """
+}

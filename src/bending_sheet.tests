@@ -1,0 +1,49 @@
+import ./bend_table { Sheet }
+import ./part { Part }
+import ./samples { base_with, flap, steel }
+
+fn z_bracket() -> Part {
+  base_with([
+    flap("web", 0, :back, 2000),
+    flap("foot", 1, :back, 1500, direction: :down),
+    flap("ear", 0, :left, 900, to: 3000),
+  ])
+}
+
+// The page's table rows, with a space between cells.
+fn table_rows(html: Str) -> List<Text> {
+  html.lines().filter(line => line.starts_with("<tr><td")).map(line => {
+    line.split('<').filter_map(tag => tag.cut('>').1).filter(text => not text.is_empty()).join(" ")
+  })
+}
+
+test "the sheet gives each bend, and shows how each dimension adds up" {
+  html = page("z-small", 25, pattern.unfold(z_bracket()))
+  expect html.contains("<b>Make 25</b> from steel, 1.00 thick")
+  expect html.contains("The blank is 107.25 by 91.50.")
+  expect html.contains("inside radius of 1.00 and a correction of 1.75")
+  expect table_rows(html) == [
+    "1 foot web down 100.00 14.12 77.38 from the bottom",
+    "2 web base up 100.00 19.12 59.13 from the bottom",
+    "3 ear base up 30.00 8.12 8.12 from the left",
+    "base width 99.13 0.87 100.00",
+    "base depth 59.13 0.87 60.00",
+    "web width 100.00 0.00 100.00",
+    "web height 18.25 1.75 20.00",
+    "foot width 100.00 0.00 100.00",
+    "foot height 14.12 0.88 15.00",
+    "ear width 30.00 0.00 30.00",
+    "ear height 8.12 0.88 9.00",
+  ]
+}
+
+test "the sketch shows which way each bend goes" {
+  html = page("z", 1, pattern.unfold(z_bracket()))
+  expect html.contains(`<line x1="7.25" y1="14.12" x2="107.25" y2="14.12" stroke="#c5221f"`)
+  expect html.contains(`<line x1="8.12" y1="91.50" x2="8.12" y2="61.50" stroke="#0b57d0"`)
+}
+
+test "a material's name can't add markup" {
+  part = Part { ..z_bracket(), sheet: Sheet { ..steel, material: "<i>" } }
+  expect page("z", 1, pattern.unfold(part)).contains("from &lt;i&gt;,")
+}
