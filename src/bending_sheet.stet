@@ -115,9 +115,10 @@ fn sketch(pattern: Pattern, all_bends: [Bend]) -> Html {
     """
 }
 
+// A label is solid, so that it isn't mistaken for a hole.
 fn label(number: Int, spot: Point, color: Str, unit: Int) -> Html {
   """
-    <circle cx="{mm(spot.x)}" cy="{mm(spot.y)}" r="{mm(9 * unit)}" fill="white" stroke="{color}"/><text x="{mm(spot.x)}" y="{mm(spot.y + 4 * unit)}">{number}</text>
+    <circle cx="{mm(spot.x)}" cy="{mm(spot.y)}" r="{mm(8 * unit)}" fill="{color}"/><text x="{mm(spot.x)}" y="{mm(spot.y + 4 * unit)}" fill="white">{number}</text>
 
     """
 }
