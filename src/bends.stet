@@ -66,7 +66,5 @@ pub fn dimension(faces: [Face], index: Size, is_y: Bool, sheet: Sheet) -> Dimens
 fn share_at(faces: [Face], index: Size, edge: Edge, sheet: Sheet) -> Int {
   if edge == :front and faces[index].hinge is not none { return sheet.flap_share() }
 
-  has_flap =
-    faces.any(flap => flap.hinge is some(hinge) and hinge.parent == index and hinge.edge == edge)
-  if has_flap { sheet.parent_share() } else { 0 }
+  if faces.any(flap => flap.is_on(index, edge)) { sheet.parent_share() } else { 0 }
 }

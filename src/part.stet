@@ -38,6 +38,11 @@ pub data Part {
 // A flap's x carries on the coordinate that runs along its parent's edge, and its y is its height.
 pub data Face { name: Text, line: Int, area: Rect, hinge: Hinge? }
 
+// Whether this is a flap on that edge of that face.
+pub fn Face.is_on(self, parent: Size, edge: Edge) -> Bool {
+  @hinge is some(hinge) and hinge.parent == parent and hinge.edge == edge
+}
+
 pub fn Face.dimension_name(self, is_y: Bool) -> Str {
   if not is_y { "width" } else if @hinge is none { "depth" } else { "height" }
 }
@@ -70,8 +75,26 @@ pub fn Part.faces(self) -> List<Face> {
 
   area = Rect { x: Span { low: 0, high: @width }, y: Span { low: 0, high: @depth } }
   var faces: List<Face> = [Face { name: "base", line: @base_line, area, hinge: none }]
-  for flap in @flaps { faces.push(@flap_face(flap, faces[flap.hinge.parent])) }
+  for flap in @flaps {
+    face = @flap_face(flap, faces[flap.hinge.parent])
+    check_edge_is_free(faces, face, flap.hinge)
+    faces.push(face)
+  }
+
   faces
+}
+
+// Two flaps can't share a stretch of edge, even if a tab's relief keeps their metal apart, because
+// the relief beside one would cut into the other's bend.
+fn check_edge_is_free(earlier: [Face], flap: Face, hinge: Hinge) {
+  for other in earlier {
+    if other.is_on(hinge.parent, hinge.edge) and other.area.x.overlaps(flap.area.x) {
+      low = max(other.area.x.low, flap.area.x.low)
+      high = min(other.area.x.high, flap.area.x.high)
+      place = "from {mm(low)} to {mm(high)} along the edge of {earlier[hinge.parent].name}"
+      fail Refusal { line: flap.line, reason: "flap {flap.name} overlaps {other.name} {place}" }
+    }
+  }
 }
 
 fn Part.flap_face(self, flap: Flap, parent: Face) -> Face {

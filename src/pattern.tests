@@ -32,8 +32,18 @@ test "tabs from two walls can't share a corner of the sheet" {
 test "flaps on one edge need a gap between them" {
   first = flap("a", 0, :front, 2000, to: 5000)
   expect verdict(base_with([first, flap("b", 0, :front, 900, from: 5001)])) == "accepted"
-  expect verdict(base_with([first, flap("b", 0, :front, 900, from: each(5000, 4999, 0))]))
+  expect verdict(base_with([first, flap("b", 0, :front, 900, from: 5000)]))
     == "flap b overlaps or touches a in the flat pattern"
+  expect verdict(base_with([first, flap("b", 0, :front, 900, from: 4999)]))
+    == "flap b overlaps a from 49.99 to 50.00 along the edge of base"
+  expect verdict(base_with([first, flap("b", 0, :front, 900, from: 0)]))
+    == "flap b overlaps a from 0.00 to 50.00 along the edge of base"
+}
+
+test "a flap can't start in the relief below its neighbor's tab" {
+  tabbed = [flap("a", 0, :front, 2000, to: 5000), flap("tab", 1, :right, 900, from: 600)]
+  expect verdict(base_with(tabbed + [flap("b", 0, :front, 300, from: 4800, direction: :down)]))
+    == "flap b overlaps a from 48.00 to 50.00 along the edge of base"
 }
 
 test "a tab can't reach into the next flap along" {

@@ -54,10 +54,7 @@ fn has_bend_near(faces: [Face], index: Size, edge: Edge, end: End, sheet: Sheet)
   if edge == :front and face.hinge is not none { return true }
 
   faces.any(flap => {
-    flap.hinge is some(hinge)
-      and hinge.parent == index
-      and hinge.edge == edge
-      and end.gap(flap.area.x, edge.along(face.area)) < corner_reach(sheet)
+    flap.is_on(index, edge) and end.gap(flap.area.x, edge.along(face.area)) < corner_reach(sheet)
   })
 }
 
@@ -112,8 +109,7 @@ fn relief_limit(faces: [Face], flap: Face, hinge: Hinge, end: End, sheet: Sheet)
 fn gap_to_next_flap(faces: [Face], flap: Face, hinge: Hinge, end: End) -> Int? {
   faces
     .filter_map(other => {
-      other_hinge = try other.hinge
-      if other_hinge.parent != hinge.parent or other_hinge.edge != hinge.edge { return none }
+      if not other.is_on(hinge.parent, hinge.edge) { return none }
 
       gap = if end == :low {
         flap.area.x.low - other.area.x.high
