@@ -1,0 +1,185 @@
+// Makes random parts, and checks each blank as a workshop would: by looking at it, bending it and
+// measuring. The numbers are tiny, so that edges often line up exactly.
+import random
+import ./bend_table { Sheet }
+import ./edges { Edge }
+import ./folded
+import ./geometry { Point, Rect, Span }
+import ./part { Flap, Hinge, Part }
+import ./pattern { Pattern }
+import ./samples { rect }
+
+fn random_sheet(edit rng: random.Rng) -> Sheet {
+  thickness = 1 + rng.below(3)
+  radius = rng.below(4)
+  correction = rng.below(2 * (thickness + radius))
+  Sheet { material: "tin", thickness, radius, correction, hole_clearance: 2 * thickness }
+}
+
+fn random_flap(edit rng: random.Rng, part: Part) -> Flap {
+  parent = rng.below(part.flaps.size + 1)
+  edge = Edge.all[if parent == 0 { rng.below(4) } else { 1 + rng.below(3) }]
+  span = edge.along(part.faces()[parent].area)
+  Flap {
+    name: "f{part.flaps.size + 1}",
+    line: 1,
+    hinge: Hinge { parent, edge, direction: if rng.below(2) == 0 { :up } else { :down } },
+    height: 1 + rng.below(50),
+    from: if rng.below(3) == 0 { none } else { span.low + random_gap(edit rng, span) },
+    to: if rng.below(3) == 0 { none } else { span.high - random_gap(edit rng, span) },
+  }
+}
+
+fn random_gap(edit rng: random.Rng, span: Span) -> Int {
+  rng.below(if rng.below(2) == 0 { 16 } else { span.length() })
+}
+
+// Tries many flaps, and keeps each one that's accepted. None of them may cause a panic.
+fn random_pattern(seed: u64) -> Pattern {
+  var rng = random.new(seed)
+  sheet = random_sheet(edit rng)
+  var part = Part {
+    sheet,
+    base_line: 1,
+    width: 1 + rng.below(90),
+    depth: 1 + rng.below(90),
+    flaps: [],
+  }
+
+  for _ in 0..40 {
+    larger = Part { ..part, flaps: part.flaps + [random_flap(edit rng, part)] }
+    _ = pattern.unfold(larger) catch _ { continue }
+    part = larger
+  }
+
+  pattern.unfold(part)
+}
+
+// Whether the square above and to the right of a point is inside the outline.
+fn is_metal(blank: Pattern, x: Int, y: Int) -> Bool {
+  blank.outline.sides().count(side => side.x.low > x and side.y.low <= y < side.y.high) % 2 == 1
+}
+
+fn expect_all(blank: Pattern, area: Rect, metal: Bool) {
+  sides = blank.outline.sides()
+  expect is_metal(blank, area.x.low, area.y.low) == metal
+  expect not sides.any(side => {
+    side.x.low < area.x.high
+      and area.x.low < side.x.high
+      and side.y.low < area.y.high
+      and area.y.low < side.y.high
+  })
+}
+
+fn expect_outline_fits_pieces(blank: Pattern) {
+  corners = blank.outline.corners
+  var twice_area = 0
+  for i, a in corners {
+    b = corners[(i + 1) % corners.size]
+    twice_area += a.x * b.y - b.x * a.y
+  }
+
+  expect twice_area == 2 * blank.pieces.sum(piece => piece.rect.x.length() * piece.rect.y.length())
+  for piece in blank.pieces { expect_all(blank, piece.rect, metal: true) }
+}
+
+// A flap's bend strip, and the step on the sheet that leads across it, away from the parent.
+data Strip { rect: Rect, parent: Size, step: Point }
+
+fn strip_of(blank: Pattern, flap: Size) -> Strip {
+  piece = blank.pieces.first_where(piece => piece.face == flap and piece.joins is not none)
+    else panic("a flap has a strip")
+  parent = piece.joins else panic("it's a strip")
+  steps = [(1, 0), (-1, 0), (0, 1), (0, -1)].filter(((x, y)) => {
+    back =
+      rect(piece.rect.x.low - x, piece.rect.y.low - y, piece.rect.x.high - x, piece.rect.y.high - y)
+    blank.pieces.any(other => other.face == parent and other.rect.overlaps(back))
+  })
+
+  [(x, y)] = steps else panic("a strip is joined to its parent on just one side")
+  Strip { rect: piece.rect, parent, step: Point { x, y } }
+}
+
+// Beside each end of a bend there's only air, for half a thickness into the parent too. Along the
+// bend there's metal on both sides.
+fn expect_relieved(blank: Pattern, strip: Strip) {
+  (x, y) = (strip.rect.x, strip.rect.y)
+  depth = blank.sheet.thickness.ceil_div(2)
+  if strip.step.x == 0 {
+    (low, high) = if strip.step.y > 0 { (y.low - depth, y.high) } else { (y.low, y.high + depth) }
+    expect_all(blank, rect(x.low - 1, low, x.low, high), metal: false)
+    expect_all(blank, rect(x.high, low, x.high + 1, high), metal: false)
+    expect_all(blank, rect(x.low, y.low - 1, x.high, y.high + 1), metal: true)
+  } else {
+    (low, high) = if strip.step.x > 0 { (x.low - depth, x.high) } else { (x.low, x.high + depth) }
+    expect_all(blank, rect(low, y.low - 1, high, y.low), metal: false)
+    expect_all(blank, rect(low, y.high, high, y.high + 1), metal: false)
+    expect_all(blank, rect(x.low - 1, y.low, x.high + 1, y.high), metal: true)
+  }
+}
+
+// Follows a point in the metal of a face as each strip between it and the base is rolled into a
+// quarter circle. This knows the radius and the thickness, but no ordered dimension or correction.
+fn bend_up(blank: Pattern, face: Size, start: [Int; 3]) -> [Int; 3] {
+  var point = start, at = face
+  while blank.faces[at].hinge is some(hinge) {
+    strip = strip_of(blank, at)
+    (axis, sign, span) = if strip.step.x == 0 {
+      (1, strip.step.y, strip.rect.y)
+    } else {
+      (0, strip.step.x, strip.rect.x)
+    }
+
+    (root, far) = if sign > 0 { (span.low, span.high) } else { (span.high, span.low) }
+    past = sign * (point[axis] - far)
+    (radius, thickness) = (blank.sheet.radius, blank.sheet.thickness)
+    (out, z) = match hinge.direction {
+      :up => (radius + thickness - point[2], thickness + radius + past)
+      :down => (radius + point[2], -radius - past)
+    }
+
+    point[axis] = root + sign * out
+    point[2] = z
+    at = strip.parent
+  }
+
+  point
+}
+
+// `folded.fold` builds the part from its ordered dimensions alone. Bending the blank has to give
+// that same part, and not its mirror image.
+fn expect_bends_to_order(blank: Pattern) {
+  ordered = folded.fold(blank.faces, blank.shapes, blank.sheet)
+  for i, piece in blank.pieces {
+    if piece.joins is not none { continue }
+
+    a = bend_up(blank, piece.face, [piece.rect.x.low, piece.rect.y.low, 0])
+    b = bend_up(blank, piece.face, [piece.rect.x.high, piece.rect.y.high, blank.sheet.thickness])
+    for axis in 0..3 {
+      expect ordered[i].spans[axis] == Span.between(a[axis], b[axis])
+    }
+  }
+}
+
+fn inspect(blank: Pattern) {
+  expect_outline_fits_pieces(blank)
+  for flap in 1..blank.faces.size { expect_relieved(blank, strip_of(blank, flap)) }
+  expect_bends_to_order(blank)
+}
+
+test "any accepted blank is whole and relieved, and bends into the part that was ordered" (
+  seed: u64,
+) {
+  inspect(random_pattern(seed))
+}
+
+test "the same holds for 500 fixed parts, with five or more flaps on average" {
+  var flaps = 0
+  for seed in 0..500 {
+    blank = random_pattern(u64(seed))
+    inspect(blank)
+    flaps += blank.faces.size - 1
+  }
+
+  expect flaps >= 500 * 5
+}
