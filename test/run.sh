@@ -1,0 +1,44 @@
+#!/bin/sh
+# Runs the built program, $PROGRAM, on large orders. It starts in an empty folder.
+set -eu
+
+printf 'material,thickness,radius,correction\nsteel,1,1,1.75\n' > bends.csv
+
+# A comb with 500 teeth, each with a lip, and 5,000 holes in its base.
+awk 'BEGIN {
+  print "part comb material=steel thickness=1"
+  print "base width=10000 depth=120"
+  for (i = 0; i < 500; i++) {
+    print "flap tooth" i " on=base edge=front height=H from=" 20 * i + 5 " to=" 20 * i + 15
+    print "flap lip" i " on=tooth" i " edge=tip height=10"
+    for (j = 1; j <= 10; j++) print "hole on=base x=" 20 * i + 10 " y=" 10 * j " diameter=4"
+  }
+  print "size one H=30"
+}' > comb.part
+"$PROGRAM" comb.part --table bends.csv --out comb > out
+[ "$(cat out)" = "comb-one: cut 1, blank 10000.00 x 156.50 mm" ]
+[ "$(grep -c '<path' comb/comb-one.svg)" = 1 ]
+[ "$(grep -c '<circle' comb/comb-one.svg)" = 5000 ]
+[ "$(grep -c '<line' comb/comb-one.html)" = 1000 ]
+
+# One bad hole among them is found, and nothing is written.
+echo "hole on=lip499 x=9990 y=4 diameter=2" >> comb.part
+code=0
+"$PROGRAM" comb.part --table bends.csv --out refused 2> err || code=$?
+[ "$code" = 1 ]
+grep -q 'comb.part:6004: size one: the hole .* is 1.00 from the bend of flap lip499' err
+[ ! -e refused ]
+
+# A channel in 200 sizes, and in the largest that can be ordered.
+awk 'BEGIN {
+  print "part channel material=steel thickness=1"
+  print "base width=W depth=W"
+  print "flap left on=base edge=left height=W"
+  print "flap right on=base edge=right height=W bend=down"
+  print "hole on=right x=W/2 y=W/2 diameter=W/2"
+  for (i = 1; i <= 200; i++) print "size s" i " W=" 20 + i
+  print "size largest W=1000000"
+}' > channel.part
+"$PROGRAM" channel.part --table bends.csv --out channels > out
+[ "$(ls channels | wc -l)" -eq 402 ]
+[ "$(tail -n 1 out)" = "channel-largest: cut 1, blank 2999996.50 x 1000000.00 mm" ]
