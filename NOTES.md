@@ -18,3 +18,24 @@
 7. If any size of an order is refused, nothing is written.
 
 ## Other rules
+- A correction is shared equally by the two faces at its bend, and the flap takes an odd hundredth.
+- An order needs an exact row of the bend table. Materials match in either case of A to Z, and
+  nothing is interpolated. A bad row, a repeated row or an unknown column refuses the whole table.
+- A relief is a square-ended slot in the parent, one thickness wide, that goes half a thickness past
+  the curve. It's widened to the next flap or the corner if it would leave a tooth narrower than a
+  thickness. A bend that runs to the end of its edge needs none there.
+- Where two bends would meet at a corner, both stop at a square notch of that same depth.
+- The part of an edge that has no flap keeps its full dimension, level with the outside of the flap.
+- A face has to be longer than the bends and reliefs at its opposite edges put together.
+- On the sheet, flaps may not even touch. Once folded, they may rest against each other, and a bend
+  counts as filling the square around its curve.
+- Holes are round. One that touches an edge, a relief or another hole is refused. Only the bends of a
+  hole's own face count as near it.
+- Only the first fault of each size is reported.
+- A size that gives a dimension which the part doesn't use is refused, as is any unknown setting.
+- Names of parts, flaps and sizes have only A to Z, digits and `_ - .`. Sizes can't differ only in case.
+- No length in an input, and no formula's value, may be over 1,000,000 mm.
+- The cutting file has only what's to be cut, with the holes first. Its bend lines are on the bending
+  sheet, which lists the outermost flaps first.
+- Files of the same name in the output folder are replaced, and others are left alone. A refused
+  order leaves an earlier run's files as they were.

@@ -1,3 +1,85 @@
 # flatpattern
 
-Unfolds sheet metal trays and brackets into laser cutting outlines and bending sheets.
+Unfolds sheet metal trays and brackets from their finished dimensions, allowing for the metal in the
+bends and adding reliefs. For each size ordered, it writes a cutting outline for the laser
+(`PART-SIZE.svg`) and a bending sheet to print for the press brake (`PART-SIZE.html`).
+
+Build it with `stet build`, and then:
+
+    $ tmp/main examples/bracket.part --table examples/bends.csv --out tmp/cut
+    bracket-short: cut 10, blank 60.00 x 82.80 mm
+    bracket-tall: cut 4, blank 60.00 x 130.30 mm
+
+If any size can't be made, it names the place, writes nothing and exits with 1. It exits with 2 for
+a wrong option or a file that it can't read, and with 3 if it can't write.
+
+    $ sed 's/H=35/H=20/' examples/bracket.part > tmp/low.part
+    $ tmp/main tmp/low.part --table examples/bends.csv --out tmp/cut
+    flatpattern: tmp/low.part:6: size short: the hole at x=30.00 y=10.00 on wall is 2.75 from the bend of flap wall, and has to stay 4.00 clear
+    flatpattern: the order is refused, and nothing was written
+
+## An order
+
+This is examples/bracket.part, and examples/tray.part has a tray with tabs and flanges.
+
+    part bracket material=steel thickness=2 radius=2
+    base width=W depth=40
+    flap wall on=base edge=back height=H
+    flap lip  on=wall edge=tip  height=15 from=10 to=W-10
+    hole on=base x=W/2 y=15  diameter=8
+    hole on=wall x=W/2 y=H/2 diameter=6.5
+    size short W=60 H=35   quantity=10
+    size tall  W=60 H=82.5 quantity=4
+
+Lengths are millimeters with up to two decimals, and are measured to the **outside** of each bend.
+`#` starts a comment, and a material with a space in it goes in quotes.
+
+| Line | Settings |
+|-|-|
+| `part NAME`, first | `material` and `thickness`, and `radius` if the bend table has several for them |
+| `base`, second | `width` (x, left to right) and `depth` (y, front to back) |
+| `flap NAME` | `on` the base or an earlier flap, `edge` and `height`. Optionally `bend`, and `from` and `to` along the edge |
+| `hole` | `on`, the `x` and `y` of its center, and `diameter` |
+| `size NAME` | A value for each name that the part uses, and optionally `quantity` |
+
+- The base's edges are `front`, `back`, `left` and `right`. A flap's are `tip`, and its sides `start`
+  (low x) and `end` (high x).
+- A flap's x carries on the coordinate that runs along its parent's edge. So on a front wall it's the
+  base's x, and on a left wall it's the base's y. A flap's y is the height above its parent's outside.
+- `bend` is `up` (the default) or `down`, as you look at the flat blank in the drawing. So on a wall
+  that goes up, `up` makes an inward lip and `down` an outward flange.
+- Without `from` and `to`, a flap runs the length of its edge. It stops one thickness short of a
+  corner that it shares with another flap, and on the side of a flap it starts above the bend.
+- The lengths of a base, flap or hole can be formulas, with no spaces or parentheses, such as
+  `3*W/4-10` or `H-thickness`. One that would need rounding is refused.
+
+## The bend table
+
+A CSV file like examples/bends.csv, whose figures are only samples.
+
+| Column | Meaning |
+|-|-|
+| `material`, `thickness`, `radius` | Which sheet the row is for. The radius is on the inside of the bend |
+| `correction` | The deduction for one 90° bend: legs of 40 and 30 with a correction of 1.80 are cut 68.20 long |
+| `hole_clearance` | Optional. The least distance from a hole's rim to the curve of a bend. If it's blank, twice the thickness |
+
+## What's proved, and what's tested
+
+Proved, for every part:
+- Each face has its ordered dimensions. Across every bend of the layout, the flat length plus the
+  correction is exactly the two ordered dimensions added together. Each row of dimensions on the
+  bending sheet adds up too.
+- In an accepted part, no two pieces of the blank use the same metal, and no two fill the same space
+  once it's folded. Working out where those pieces are is only tested.
+- An accepted hole is at least the clearance from every bend of its face, and a hole is only called
+  too near if it is. Placing the holes and bends on the blank is only tested.
+- No file is saved until every size has been accepted.
+
+Checked on every run: the outline is one closed path that never crosses or touches itself. The check
+is proved to let no other path through, and the program would stop before writing one.
+
+Only tested: reading orders and tables, the reliefs, that the outline follows the layout, that holes
+clear the edges and each other, that nothing is mirrored, and the text of both files. One test makes
+random parts, bends their blanks and compares the result with what was ordered.
+
+It doesn't allow for the laser's kerf, or check that the press brake's tools can reach each bend.
