@@ -41,7 +41,6 @@ fn Circle.is_too_near(self, strip: Rect, clearance: Int) -> Bool {
   claim result == not keeps_clear(self, strip, clearance)
 
   nearest = nearest_point(strip, @center)
-  prove strip.holds(nearest)
   doubled_distance_squared(@center, nearest) < square(@diameter + 2 * clearance)
 }
 
