@@ -15,6 +15,7 @@ pub data RefusedSizes { refusals: List<Refusal> }
 
 pub fn prepare(order: Order, sheet: Sheet) -> List<Output> {
   claim if succeeds { result.size == order.sizes.size }
+  claim if succeeds { pattern.unfold never failed and Order.part never failed }
 
   var outputs = List<Output>(), refusals = List<Refusal>()
   for size in order.sizes {
