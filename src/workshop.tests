@@ -1,59 +1,12 @@
-// Makes random parts, and checks each blank as a workshop would: by looking at it, bending it and
-// measuring. The numbers are tiny, so that edges often line up exactly.
-import random
-import ./bend_table { Sheet }
-import ./edges { Edge }
+// Checks the blanks of random parts as a workshop would: by looking at each, bending it and
+// measuring.
 import ./folded
 import ./geometry { Point, Rect, Span }
-import ./part { Flap, Hinge, Part }
+import ./part { Hole, Part }
 import ./pattern { Pattern }
+import ./random_parts
+import ./relief { Shape }
 import ./samples { rect }
-
-fn random_sheet(edit rng: random.Rng) -> Sheet {
-  thickness = 1 + rng.below(3)
-  radius = rng.below(4)
-  correction = rng.below(2 * (thickness + radius))
-  Sheet { material: "tin", thickness, radius, correction, hole_clearance: 2 * thickness }
-}
-
-fn random_flap(edit rng: random.Rng, part: Part) -> Flap {
-  parent = rng.below(part.flaps.size + 1)
-  edge = Edge.all[if parent == 0 { rng.below(4) } else { 1 + rng.below(3) }]
-  span = edge.along(part.faces()[parent].area)
-  Flap {
-    name: "f{part.flaps.size + 1}",
-    line: 1,
-    hinge: Hinge { parent, edge, direction: if rng.below(2) == 0 { :up } else { :down } },
-    height: 1 + rng.below(50),
-    from: if rng.below(3) == 0 { none } else { span.low + random_gap(edit rng, span) },
-    to: if rng.below(3) == 0 { none } else { span.high - random_gap(edit rng, span) },
-  }
-}
-
-fn random_gap(edit rng: random.Rng, span: Span) -> Int {
-  rng.below(if rng.below(2) == 0 { 16 } else { span.length() })
-}
-
-// Tries many flaps, and keeps each one that's accepted. None of them may cause a panic.
-fn random_pattern(seed: u64) -> Pattern {
-  var rng = random.new(seed)
-  sheet = random_sheet(edit rng)
-  var part = Part {
-    sheet,
-    base_line: 1,
-    width: 1 + rng.below(90),
-    depth: 1 + rng.below(90),
-    flaps: [],
-  }
-
-  for _ in 0..40 {
-    larger = Part { ..part, flaps: part.flaps + [random_flap(edit rng, part)] }
-    _ = pattern.unfold(larger) catch _ { continue }
-    part = larger
-  }
-
-  pattern.unfold(part)
-}
 
 // Whether the square above and to the right of a point is inside the outline.
 fn is_metal(blank: Pattern, x: Int, y: Int) -> Bool {
@@ -161,25 +114,43 @@ fn expect_bends_to_order(blank: Pattern) {
   }
 }
 
-fn inspect(blank: Pattern) {
+// Once the blank is bent, a hole has to pass through the finished face at the ordered spot.
+fn expect_hole_as_ordered(blank: Pattern, index: Size, hole: Hole) {
+  var spots = List.filled(blank.faces.size, Shape { plate: [], bend: none })
+  spots[hole.face].plate.push(Rect.between(hole.center, hole.center))
+  [ordered] = folded.fold(blank.faces, spots, blank.sheet) else panic("one spot makes one block")
+
+  circle = blank.circles[index]
+  a = bend_up(blank, hole.face, [circle.center.x, circle.center.y, 0])
+  b = bend_up(blank, hole.face, [circle.center.x, circle.center.y, blank.sheet.thickness])
+  for axis in 0..3 { expect ordered.spans[axis] == Span.between(a[axis], b[axis]) }
+  expect circle.diameter == hole.diameter
+}
+
+fn inspect(part: Part) {
+  blank = pattern.unfold(part)
   expect_outline_fits_pieces(blank)
   for flap in 1..blank.faces.size { expect_relieved(blank, strip_of(blank, flap)) }
   expect_bends_to_order(blank)
+  for index, hole in part.holes { expect_hole_as_ordered(blank, index, hole) }
 }
 
 test "any accepted blank is whole and relieved, and bends into the part that was ordered" (
   seed: u64,
 ) {
-  inspect(random_pattern(seed))
+  inspect(random_parts.accepted(seed))
 }
 
-test "the same holds for 500 fixed parts, with five or more flaps on average" {
-  var flaps = 0
+test "the same holds for 500 fixed parts, with five or more flaps on average, and holes in them" {
+  set_time_limit(120s)
+  var flaps = 0, holes_in_flaps = 0
   for seed in 0..500 {
-    blank = random_pattern(u64(seed))
-    inspect(blank)
-    flaps += blank.faces.size - 1
+    part = random_parts.accepted(u64(seed))
+    inspect(part)
+    flaps += part.flaps.size
+    holes_in_flaps += part.holes.count(hole => hole.face > 0)
   }
 
   expect flaps >= 500 * 5
+  expect holes_in_flaps >= 500 * 2
 }
