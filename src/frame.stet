@@ -20,12 +20,17 @@ pub fn Ruler.restart(self, mark: Int, toward: End) -> Ruler {
 pub data Frame { x: Ruler = Ruler {}, y: Ruler = Ruler {}, is_turned: Bool = false }
 
 // Where a point of the face lies on the sheet, in arithmetic that can't overflow.
-pub spec fn Frame.sheet_x(self, point: Point) -> Int {
-  if @is_turned { @y.exactly_at(point.y) } else { @x.exactly_at(point.x) }
+pub spec fn Frame.sheet_x(self, x: Int, y: Int) -> Int {
+  if @is_turned { @y.exactly_at(y) } else { @x.exactly_at(x) }
 }
 
-pub spec fn Frame.sheet_y(self, point: Point) -> Int {
-  if @is_turned { @x.exactly_at(point.x) } else { @y.exactly_at(point.y) }
+pub spec fn Frame.sheet_y(self, x: Int, y: Int) -> Int {
+  if @is_turned { @x.exactly_at(x) } else { @y.exactly_at(y) }
+}
+
+// Whether this point of the face lies at that spot on the sheet.
+pub spec fn Frame.puts(self, point: Point, spot: Point) -> Bool {
+  spot.x == @sheet_x(point.x, point.y) and spot.y == @sheet_y(point.x, point.y)
 }
 
 spec fn Ruler.exactly_at(self, mark: Int) -> Int {
@@ -33,7 +38,7 @@ spec fn Ruler.exactly_at(self, mark: Int) -> Int {
 }
 
 pub fn Frame.point(self, point: Point) -> Point {
-  claim result.x == @sheet_x(point) and result.y == @sheet_y(point)
+  claim @puts(point, result)
 
   x = @x.at(point.x)
   y = @y.at(point.y)

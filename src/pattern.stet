@@ -24,14 +24,27 @@ pub type Pattern {
   pub readonly circles: List<Circle>,
 }
   claim layout.every_bend_adds_up(@faces, @frames, @sheet.correction)
+  claim layout.every_face_is_in_place(@faces, @frames, @sheet.correction)
   claim overlap.use_no_metal_twice(@pieces)
   claim every circle in @circles {
     holes.clears_its_bends(circle, @pieces, @sheet.hole_clearance)
   }
 
+// Whether the circle is this hole: in its face, at its center and of its size.
+spec fn is_cut_as_ordered(hole: Hole, circle: Circle, frames: [Frame]) -> Bool {
+  circle.face == hole.face
+    and circle.diameter == hole.diameter
+    and hole.face < frames.size
+    and frames[hole.face].puts(hole.center, circle.center)
+}
+
 pub fn unfold(part: Part) -> Pattern {
   claim if succeeds { result.sheet == part.sheet and part.has_faces(result.faces) }
-  claim if succeeds { result.circles.size == part.holes.size }
+  claim if succeeds {
+    result.circles.size == part.holes.size
+      and every i, hole in part.holes { is_cut_as_ordered(hole, result.circles[i], result.frames) }
+  }
+
   claim if succeeds {
     folded.fill_no_space_twice(folded.fold(result.faces, result.shapes, result.sheet))
   }
@@ -62,6 +75,7 @@ pub fn unfold(part: Part) -> Pattern {
 
 // Puts the next of a part's holes on the sheet. `sides` are those of the outline.
 fn Pattern.place_hole(self, hole: Hole, all_holes: [Hole], sides: [Rect]) -> Circle {
+  claim if succeeds { is_cut_as_ordered(hole, result, @frames) }
   claim if succeeds {
     holes.clears_its_bends(result, @pieces, @sheet.hole_clearance)
   }
