@@ -1,6 +1,7 @@
 // Checks where holes are on the flat sheet. Distances are doubled wherever they're compared with a
 // diameter, so that an odd one needs no rounding.
 import ./geometry { Point, Rect }
+import ./outline { Outline }
 import ./overlap { Piece }
 
 // A hole in the sheet's coordinates, and the face that it's in.
@@ -19,12 +20,32 @@ spec fn keeps_clear(hole: Circle, strip: Rect, clearance: Int) -> Bool {
 }
 
 // A face's bends are its own, and those of the flaps on it.
+spec fn is_bend_of(piece: Piece, face: Size) -> Bool {
+  piece.joins == face or (piece.joins is not none and piece.face == face)
+}
+
 pub spec fn clears_its_bends(hole: Circle, pieces: [Piece], clearance: Int) -> Bool {
   every piece in pieces {
-    if piece.joins == hole.face or (piece.joins is not none and piece.face == hole.face) {
-      keeps_clear(hole, piece.rect, clearance)
-    }
+    if is_bend_of(piece, hole.face) { keeps_clear(hole, piece.rect, clearance) }
   }
+}
+
+// Whether the point is in the hole or on its rim.
+spec fn Circle.reaches(self, point: Point) -> Bool {
+  4 * squared_distance(@center, point) <= @diameter * @diameter
+}
+
+// The center is in the metal of the hole's own face, and the hole doesn't reach the outline.
+pub spec fn has_metal_around(hole: Circle, pieces: [Piece], outline: Outline) -> Bool {
+  (any piece in pieces { piece.face == hole.face and piece.rect.holds(hole.center) })
+    and every point: Point {
+      if outline.passes_through(point) { not hole.reaches(point) }
+    }
+}
+
+// The centers are farther apart than the two radii put together.
+pub spec fn are_apart(a: Circle, b: Circle) -> Bool {
+  4 * squared_distance(a.center, b.center) > (a.diameter + b.diameter) * (a.diameter + b.diameter)
 }
 
 fn square(n: Int) -> i128 { i128(n) * n }
@@ -47,6 +68,9 @@ fn Circle.is_too_near(self, strip: Rect, clearance: Int) -> Bool {
 // Returns the first of its face's bends that the hole is too near.
 pub fn Circle.find_near_bend(self, pieces: [Piece], clearance: Int) -> Piece? {
   claim (result is none) == clears_its_bends(self, pieces, clearance)
+  claim if result is some(strip) {
+    pieces.has(strip) and is_bend_of(strip, @face) and not keeps_clear(self, strip.rect, clearance)
+  }
 
   for piece in pieces {
     parent = piece.joins else continue
@@ -66,13 +90,23 @@ pub fn Circle.gap_to(self, rect: Rect) -> Int {
 
 // Whether the hole has metal all the way around it. `sides` are those of the outline.
 pub fn Circle.is_enclosed(self, pieces: [Piece], sides: [Rect]) -> Bool {
+  claim every outline: Outline {
+    if outline.has_sides(sides) { result == has_metal_around(self, pieces, outline) }
+  }
+
   spot = Rect.between(@center, @center)
   pieces.any(piece => piece.face == @face and piece.rect.touches(spot))
-    and sides.all(
-      side => doubled_distance_squared(@center, nearest_point(side, @center)) > square(@diameter)
-    )
+    and not sides.any(side => @meets(side))
+}
+
+fn Circle.meets(self, side: Rect) -> Bool {
+  claim result == any point: Point { side.holds(point) and @reaches(point) }
+
+  doubled_distance_squared(@center, nearest_point(side, @center)) <= square(@diameter)
 }
 
 pub fn Circle.touches(self, other: Circle) -> Bool {
+  claim result == not are_apart(self, other)
+
   doubled_distance_squared(@center, other.center) <= square(@diameter + other.diameter)
 }

@@ -108,8 +108,21 @@ fn pair_off(points: [Point]) -> Map<Point, Point> {
   partners
 }
 
+pub spec fn Outline.passes_through(self, point: Point) -> Bool {
+  any i in 0..@corners.size { is_on_side(@corners, i, point) }
+}
+
+// Whether these cover the whole path, and nothing else.
+pub spec fn Outline.has_sides(self, sides: [Rect]) -> Bool {
+  every point: Point {
+    @passes_through(point) == any side in sides { side.holds(point) }
+  }
+}
+
 // Each side, as a rectangle with no thickness.
 pub fn Outline.sides(self) -> List<Rect> {
+  claim @has_sides(result)
+
   List.filled_by(@corners.size, i => Rect.between(@corners[i], @corners[(i + 1) % @corners.size]))
 }
 

@@ -28,6 +28,10 @@ pub type Pattern {
   claim overlap.use_no_metal_twice(@pieces)
   claim every circle in @circles {
     holes.clears_its_bends(circle, @pieces, @sheet.hole_clearance)
+      and holes.has_metal_around(circle, @pieces, @outline)
+  }
+  claim every j in 0..@circles.size {
+    every i in 0..j { holes.are_apart(@circles[i], @circles[j]) }
   }
 
 // Whether the circle is this hole: in its face, at its center and of its size.
@@ -73,11 +77,24 @@ pub fn unfold(part: Part) -> Pattern {
   pattern
 }
 
+spec fn Pattern.has_room_for(self, circle: Circle) -> Bool {
+  holes.clears_its_bends(circle, @pieces, @sheet.hole_clearance)
+    and holes.has_metal_around(circle, @pieces, @outline)
+    and every other in @circles { holes.are_apart(other, circle) }
+}
+
 // Puts the next of a part's holes on the sheet. `sides` are those of the outline.
 fn Pattern.place_hole(self, hole: Hole, all_holes: [Hole], sides: [Rect]) -> Circle {
-  claim if succeeds { is_cut_as_ordered(hole, result, @frames) }
+  proved require @outline.has_sides(sides)
   claim if succeeds {
-    holes.clears_its_bends(result, @pieces, @sheet.hole_clearance)
+    is_cut_as_ordered(hole, result, @frames) and @has_room_for(result)
+  }
+
+  // A hole that's on its face, and that there's room for, is never refused.
+  claim every circle: Circle {
+    if is_cut_as_ordered(hole, circle, @frames) and @faces[hole.face].area.holds(hole.center) {
+      succeeds == @has_room_for(circle)
+    }
   }
 
   face = @faces[hole.face]
