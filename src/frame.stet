@@ -33,6 +33,17 @@ pub spec fn Frame.puts(self, point: Point, spot: Point) -> Bool {
   spot.x == @sheet_x(point.x, point.y) and spot.y == @sheet_y(point.x, point.y)
 }
 
+// Whether the rectangle of the face that has this x, and lies between these two values of y, is
+// `placed` on the sheet.
+pub spec fn Frame.puts_rect(self, x: Span, y1: Int, y2: Int, placed: Rect) -> Bool {
+  (left, right) = (@sheet_x(x.low, y1), @sheet_x(x.high, y2))
+  (bottom, top) = (@sheet_y(x.low, y1), @sheet_y(x.high, y2))
+  placed.x.low == min(left, right)
+    and placed.x.high == max(left, right)
+    and placed.y.low == min(bottom, top)
+    and placed.y.high == max(bottom, top)
+}
+
 spec fn Ruler.exactly_at(self, mark: Int) -> Int {
   @zero + if @is_reversed { -mark } else { mark }
 }
@@ -46,6 +57,8 @@ pub fn Frame.point(self, point: Point) -> Point {
 }
 
 pub fn Frame.rect(self, rect: Rect) -> Rect {
+  claim @puts_rect(rect.x, rect.y.low, rect.y.high, result)
+
   corners = rect.corners()
   Rect.between(@point(corners[0]), @point(corners[2]))
 }

@@ -29,6 +29,15 @@ pub spec fn Rect.holds(self, point: Point) -> Bool {
   @x.low <= point.x <= @x.high and @y.low <= point.y <= @y.high
 }
 
+// Whether the rectangle has the square hundredth that's above and to the right of (x, y).
+pub spec fn Rect.covers(self, x: Int, y: Int) -> Bool {
+  @x.low <= x < @x.high and @y.low <= y < @y.high
+}
+
+pub spec fn any_covers(rects: [Rect], x: Int, y: Int) -> Bool {
+  any rect in rects { rect.covers(x, y) }
+}
+
 pub fn Rect.touches(self, other: Rect) -> Bool {
   claim result == any point: Point { @holds(point) and other.holds(point) }
 
@@ -52,6 +61,10 @@ pub fn Rect.corners(self) -> [Point; 4] {
 
 // The rest of this rectangle once `cut` is taken out, as up to four pieces.
 pub fn Rect.without(self, cut: Rect) -> List<Rect> {
+  claim every x: Int, y: Int {
+    any_covers(result, x, y) == (@covers(x, y) and not cut.covers(x, y))
+  }
+
   if not @overlaps(cut) { return [self] }
 
   rows = Span { low: max(@y.low, cut.y.low), high: min(@y.high, cut.y.high) }

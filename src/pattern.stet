@@ -2,13 +2,14 @@
 import ./bend_table { Sheet }
 import ./folded
 import ./frame { Frame }
-import ./geometry { Rect, Span }
+import ./geometry { Rect }
 import ./holes { Circle }
 import ./layout
 import ./length { mm }
 import ./outline { Outline }
 import ./overlap { Clash, Piece }
 import ./part { Face, Hole, Part }
+import ./placement
 import ./refusal { Refusal }
 import ./relief { Shape }
 
@@ -25,6 +26,8 @@ pub type Pattern {
 }
   claim layout.every_bend_adds_up(@faces, @frames, @sheet.correction)
   claim layout.every_face_is_in_place(@faces, @frames, @sheet.correction)
+  claim relief.fit_faces(@shapes, @faces, @sheet)
+  claim placement.are_placed(@pieces, @faces, @shapes, @frames, @sheet)
   claim overlap.use_no_metal_twice(@pieces)
   claim every circle in @circles {
     holes.clears_its_bends(circle, @pieces, @sheet.hole_clearance)
@@ -57,7 +60,7 @@ pub fn unfold(part: Part) -> Pattern {
   faces = part.faces()
   shapes = relief.shapes(faces, sheet)
   frames = layout.lay_out(faces, sheet.correction)
-  pieces = place_pieces(faces, shapes, frames, sheet)
+  pieces = placement.place_pieces(faces, shapes, frames, sheet)
   if overlap.find_clash(pieces) is some(clash) {
     fail clash_refusal(faces, clash, "overlaps or touches", "in the flat pattern")
   }
@@ -139,27 +142,6 @@ fn Pattern.place_hole(self, hole: Hole, all_holes: [Hole], sides: [Rect]) -> Cir
 fn hole_refusal(hole: Hole, face: Face, fault: Str) -> Refusal {
   place = "x={mm(hole.center.x)} y={mm(hole.center.y)} on {face.name}"
   Refusal { line: hole.line, reason: "the hole at {place} {fault}" }
-}
-
-fn place_pieces(faces: [Face], shapes: [Shape], frames: [Frame], sheet: Sheet) -> List<Piece> {
-  var pieces = List<Piece>()
-  for face, shape in shapes {
-    frame = frames[face]
-    for rect in shape.plate {
-      pieces.push(Piece { rect: frame.rect(rect), face, joins: none })
-    }
-
-    if shape.bend is some(bend) {
-      strip = Rect {
-        x: bend,
-        y: Span.between(sheet.setback() - sheet.allowance(), sheet.setback()),
-      }
-
-      pieces.push(Piece { rect: frame.rect(strip), face, joins: faces[face].hinge?.parent })
-    }
-  }
-
-  pieces
 }
 
 fn clash_refusal(faces: [Face], clash: Clash, verb: Str, place: Str) -> Refusal {
