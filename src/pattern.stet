@@ -27,6 +27,7 @@ pub type Pattern {
   claim layout.every_bend_adds_up(@faces, @frames, @sheet.correction)
   claim layout.every_face_is_in_place(@faces, @frames, @sheet.correction)
   claim relief.fit_faces(@shapes, @faces, @sheet)
+  claim relief.are_relieved(@shapes, @faces, @sheet)
   claim placement.are_placed(@pieces, @faces, @shapes, @frames, @sheet)
   claim overlap.use_no_metal_twice(@pieces)
   claim every circle in @circles {

@@ -1,5 +1,7 @@
 // Decides where each face is cut back for its bends, and for the reliefs that stop them tearing.
 // All of this is in the faces' own coordinates.
+part relief_rules
+
 import ./bend_table { Sheet }
 import ./edges { Edge, End }
 import ./geometry { Rect, Span }
@@ -19,67 +21,16 @@ fn relief_width(sheet: Sheet) -> Int { sheet.thickness }
 
 fn narrowest_tooth(sheet: Sheet) -> Int { sheet.thickness }
 
-// From the edge of a face to half a thickness past the curve of a bend there.
-spec fn past_curve(sheet: Sheet) -> Int {
-  sheet.radius + sheet.thickness + (sheet.thickness + 1) / 2
-}
-
-// Whether a square hundredth of the area is within `depth` of the edge.
-spec fn is_near(area: Rect, edge: Edge, depth: Int, x: Int, y: Int) -> Bool {
-  match edge {
-    :front => y < area.y.low + depth
-    :back => y >= area.y.high - depth
-    :left => x < area.x.low + depth
-    :right => x >= area.x.high - depth
-  }
-}
-
-// Whether there's a bend at this edge of a face: its own, or that of a flap on it.
-spec fn is_bent(faces: [Face], index: Int, edge: Edge) -> Bool {
-  any flap, face in faces {
-    face.hinge is some(hinge)
-      and ((flap == index and edge == :front) or (hinge.parent == index and hinge.edge == edge))
-  }
-}
-
-// A face's plate stays inside its ordered dimensions. It's cut back only at an edge that has a
-// bend, and by no more than the depth of a relief.
-spec fn is_whole(faces: [Face], index: Int, plate: [Rect], sheet: Sheet) -> Bool {
-  0 <= index < faces.size and every x: Int, y: Int {
-    area = faces[index].area
-    if geometry.any_covers(plate, x, y) {
-      area.covers(x, y)
-    } else {
-      not area.covers(x, y) or any edge: Edge {
-        is_bent(faces, index, edge) and is_near(area, edge, past_curve(sheet), x, y)
-      }
-    }
-  }
-}
-
-// Each flap is joined on along some of its width, and the base isn't joined to anything.
-spec fn is_joined(face: Face, bend: Span?) -> Bool {
-  if bend is some(span) {
-    face.hinge is not none and face.area.x.low <= span.low < span.high <= face.area.x.high
-  } else {
-    face.hinge is none
-  }
-}
-
-pub spec fn fit_faces(shapes: [Shape], faces: [Face], sheet: Sheet) -> Bool {
-  shapes.size == faces.size and every index, shape in shapes {
-    is_whole(faces, index, shape.plate, sheet) and is_joined(faces[index], shape.bend)
-  }
-}
-
 // Returns a shape for each face.
 pub fn shapes(faces: [Face], sheet: Sheet) -> List<Shape> {
   claim if succeeds { fit_faces(result, faces, sheet) }
+  claim if succeeds { are_relieved(result, faces, sheet) }
 
   var notches = List.filled(faces.size, List<Notch>()), bends = List<Span?>()
   for index, face in faces {
     invariant notches.size == faces.size and bends.size == index
     invariant every i in 0..index { is_joined(faces[i], bends[i]) }
+    invariant every i in 0..index { is_notched(faces, i, bends[i], notches, sheet) }
     invariant every i in 0..faces.size {
       every notch in notches[i] {
         is_bent(faces, i, notch.edge) and 0 <= notch.depth <= past_curve(sheet)
@@ -94,25 +45,18 @@ pub fn shapes(faces: [Face], sheet: Sheet) -> List<Shape> {
     bend = bend_span(faces, index, hinge, sheet)
     bends.push(bend)
     notches[index].push(Notch { edge: :front, stretch: face.area.x, depth: sheet.setback() })
-    notches[hinge.parent].push(Notch { edge: hinge.edge, stretch: bend, depth: sheet.setback() })
-    for end in End.all {
-      invariant notches.size == faces.size
-      invariant every i in 0..faces.size {
-        every notch in notches[i] {
-          is_bent(faces, i, notch.edge) and 0 <= notch.depth <= past_curve(sheet)
-        }
-      }
-
-      stretch = Span.between(end.position(bend), relief_limit(faces, face, hinge, end, sheet))
-      if stretch.length() > 0 {
-        notches[hinge.parent].push(Notch { edge: hinge.edge, stretch, depth: sheet.relief_depth() })
-      }
-    }
+    notches[hinge.parent].append(parent_notches(faces, face, hinge, bend, sheet))
   }
 
   var shapes = List<Shape>()
   for index, face in faces {
     invariant shapes.size == index
+    invariant every i in 0..index {
+      every x: Int, y: Int {
+        geometry.any_covers(shapes[i].plate, x, y) == is_left(faces[i].area, notches[i], x, y)
+      }
+    }
+
     invariant every i in 0..index {
       is_whole(faces, i, shapes[i].plate, sheet) and shapes[i].bend == bends[i]
     }
@@ -121,6 +65,37 @@ pub fn shapes(faces: [Face], sheet: Sheet) -> List<Shape> {
   }
 
   shapes
+}
+
+// What a flap takes from its parent: the metal for its bend, and a relief at each end of that.
+fn parent_notches(
+  faces: [Face],
+  flap: Face,
+  hinge: Hinge,
+  bend: Span,
+  sheet: Sheet,
+) -> List<Notch> {
+  claim every notch in result {
+    notch.edge == hinge.edge and 0 <= notch.depth <= past_curve(sheet)
+  }
+
+  claim if flap.area.x.low <= bend.low and bend.high <= flap.area.x.high {
+    every x: Int, y: Int {
+      if is_in_the_way(faces, hinge, bend, sheet, x, y) {
+        not is_left(faces[hinge.parent].area, result, x, y)
+      }
+    }
+  }
+
+  var notches: List<Notch> = [Notch { edge: hinge.edge, stretch: bend, depth: sheet.setback() }]
+  for end in End.all {
+    stretch = Span.between(end.position(bend), relief_limit(faces, flap, hinge, end, sheet))
+    if stretch.length() > 0 {
+      notches.push(Notch { edge: hinge.edge, stretch, depth: sheet.relief_depth() })
+    }
+  }
+
+  notches
 }
 
 // Whether an edge of a face has a bend so near this end that its relief would reach the corner.
@@ -199,15 +174,6 @@ fn gap_to_next_flap(faces: [Face], flap: Face, hinge: Hinge, end: End) -> Int? {
       if gap >= 0 { gap } else { none }
     })
     .min()
-}
-
-spec fn Notch.takes(self, area: Rect, x: Int, y: Int) -> Bool {
-  along = if @edge.runs_along_x { x } else { y }
-  @stretch.low <= along < @stretch.high and is_near(area, @edge, @depth, x, y)
-}
-
-spec fn is_left(area: Rect, notches: [Notch], x: Int, y: Int) -> Bool {
-  area.covers(x, y) and every notch in notches { not notch.takes(area, x, y) }
 }
 
 fn cut_plate(face: Face, notches: [Notch]) -> List<Rect> {
