@@ -10,10 +10,52 @@ import ./pattern { Pattern }
 // from the flap's tip.
 pub data Bend { flap: Size, hinge: Hinge, line: Rect, length: Int, gauge: Int }
 
+// How many bends there are between a face and the base.
+spec fn level(faces: [Face], index: Size) -> Int {
+  decreases index
+
+  if index < faces.size and faces[index].hinge is some(hinge) and hinge.parent < index {
+    level(faces, hinge.parent) + 1
+  } else {
+    0
+  }
+}
+
+// Every flap has one bend in the list, and nothing else has any.
+spec fn lists_each_flap_once(bends: [Bend], faces: [Face]) -> Bool {
+  (every bend in bends {
+    bend.flap < faces.size and faces[bend.flap].hinge == bend.hinge
+  })
+    and (every flap, face in faces {
+      face.hinge is none or any bend in bends { bend.flap == flap }
+    })
+    and every j in 0..bends.size {
+      every i in 0..j { bends[i].flap != bends[j].flap }
+    }
+}
+
 // Returns the bends from the outermost flaps inward, since a wall that's up hides the lip on it.
 pub fn in_order(pattern: Pattern) -> List<Bend> {
+  claim lists_each_flap_once(result, pattern.faces)
+  claim every j in 0..result.size {
+    every i in 0..j {
+      level(pattern.faces, result[i].flap) >= level(pattern.faces, result[j].flap)
+    }
+  }
+
+  // No flap is left to bend once the face that it's on has been bent.
+  claim every j in 0..result.size {
+    every i in 0..j { result[i].flap != result[j].hinge.parent }
+  }
+
   var bends = List<Bend>(), levels = List.filled(pattern.faces.size, 0)
   for flap, face in pattern.faces {
+    invariant lists_each_flap_once(bends, pattern.faces[..flap])
+    invariant levels.size == pattern.faces.size
+    invariant every i, known in levels {
+      known == if i < flap { level(pattern.faces, i) } else { 0 }
+    }
+
     hinge = face.hinge else continue
     span = pattern.shapes[flap].bend else panic("a flap has a bend")
     levels[flap] = levels[hinge.parent] + 1

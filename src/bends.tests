@@ -17,6 +17,17 @@ test "a lip is bent before its wall" {
     ]
 }
 
+test "a return is bent before its lip, however deep it is" {
+  coil = pattern.unfold(base_with([
+    flap("wall", 0, :left, 4000),
+    flap("lip", 1, :back, 3000),
+    flap("return", 2, :back, 2000),
+    flap("hem", 3, :back, 1000),
+    flap("other", 0, :right, 2000),
+  ]))
+  expect in_order(coil).map(bend => bend.flap) == [4, 3, 2, 1, 5]
+}
+
 test "an odd correction is shared without losing a hundredth" {
   channel = lipped_channel()
   run = [(1, true), (0, false), (2, true), (3, true)].map(
