@@ -1,4 +1,6 @@
 // What the press brake's operator needs to know: where each bend is, and how the lengths add up.
+part bends_rules
+
 import ./bend_table { Sheet }
 import ./edges { Edge }
 import ./frame { Frame }
@@ -10,33 +12,10 @@ import ./pattern { Pattern }
 // from the flap's tip.
 pub data Bend { flap: Size, hinge: Hinge, line: Rect, length: Int, gauge: Int }
 
-// How many bends there are between a face and the base.
-spec fn level(faces: [Face], index: Size) -> Int {
-  decreases index
-
-  if index < faces.size and faces[index].hinge is some(hinge) and hinge.parent < index {
-    level(faces, hinge.parent) + 1
-  } else {
-    0
-  }
-}
-
-// Every flap has one bend in the list, and nothing else has any.
-spec fn lists_each_flap_once(bends: [Bend], faces: [Face]) -> Bool {
-  (every bend in bends {
-    bend.flap < faces.size and faces[bend.flap].hinge == bend.hinge
-  })
-    and (every flap, face in faces {
-      face.hinge is none or any bend in bends { bend.flap == flap }
-    })
-    and every j in 0..bends.size {
-      every i in 0..j { bends[i].flap != bends[j].flap }
-    }
-}
-
 // Returns the bends from the outermost flaps inward, since a wall that's up hides the lip on it.
 pub fn in_order(pattern: Pattern) -> List<Bend> {
   claim lists_each_flap_once(result, pattern.faces)
+  claim every bend in result { is_marked(bend, pattern) }
   claim every j in 0..result.size {
     every i in 0..j {
       level(pattern.faces, result[i].flap) >= level(pattern.faces, result[j].flap)
@@ -51,6 +30,7 @@ pub fn in_order(pattern: Pattern) -> List<Bend> {
   var bends = List<Bend>(), levels = List.filled(pattern.faces.size, 0)
   for flap, face in pattern.faces {
     invariant lists_each_flap_once(bends, pattern.faces[..flap])
+    invariant every bend in bends { is_marked(bend, pattern) }
     invariant levels.size == pattern.faces.size
     invariant every i, known in levels {
       known == if i < flap { level(pattern.faces, i) } else { 0 }
@@ -92,6 +72,12 @@ pub fn dimension(faces: [Face], index: Size, is_y: Bool, sheet: Sheet) -> Dimens
   claim result.flat + result.correction == result.ordered
   claim result.ordered
     == if is_y { faces[index].area.y.length() } else { faces[index].area.x.length() }
+  claim result.flat
+    == if is_y {
+      stop(faces, index, :back, sheet.correction) - stop(faces, index, :front, sheet.correction)
+    } else {
+      stop(faces, index, :right, sheet.correction) - stop(faces, index, :left, sheet.correction)
+    }
 
   face = faces[index]
   (near, far) = if is_y { (Edge.front, Edge.back) } else { (Edge.left, Edge.right) }

@@ -9,8 +9,9 @@ import ./refusal { Refusal }
 pub type Direction = up | down
 
 // Where a flap is attached. Face 0 is the base, and the flaps follow in order, each after its
-// parent.
+// parent. A flap's front edge is taken by its own bend.
 pub data Hinge { parent: Size, edge: Edge, direction: Direction }
+  where parent == 0 or edge != :front
 
 // `from` and `to` are positions along the parent's edge, in the parent's coordinates.
 pub data Flap {

@@ -24,6 +24,7 @@ pub type Pattern {
   pub readonly outline: Outline,
   pub readonly circles: List<Circle>,
 }
+  claim every face in @faces { face.area.y.low == 0 }
   claim layout.every_bend_adds_up(@faces, @frames, @sheet.correction)
   claim layout.every_face_is_in_place(@faces, @frames, @sheet.correction)
   claim relief.fit_faces(@shapes, @faces, @sheet)
