@@ -109,6 +109,15 @@ pub spec fn fill_no_space_twice(blocks: [Block]) -> Bool {
 pub fn find_clash(blocks: [Block]) -> Clash? {
   claim (result is none) == fill_no_space_twice(blocks)
 
+  // The faces that are named do run into each other.
+  claim if result is some(clash) {
+    any j in 0..blocks.size {
+      any i in 0..j {
+        clash.is_between(blocks[i].face, blocks[j].face) and share_space(blocks[i], blocks[j])
+      }
+    }
+  }
+
   for j, block in blocks {
     for i in 0..j {
       if blocks[i].overlaps(block) { return Clash.of(blocks[i].face, block.face) }

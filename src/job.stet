@@ -16,9 +16,28 @@ pub data RefusedSizes { refusals: List<Refusal> }
 pub fn prepare(order: Order, sheet: Sheet) -> List<Output> {
   claim if succeeds { result.size == order.sizes.size }
   claim if succeeds { pattern.unfold never failed and Order.part never failed }
+  claim if fails { pattern.unfold failed or Order.part failed }
+
+  // Each size's files are drawn from that size's own pattern.
+  claim if succeeds {
+    every i, size in order.sizes {
+      if order.part(size, sheet) returns part and pattern.unfold(part) returns unfolded {
+        result[i] == output_for(order, size, unfolded)
+      }
+    }
+  }
 
   var outputs = List<Output>(), refusals = List<Refusal>()
-  for size in order.sizes {
+  for done, size in order.sizes {
+    invariant if refusals.is_empty() {
+      outputs.size == done and every i in 0..done {
+        if order.part(order.sizes[i], sheet) returns part
+            and pattern.unfold(part) returns unfolded {
+          outputs[i] == output_for(order, order.sizes[i], unfolded)
+        }
+      }
+    }
+
     unfolded = pattern.unfold(order.part(size, sheet)) catch e {
       refusals.push(Refusal { line: e.line, reason: "size {size.name}: {e.reason}" })
       continue

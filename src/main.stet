@@ -9,6 +9,7 @@ import ./refusal { Refusal }
 
 // Nothing is written until every size has been accepted.
 claim before io.save(_, _) { job.prepare returned _ }
+claim before io.make_folders(_, _) { job.prepare returned _ }
 claim never uses files except [files.read, io.make_folders, io.save]
 
 // Unfolds a sheet metal part, and writes a cutting outline and a bending sheet for each size

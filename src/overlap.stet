@@ -1,5 +1,5 @@
 // Finds metal that's needed twice on the flat sheet.
-import ./geometry { Rect }
+import ./geometry { Point, Rect }
 
 // A rectangle of the blank. It's part of a face's plate, or else it's the strip that bends between
 // that face and the one that it `joins`.
@@ -9,6 +9,10 @@ pub data Piece { rect: Rect, face: Size, joins: Size? }
 pub data Clash { earlier: Size, later: Size }
 
 pub fn Clash.of(a: Size, b: Size) -> Clash { Clash { earlier: min(a, b), later: max(a, b) } }
+
+pub spec fn Clash.is_between(self, a: Size, b: Size) -> Bool {
+  @earlier <= @later and ((@earlier == a and @later == b) or (@earlier == b and @later == a))
+}
 
 // Whether the two are meant to be one piece of metal where they meet.
 fn Piece.continues(self, other: Piece) -> Bool {
@@ -39,6 +43,17 @@ pub spec fn use_no_metal_twice(pieces: [Piece]) -> Bool {
 }
 
 pub fn find_clash(pieces: [Piece]) -> Clash? {
+  // The faces that are named do meet on the sheet.
+  claim if result is some(clash) {
+    any j in 0..pieces.size {
+      any i in 0..j {
+        clash.is_between(pieces[i].face, pieces[j].face)
+          and pieces[i].clashes(pieces[j])
+          and any point: Point { pieces[i].rect.holds(point) and pieces[j].rect.holds(point) }
+      }
+    }
+  }
+
   claim if result is none { use_no_metal_twice(pieces) }
   claim (result is none) == every j in 0..pieces.size {
     every i in 0..j { not pieces[i].clashes(pieces[j]) }

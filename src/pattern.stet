@@ -58,6 +58,15 @@ pub fn unfold(part: Part) -> Pattern {
     folded.fill_no_space_twice(folded.fold(result.faces, result.shapes, result.sheet))
   }
 
+  // A part is refused only for a fault that one of these found.
+  claim if fails {
+    Part.faces failed
+      or relief.shapes failed
+      or overlap.find_clash returned some(_)
+      or folded.find_clash returned some(_)
+      or Pattern.place_hole failed
+  }
+
   sheet = part.sheet
   faces = part.faces()
   shapes = relief.shapes(faces, sheet)
