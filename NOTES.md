@@ -24,7 +24,10 @@
 - A relief is a square-ended slot in the parent, one thickness wide, that goes half a thickness past
   the curve. It's widened to the next flap or the corner if it would leave a tooth narrower than a
   thickness. A bend that runs to the end of its edge needs none there.
-- Where two bends would meet at a corner, both stop at a square notch of that same depth.
+- Where two bends would meet at a corner, both stop at a square notch of that same depth. They count
+  as meeting if each flap ends less than that depth and two thicknesses from the corner.
+- A flap with no `from` or `to` leaves room at a corner only for a neighbor that has none there either,
+  or that ends less than a thickness from it.
 - The part of an edge that has no flap keeps its full dimension, level with the outside of the flap.
 - A face has to be longer than the bends and reliefs at its opposite edges put together.
 - On the sheet, flaps may not even touch. Once folded, they may rest against each other, and a bend

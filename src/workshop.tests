@@ -2,6 +2,7 @@
 // measuring.
 import ./folded
 import ./geometry { Point, Rect, Span }
+import ./model
 import ./part { Hole, Part }
 import ./pattern { Pattern }
 import ./random_parts
@@ -130,6 +131,8 @@ fn expect_hole_as_ordered(blank: Pattern, index: Size, hole: Hole) {
 fn inspect(part: Part) {
   blank = pattern.unfold(part)
   expect_outline_fits_pieces(blank)
+  expect Set.of(blank.outline.corners.map(corner => (corner.x, corner.y)))
+    == model.of(part).corners()
   for flap in 1..blank.faces.size { expect_relieved(blank, strip_of(blank, flap)) }
   expect_bends_to_order(blank)
   for index, hole in part.holes { expect_hole_as_ordered(blank, index, hole) }
