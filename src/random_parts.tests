@@ -26,7 +26,7 @@ fn random_flap(edit rng: random.Rng, part: Part, faces: [Face]) -> Flap {
     name: "f{part.flaps.size + 1}",
     line: next_line(part),
     hinge: Hinge { parent, edge, direction: if rng.below(2) == 0 { :up } else { :down } },
-    height: 1 + rng.below(50),
+    height: rng.below(51),
     from: if rng.below(3) == 0 { none } else { span.low + random_gap(edit rng, span) },
     to: if rng.below(3) == 0 { none } else { span.high - random_gap(edit rng, span) },
   }
@@ -36,8 +36,13 @@ fn random_gap(edit rng: random.Rng, span: Span) -> Int {
   rng.below(if rng.below(2) == 0 { 16 } else { span.length() })
 }
 
-// The part's next hole, in one of these faces or just off it.
+// The part's next hole, in one of these faces or just off it. Some are put beside an earlier hole.
 fn random_hole(edit rng: random.Rng, part: Part, faces: [Face]) -> Hole {
+  if rng.below(4) == 0 and rng.choice(part.holes) is some(other) {
+    center = Point { x: other.center.x + rng.below(13) - 6, y: other.center.y + rng.below(13) - 6 }
+    return Hole { line: next_line(part), face: other.face, center, diameter: 1 + rng.below(9) }
+  }
+
   face = rng.below(faces.size)
   area = faces[face].area
   center = Point { x: random_mark(edit rng, area.x), y: random_mark(edit rng, area.y) }
@@ -48,9 +53,24 @@ fn random_mark(edit rng: random.Rng, span: Span) -> Int {
   span.low - 1 + rng.below(span.length() + 3)
 }
 
-// Tries many flaps and then many holes, and keeps each one that's accepted. None of them may cause
-// a panic.
-pub fn accepted(seed: u64) -> Part {
+// The part with more flaps, or more holes, on the faces that it already has.
+fn with_more(edit rng: random.Rng, part: Part, count: Int, adds_flaps: Bool) -> Part {
+  faces = part.faces()
+  var larger = copy part
+  for _ in 0..count {
+    if adds_flaps {
+      larger.flaps.push(random_flap(edit rng, larger, faces))
+    } else {
+      larger.holes.push(random_hole(edit rng, larger, faces))
+    }
+  }
+
+  larger
+}
+
+// Tries many flaps and then many holes, and keeps each attempt that's accepted. None of them may
+// cause a panic. Some attempts add three at once, so that a fault isn't always in the last.
+fn grow(seed: u64, on_attempt: fn(Part)) -> Part {
   var rng = random.new(seed)
   sheet = random_sheet(edit rng)
   var part = Part {
@@ -61,16 +81,24 @@ pub fn accepted(seed: u64) -> Part {
     flaps: [],
   }
 
-  for attempt in 0..60 {
-    larger = if attempt < 40 {
-      Part { ..part, flaps: part.flaps + [random_flap(edit rng, part, part.faces())] }
-    } else {
-      Part { ..part, holes: part.holes + [random_hole(edit rng, part, part.faces())] }
-    }
-
+  for attempt in 0..75 {
+    count = if attempt % 5 == 4 { 3 } else { 1 }
+    larger = with_more(edit rng, part, count, adds_flaps: attempt < 50)
+    on_attempt(larger)
     _ = pattern.unfold(larger) catch _ { continue }
     part = larger
   }
 
   part
+}
+
+pub fn accepted(seed: u64) -> Part {
+  grow(seed, _ => {})
+}
+
+// All the parts that were tried on the way to that one. Most of them are refused.
+pub fn attempts(seed: u64) -> List<Part> {
+  var parts = List<Part>()
+  _ = grow(seed, part => parts.push(part))
+  parts
 }

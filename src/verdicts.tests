@@ -1,0 +1,48 @@
+// Checks what's said of random parts against the plain model: a part that can be made is accepted,
+// and a refusal gives a real fault, with the right line, names and distances.
+import ./faults
+import ./part { Part }
+import ./pattern
+import ./random_parts
+
+fn checked_verdict(part: Part) -> Text {
+  expected = faults.of(part)
+  _ = pattern.unfold(part) catch e {
+    verdict = "{e.line}: {e.reason}"
+    expect expected.has(verdict)
+    return verdict
+  }
+
+  expect expected == []
+  "accepted"
+}
+
+test "a part is refused just when it has a fault, and the refusal names one" (seed: u64) {
+  for part in random_parts.attempts(seed) { _ = checked_verdict(part) }
+}
+
+test "the same holds for 100 fixed seeds, which get every kind of verdict often" {
+  set_time_limit(120s)
+  var verdicts = List<Text>()
+  for seed in 0..100 {
+    verdicts.append(random_parts.attempts(u64(seed)).map(checked_verdict))
+  }
+
+  kinds = [
+    "accepted",
+    "the height of flap",
+    "isn't a stretch of",
+    "along the edge of",
+    "is too narrow",
+    "but its bends need",
+    "in the flat pattern",
+    "once the part is folded",
+    "needs a diameter",
+    "is off that face",
+    "cuts into the bend",
+    "from the bend",
+    "breaks through",
+    "runs into the hole",
+  ]
+  expect kinds.filter(kind => verdicts.count(verdict => verdict.contains(kind)) < 20) == []
+}
