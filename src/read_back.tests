@@ -1,0 +1,273 @@
+// Reads a size's two files as the shop would, and checks each figure against the part that was
+// ordered. The checks see only their text and the plain model, and never the program's pattern.
+import html { Tag }
+import ./bending_sheet
+import ./drawing
+import ./edges { Edge }
+import ./model { Bounds, Model, Vector, mm }
+import ./part { Part }
+import ./pattern
+import ./random_parts
+
+type Spot = (Int, Int)
+
+// The model, with its blank's corners and the box around them.
+data Blank { plain: Model, corners: Set<Spot>, box: Bounds }
+
+fn blank_of(part: Part) -> Blank {
+  plain = model.of(part)
+  corners = plain.corners()
+  xs = corners.map(corner => corner.0).sorted()
+  ys = corners.map(corner => corner.1).sorted()
+  box = Bounds { low: [xs[0], ys[0], 0], high: [xs[xs.size - 1], ys[ys.size - 1], 0] }
+  Blank { plain, corners, box }
+}
+
+fn Blank.extent(self, axis: Size) -> Int { @box.high[axis] - @box.low[axis] }
+
+// In a drawing, x counts from the blank's left and y down from its back.
+fn Blank.drawn(self, point: Vector) -> Spot { (point[0] - @box.low[0], @box.high[1] - point[1]) }
+
+// Millimeters with exactly this many decimals, in units of the last one.
+fn number(text: Str, places: Int = 2) -> Int {
+  expect text.cut('.').1?.size == places
+  text.replace(".", "").to_int() else panic("{text} is a number")
+}
+
+fn attribute(tag: Tag, name: Str) -> Text { tag.get(name) else panic("{tag.name} has {name}") }
+
+fn spot(tag: Tag, x: Str, y: Str) -> Spot { (number(attribute(tag, x)), number(attribute(tag, y))) }
+
+fn tags_of(text: Str) -> List<Tag> {
+  html.tokens(text).filter_map(token => if token is :start(tag) { tag } else { none })
+}
+
+fn touch(a: Bounds, b: Bounds) -> Bool {
+  [0, 1].all(axis => a.low[axis] <= b.high[axis] and b.low[axis] <= a.high[axis])
+}
+
+fn between(a: Spot, b: Spot) -> Bounds { Bounds.between([a.0, a.1, 0], [b.0, b.1, 0]) }
+
+// Only one square path that doesn't touch itself turns at a given set of corners.
+fn expect_outline(blank: Blank, path: Tag) {
+  steps = attribute(path, "d").strip_prefix("M")?.strip_suffix(" Z") else panic("it's closed")
+  points = steps.split_text(" L").map(pair => {
+    (x, y) = pair.cut(',')
+    (number(x), number(y else ""))
+  })
+
+  expect points.sorted() == blank.corners.map(((x, y)) => blank.drawn([x, y, 0])).sorted()
+
+  sides = List.filled_by(points.size, i => between(points[i], points[(i + 1) % points.size]))
+  for j, side in sides {
+    expect side.low[0] == side.high[0] or side.low[1] == side.high[1]
+    for i in 0..j {
+      expect touch(sides[i], side) == (i == j - 1 or (i == 0 and j == sides.size - 1))
+    }
+  }
+}
+
+fn expect_holes(blank: Blank, circles: [Tag]) {
+  expect circles.map(tag => (spot(tag, "cx", "cy"), 2 * number(attribute(tag, "r"), places: 3)))
+    == blank.plain.part.holes.map(hole => {
+      center = blank.plain.panels[hole.face].flat.point(hole.center.x, hole.center.y)
+      (blank.drawn(center), 10 * hole.diameter)
+    })
+}
+
+fn expect_cutting_file(blank: Blank, text: Str) {
+  // There's nothing else to cut, and nothing that could move or scale what's there.
+  tags = tags_of(text)
+  count = blank.plain.part.holes.size
+  outline =
+    tags.map(tag => "{tag.name} {tag.attributes.map(pair => pair.0.lower_ascii()).join(" ")}")
+  start: List<Text> = ["svg xmlns width height viewbox", "title ", "g fill stroke stroke-width"]
+  expect outline == start + List.filled_by(count, _ => "circle cx cy r") + ["path d"]
+
+  // A unit is a millimeter, and the blank has a margin of one.
+  (width, height) = (mm(blank.extent(0) + 200), mm(blank.extent(1) + 200))
+  expect tags[0].attributes[1..].map(pair => pair.1)
+    == ["{width}mm", "{height}mm", "-1.00 -1.00 {width} {height}"]
+  expect_holes(blank, tags[3..3 + count])
+  expect_outline(blank, tags[3 + count])
+}
+
+// The rows of each of the page's tables, without their headings.
+fn tables_of(page: Str) -> List<List<List<Text>>> {
+  var tables = List<List<List<Text>>>(), row = List<Text>(), text = ""
+  for token in html.tokens(page) {
+    match token {
+      :start(tag) => {
+        text.clear()
+        if tag.name == "table" { tables.push([]) }
+      }
+      :text(more) => text.add(more)
+      :end("td") => row.push(text)
+      :end("tr") if not row.is_empty() => tables[tables.size - 1].push(replace(edit row, []))
+      else => {}
+    }
+  }
+
+  tables
+}
+
+// The axis of the sheet that a face's x (0) or y (1) runs along.
+fn sheet_axis(blank: Blank, face: Size, own: Size) -> Size {
+  if blank.plain.panels[face].flat.axes[own][0] != 0 { 0 } else { 1 }
+}
+
+// A bend as the page lists it. `at` is where the page puts its line, on the sheet's axis across it.
+data Listed { flap: Size, at: Int }
+
+// The ends of a flap's bend line, which is half the correction up it, to the next hundredth.
+fn line_ends(blank: Blank, flap: Size) -> (Vector, Vector) {
+  panel = blank.plain.panels[flap]
+  middle = blank.plain.part.sheet.correction.ceil_div(2)
+  (panel.flat.point(panel.bend.0, middle), panel.flat.point(panel.bend.1, middle))
+}
+
+fn read_bend(blank: Blank, index: Int, row: [Text]) -> Listed {
+  [place, name, parent, way, length, gauge, line] = row else panic("a bend has seven cells")
+  panels = blank.plain.panels
+  flap = panels.find_where(panel => panel.name == name) else panic("{name} is a face")
+  panel = panels[flap]
+  hinge = panel.hinge else panic("{name} is a flap")
+  expect place == "{index + 1}"
+  expect parent == panels[hinge.parent].name
+  expect way == hinge.direction.name
+  expect number(length) == panel.bend.1 - panel.bend.0
+
+  axis = sheet_axis(blank, flap, 1)
+  (distance, side) = line.cut(' ')
+  expect side == if axis == 0 { "from the left" } else { "from the bottom" }
+
+  at = blank.box.low[axis] + number(distance)
+  expect at == line_ends(blank, flap).0[axis]
+  expect number(gauge) == (panel.flat.point(0, panel.height)[axis] - at).abs()
+  Listed { flap, at }
+}
+
+fn bends_from_base(blank: Blank, face: Size) -> Int {
+  hinge = blank.plain.panels[face].hinge else return 0
+  bends_from_base(blank, hinge.parent) + 1
+}
+
+// Measures a face on the blank toward one edge, as far as the listed bend lines there, or else the
+// edge itself.
+fn stops(blank: Blank, bends: [Listed], face: Size, edge: Edge) -> List<Int> {
+  panels = blank.plain.panels
+  lines = bends.filter(bend => {
+    (bend.flap == face and edge == :front) or panels[bend.flap].is_on(face, edge)
+  })
+
+  if not lines.is_empty() { return lines.map(bend => bend.at) }
+
+  panel = panels[face]
+  corner = if edge is :front | :left {
+    panel.flat.point(panel.from, 0)
+  } else {
+    panel.flat.point(panel.to, panel.height)
+  }
+
+  [corner[sheet_axis(blank, face, if edge is :front | :back { 1 } else { 0 })]]
+}
+
+fn expect_dimensions(blank: Blank, bends: [Listed], rows: [List<Text>]) {
+  expect rows.size == 2 * blank.plain.panels.size
+  for face, panel in blank.plain.panels {
+    y_name = if face == 0 { "depth" } else { "height" }
+    for i, (name, ordered, near, far) in [
+      ("width", panel.to - panel.from, Edge.left, Edge.right),
+      (y_name, panel.height, Edge.front, Edge.back),
+    ] {
+      for start in stops(blank, bends, face, near) {
+        for end in stops(blank, bends, face, far) {
+          flat = (end - start).abs()
+          expect rows[2 * face + i] == [panel.name, name, mm(flat), mm(ordered - flat), mm(ordered)]
+        }
+      }
+    }
+  }
+
+  // Each bend's correction is counted once, where no edge has two flaps to share its row.
+  edges = Set.of(blank.plain.part.flaps.map(flap => (flap.hinge.parent, flap.hinge.edge.name)))
+  if edges.size == bends.size {
+    expect rows.sum(row => number(row[3])) == bends.size * blank.plain.part.sheet.correction
+  }
+}
+
+// The sketch has the outline, the holes, a line for each bend, and then a label on each line.
+fn expect_sketch(blank: Blank, bends: [Listed], page: Str) {
+  tags = tags_of(page)
+  [path] = tags.filter(tag => tag.name == "path") else panic("the sketch has one outline")
+  expect_outline(blank, path)
+
+  circles = tags.filter(tag => tag.name == "circle")
+  lines = tags.filter(tag => tag.name == "line")
+  count = blank.plain.part.holes.size
+  expect lines.size == bends.size and circles.size == count + bends.size
+  expect_holes(blank, circles[..count])
+
+  numbers = page.split_text("</text>").map(before => before.cut_last('>').1 else "")
+  for i, bend in bends {
+    (start, end) = line_ends(blank, bend.flap)
+    line = between(spot(lines[i], "x1", "y1"), spot(lines[i], "x2", "y2"))
+    expect line == between(blank.drawn(start), blank.drawn(end))
+
+    is_up = blank.plain.panels[bend.flap].hinge?.direction == :up
+    expect attribute(lines[i], "stroke") == if is_up { "#0b57d0" } else { "#c5221f" }
+
+    label = spot(circles[count + i], "cx", "cy")
+    expect touch(between(label, label), line) and numbers[i] == "{i + 1}"
+  }
+}
+
+fn expect_bending_sheet(blank: Blank, quantity: Int, page: Str) {
+  sheet = blank.plain.part.sheet
+  expect page.contains("Make {quantity}</b> from {sheet.material}, {mm(sheet.thickness)} thick.")
+  expect page.contains("The blank is {mm(blank.extent(0))} by {mm(blank.extent(1))}.")
+  expect page.contains("radius of {mm(sheet.radius)} and a correction of {mm(sheet.correction)}.")
+
+  [bend_rows, dimension_rows] = tables_of(page) else panic("the page has two tables")
+  bends = List.filled_by(bend_rows.size, i => read_bend(blank, i, bend_rows[i]))
+  expect bends.map(bend => bend.flap).sorted()
+    == List.filled_by(blank.plain.part.flaps.size, i => i + 1)
+  expect bends.map(bend => -bends_from_base(blank, bend.flap)).is_sorted()
+  expect_dimensions(blank, bends, dimension_rows)
+  expect_sketch(blank, bends, page)
+}
+
+// Returns the size of the blank, as the command should print it.
+pub fn expect_files(part: Part, quantity: Int, svg: Str, page: Str) -> Text {
+  blank = blank_of(part)
+  expect_cutting_file(blank, svg)
+  expect_bending_sheet(blank, quantity, page)
+  "{mm(blank.extent(0))} x {mm(blank.extent(1))} mm"
+}
+
+fn inspect(part: Part) {
+  unfolded = pattern.unfold(part)
+  _ = expect_files(
+    part,
+    3,
+    drawing.cutting_svg("x", unfolded),
+    bending_sheet.page("x", 3, unfolded),
+  )
+}
+
+test "the files of any accepted part read back as that part" (seed: u64) {
+  inspect(random_parts.accepted(seed))
+}
+
+test "the same holds for 200 fixed parts, many of which have flaps three deep" {
+  set_time_limit(120s)
+  var deep = 0
+  for seed in 0..200 {
+    part = random_parts.accepted(u64(seed))
+    inspect(part)
+    blank = blank_of(part)
+    if List.filled_by(part.flaps.size, i => bends_from_base(blank, i + 1)).has(3) { deep += 1 }
+  }
+
+  expect deep >= 50
+}
