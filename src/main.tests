@@ -1,5 +1,10 @@
 // These tests run the real main on a simulated machine.
 import server/scenarios { CommandResult, read_file, run_command, write_file }
+import ./faults
+import ./model { mm }
+import ./part { Part }
+import ./random_parts
+import ./read_back
 
 const bends = "material,thickness,radius,correction\nsteel,1,1,1.75\n"
 
@@ -50,6 +55,25 @@ test "every refused size is reported, and the good ones aren't written" with sce
   })
 }
 
+test "a refused order leaves an earlier run's files, and a good one replaces only its own"
+    with scenarios {
+  with_order("{angle}size low D=30 H=12\n", () => {
+    for name in ["angle-short.svg", "angle-short.html", "other.svg"] {
+      write_file("cut/{name}", "old")
+    }
+
+    expect run_command(command).exit_code == 1
+    expect read_file("cut/angle-short.svg") == "old"
+    expect read_file("cut/angle-short.html") == "old"
+
+    write_file("angle.part", angle)
+    expect run_command(command).exit_code == 0
+    expect read_file("cut/angle-short.svg")?.starts_with("<svg") == true
+    expect read_file("cut/angle-short.html")?.starts_with("<!doctype html>") == true
+    expect read_file("cut/other.svg") == "old"
+  })
+}
+
 test "a mistake is reported in the file that has it" with scenarios {
   with_order(angle.replace("steel", "brass"), () => {
     expect run_command(command) == CommandResult {
@@ -72,5 +96,116 @@ test "a file that can't be read or written has its own exit code" with scenarios
     expect run_command("angle.part").exit_code == 2
     expect run_command("angle.part -t bends.csv -o bends.csv").exit_code == 3
     expect read_file("bends.csv") == bends
+  })
+}
+
+// A bend table that has the part's sheet among others like it.
+fn table_for(part: Part) -> Text {
+  sheet = part.sheet
+  (thickness, radius) = (mm(sheet.thickness), mm(sheet.radius))
+  """
+    material,thickness,radius,correction,hole_clearance
+    zinc,{thickness},{radius},0,9
+    {sheet.material},{thickness},{radius},{mm(sheet.correction)},{mm(sheet.hole_clearance)}
+    {sheet.material},{thickness},9,0,9
+    {sheet.material},9,{radius},0,9
+
+    """
+}
+
+// An order for parts that differ only in their base, as the sizes s0, s1 and so on.
+fn order_for(sizes: [Part]) -> Text {
+  part = sizes[0]
+  sheet = part.sheet
+  names = ["base"] + part.flaps.map(flap => flap.name[..])
+  var text =
+    "part p material={sheet.material} thickness={mm(sheet.thickness)} radius={mm(sheet.radius)}\n"
+  text.add("base width=W depth=D\n")
+  for flap in part.flaps {
+    hinge = flap.hinge
+    edge = if hinge.parent == 0 {
+      hinge.edge.name
+    } else {
+      ["", "tip", "start", "end"][Int(hinge.edge)]
+    }
+
+    text.add("flap {flap.name} on={names[hinge.parent]} edge={edge} height={mm(flap.height)}")
+    if hinge.direction == :down { text.add(" bend=down") }
+    if flap.from is some(from) { text.add(" from={mm(from)}") }
+    if flap.to is some(to) { text.add(" to={mm(to)}") }
+    text.add("\n")
+  }
+
+  for hole in part.holes {
+    place = "x={mm(hole.center.x)} y={mm(hole.center.y)}"
+    text.add("hole on={names[hole.face]} {place} diameter={mm(hole.diameter)}\n")
+  }
+
+  for i, size in sizes {
+    text.add("size s{i} W={mm(size.width)} D={mm(size.depth)} quantity={i + 2}\n")
+  }
+
+  text
+}
+
+// Orders a random part and two more sizes of it, which may not be possible. Returns whether the
+// order was accepted.
+fn run_random_order(seed: u64) -> Bool {
+  part = random_parts.accepted(seed)
+  sizes = [
+    part,
+    Part { ..part, width: part.width + 3 },
+    Part { ..part, depth: part.depth - Int(seed % 8) },
+  ]
+  write_file("bends.csv", table_for(part))
+  write_file("p.part", order_for(sizes))
+  run = run_command("p.part --table bends.csv --out {seed}")
+
+  var messages = List<List<Text>>()
+  for i, size in sizes {
+    reasons = faults.of(size).map(fault => {
+      (line, reason) = fault.cut(' ')
+      "flatpattern: p.part:{line} size s{i}: {reason else ""}"
+    })
+
+    if not reasons.is_empty() { messages.push(reasons) }
+  }
+
+  if not messages.is_empty() {
+    lines = run.stderr.lines()
+    expect run.exit_code == 1 and run.stdout == ""
+    expect lines.size == messages.size + 1 and run.stderr.ends_with(nothing_written)
+    for i, reasons in messages { expect reasons.has(lines[i]) }
+    for i in 0..sizes.size {
+      expect read_file("{seed}/p-s{i}.svg") is none and read_file("{seed}/p-s{i}.html") is none
+    }
+
+    return false
+  }
+
+  var summary = ""
+  for i, size in sizes {
+    svg = read_file("{seed}/p-s{i}.svg") else panic("each size has a cutting file")
+    page = read_file("{seed}/p-s{i}.html") else panic("each size has a bending sheet")
+    expect svg.contains("<title>p-s{i}</title>") and page.contains("<h1>p-s{i}</h1>")
+    summary.add("p-s{i}: cut {i + 2}, blank {read_back.expect_files(size, i + 2, svg, page)}\n")
+  }
+
+  expect run == CommandResult { stdout: summary }
+  true
+}
+
+test "a random order gets the right files for each size, or its faults and no files" (seed: u64)
+    with scenarios {
+  with_order("", () => { _ = run_random_order(seed) })
+}
+
+test "the same holds for 40 fixed orders, of which some are accepted and some refused"
+    with scenarios {
+  set_time_limit(120s)
+  with_order("", () => {
+    accepted =
+      List.filled_by(40, seed => run_random_order(u64(seed))).count(is_accepted => is_accepted)
+    expect 10 <= accepted <= 30
   })
 }
