@@ -43,6 +43,11 @@ test "an order gets exactly one row, or is refused" {
     reason: "the bend table has no row for STEEL 1.50 thick",
   }
 
+  expect find(sheets, SheetChoice { ..steel, radius: 200 }) fails Refusal {
+    line: 7,
+    reason: "the bend table has no row for STEEL 1.00 thick with radius 2.00",
+  }
+
   expect find(sheets, SheetChoice { ..steel, thickness: 200 }) fails Refusal {
     line: 7,
     reason: "the bend table has several radii for STEEL 2.00 thick, so choose one with radius=: 2.00, 4.00",

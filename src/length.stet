@@ -22,6 +22,7 @@ expect parse("12.5") == 1250
 expect parse("-0.01") == -1
 expect parse("0.005") is none
 expect parse("1000000") == 100_000_000
+expect parse("-1000000") == -100_000_000
 expect parse("1000000.01") is none
 expect parse("1e3") is none
 expect parse("") is none

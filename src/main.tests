@@ -81,6 +81,13 @@ test "a mistake is reported in the file that has it" with scenarios {
       stderr: "flatpattern: angle.part:1: the bend table has no row for brass 1.00 thick\n{nothing_written}",
     }
 
+    write_file("angle.part", "{angle}slot x=1\n")
+    expect run_command(command) == CommandResult {
+      exit_code: 1,
+      stderr: "flatpattern: angle.part:7: expected flap, hole or size, but found 'slot'\n{nothing_written}",
+    }
+
+    write_file("angle.part", angle.replace("steel", "brass"))
     write_file("bends.csv", "{bends}brass,0,1,1\n")
     expect run_command(command) == CommandResult {
       exit_code: 1,

@@ -90,3 +90,22 @@ test "a size gives just the dimensions that the part uses" {
   expect verdict("{opening_lines}hole on=base x=W/3 y=1 diameter=1\nsize a W=100")
     == "3: W/3 doesn't come to a whole number of hundredths"
 }
+
+test "a dimension may be used in just one place, wherever that is" {
+  line = each(
+    "flap a on=base edge=left height=N",
+    "flap a on=base edge=left height=9 from=N",
+    "flap a on=base edge=left height=9 to=N",
+    "hole on=base x=N y=1 diameter=1",
+    "hole on=base x=1 y=N diameter=1",
+    "hole on=base x=1 y=1 diameter=N",
+  )
+  expect verdict("{opening_lines}{line}\nsize a W=1 N=2") == "accepted"
+}
+
+test "a formula that can't be read, or comes to too much, is refused at its line" {
+  expect verdict("{opening_lines}hole on=base x=W*W y=1 diameter=1")
+    == "3: x=W*W should be millimeters with at most two decimals, or a formula like W/2-10"
+  expect verdict("{opening_lines}hole on=base x=W+0.01 y=1 diameter=1\nsize a W=1000000")
+    == "3: W+0.01 comes to more than 1000000 mm"
+}

@@ -45,5 +45,6 @@ test "dimensions have to be positive" {
     reason: "the height of flap ear must be more than 0",
   }
 
+  expect Part { ..base_with([]), width: each(0, -1) }.faces() fails Refusal { line: 3, .. }
   expect Part { ..base_with([]), depth: each(0, -1) }.faces() fails Refusal { line: 3, .. }
 }

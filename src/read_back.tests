@@ -202,6 +202,11 @@ fn expect_sketch(blank: Blank, bends: [Listed], page: Str) {
   [path] = tags.filter(tag => tag.name == "path") else panic("the sketch has one outline")
   expect_outline(blank, path)
 
+  view =
+    attribute(tags.first_where(tag => tag.name == "svg") else panic("there's a sketch"), "viewbox")
+  [left, top, width, height] = view.words().map(word => number(word)) else panic("it has four")
+  expect left < 0 and top < 0 and left + width > blank.extent(0) and top + height > blank.extent(1)
+
   circles = tags.filter(tag => tag.name == "circle")
   lines = tags.filter(tag => tag.name == "line")
   count = blank.plain.part.holes.size

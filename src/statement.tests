@@ -17,6 +17,7 @@ expect read_flap("flap lip height=1 height=2") == "4: height= is given twice"
 expect read_flap("flap lip height=1 hieght=2") == "4: flap doesn't take hieght="
 expect read_flap("flap lip height=1 + 2") == "4: '+' should be name=value, with no spaces"
 expect read_flap("flap lip height = 1") == "4: '=' should be name=value, with no spaces"
+expect read_flap("flap lip height= 1") == "4: 'height=' should be name=value, with no spaces"
 expect read_flap("flap lip height=\"1") == "4: a quote is left open"
 expect read_flap("flap lip height=1.005").starts_with("4: height=1.005 should be millimeters")
 

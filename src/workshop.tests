@@ -1,9 +1,11 @@
 // Checks the blanks of random parts as a workshop would: by looking at each, bending it and
 // measuring.
+import ./bend_table { Sheet }
+import ./edges { Edge }
 import ./folded
 import ./geometry { Point, Rect, Span }
 import ./model
-import ./part { Hole, Part }
+import ./part { Flap, Hole, Part }
 import ./pattern { Pattern }
 import ./random_parts
 import ./relief { Shape }
@@ -133,7 +135,7 @@ fn inspect(part: Part) {
   expect_outline_fits_pieces(blank)
   expect Set.of(blank.outline.corners.map(corner => (corner.x, corner.y)))
     == model.of(part).corners()
-  for flap in 1..blank.faces.size { expect_relieved(blank, strip_of(blank, flap)) }
+  for face in 1..blank.faces.size { expect_relieved(blank, strip_of(blank, face)) }
   expect_bends_to_order(blank)
   for index, hole in part.holes { expect_hole_as_ordered(blank, index, hole) }
 }
@@ -156,4 +158,16 @@ test "the same holds for 500 fixed parts, with five or more flaps on average, an
 
   expect flaps >= 500 * 5
   expect holes_in_flaps >= 500 * 2
+}
+
+// Random parts seldom have this, and it's the one case that the claim on reliefs leaves out.
+test "a flap that starts just where its neighbor ends is relieved by the notch below that one's tab" {
+  sheet = Sheet { ..samples.steel, thickness: 2, radius: 2, correction: 3 }
+  (from, to, edge) = each((50, 80, Edge.right), (0, 20, Edge.left))
+  flaps: List<Flap> = [
+    samples.flap("wall", 0, :front, 40, from: 20, to: 50),
+    samples.flap("tab", 1, edge, 12, from: 8),
+    samples.flap("ear", 0, :front, 6, from, to, direction: :down),
+  ]
+  inspect(Part { sheet, base_line: 1, width: 100, depth: 60, flaps })
 }
