@@ -65,21 +65,45 @@ A CSV file like examples/bends.csv, whose figures are only samples.
 
 ## What's proved, and what's tested
 
-Proved, for every part:
-- Each face has its ordered dimensions. Across every bend of the layout, the flat length plus the
-  correction is exactly the two ordered dimensions added together. Each row of dimensions on the
-  bending sheet adds up too.
-- In an accepted part, no two pieces of the blank use the same metal, and no two fill the same space
-  once it's folded. Working out where those pieces are is only tested.
-- An accepted hole is at least the clearance from every bend of its face, and a hole is only called
-  too near if it is. Placing the holes and bends on the blank is only tested.
-- No file is saved until every size has been accepted.
+The proofs start from a part's dimensions in hundredths, and stop at its flat pattern and the figures
+for its bending sheet. Reading the inputs and writing out the text of the two files are only tested.
+
+Proved, for every accepted part:
+- **Faces.** Each has the dimensions that the order gives, and lies on the sheet where its parent's
+  edge and the correction put it. Its flat metal is the ordered rectangle, cut back only at edges that
+  have a bend, and by no more than a relief's depth. Each flap has a strip of the right width to bend.
+- **Lengths.** Across every bend, the flat length plus the correction is exactly the two ordered
+  dimensions added together. Each flat length for the bending sheet is the distance between that
+  sheet's bend lines, or to an edge that has none, and its row adds up to the ordered dimension.
+- **Bends.** Each flap is listed once, the outermost first, and so before the face that it's on. Its
+  line runs down the middle of its strip.
+- **Reliefs.** The face that a flap is on has no flat metal in the bend, or against its ends for half a
+  thickness past the curve. An end where the next flap starts at that very point is only tested, as
+  are a relief's width and that the strip is joined to metal along its whole length.
+- **Overlaps.** No two pieces of the blank use the same metal, and no two fill the same space once it's
+  folded. Working out where they are once it's folded is only tested.
+- **Holes.** Each is cut in its own face, at the ordered center and diameter. It's at least the
+  clearance from every bend of that face, and touches neither the outline nor another hole.
+
+Proved of refusals:
+- A hole that's on its face and keeps those rules is never refused. The bend that's found to be too
+  near is too near, and two faces that are found to clash, flat or folded, do meet.
+- Nothing is written, not even the folder, until every size has been accepted. Each size's files are
+  drawn from that size's own pattern.
 
 Checked on every run: the outline is one closed path that never crosses or touches itself. The check
-is proved to let no other path through, and the program would stop before writing one.
+is proved to let no other path through, and the program would stop before writing one. That it never
+has to stop is only tested.
 
-Only tested: reading orders and tables, the reliefs, that the outline follows the layout, that holes
-clear the edges and each other, that nothing is mirrored, and the text of both files. One test makes
-random parts, bends their blanks and compares the result with what was ordered.
+Also only tested: where a flap ends if it has no `from` or `to`, that the outline follows the pieces,
+that nothing is mirrored, that any other part which can be made is accepted, and each refusal's line
+and words. Besides fixed cases, the tests make small random parts with holes, and:
+- bend each blank, and compare it and its holes with what was ordered (src/workshop.tests)
+- compare each verdict, word for word, with the faults that a plain model finds (src/verdicts.tests)
+- read the SVG and the bending sheet back, and compare their figures with the model's
+  (src/read_back.tests)
+- run the command on whole orders of them, in three sizes (src/main.tests)
+
+The model follows this page and NOTES.md, so it can't show that their rules suit a shop.
 
 It doesn't allow for the laser's kerf, or check that the press brake's tools can reach each bend.
