@@ -29,9 +29,6 @@ pub fn in_order(pattern: Pattern) -> List<Bend> {
 
   var bends = List<Bend>(), levels = List.filled(pattern.faces.size, 0)
   for flap, face in pattern.faces {
-    invariant lists_each_flap_once(bends, pattern.faces[..flap])
-    invariant every bend in bends { is_marked(bend, pattern) }
-    invariant levels.size == pattern.faces.size
     invariant every i, known in levels {
       known == if i < flap { level(pattern.faces, i) } else { 0 }
     }

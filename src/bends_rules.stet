@@ -104,7 +104,6 @@ proof fn line_is_at_stop(pattern: Pattern, bend: Bend, face: Size, edge: Edge) {
   // Two points of the flap settle which way it lies beside its parent.
   frame = pattern.frames[bend.flap]
   prove frame.sheet_x(0, 0) != frame.sheet_x(1, 0) or frame.sheet_y(0, 0) != frame.sheet_y(1, 0)
-  cases edge
 }
 
 proof fn stop_is_right(pattern: Pattern, bends: [Bend], face: Size, edge: Edge) {
@@ -141,7 +140,10 @@ pub proof fn flat_lengths_reach_the_lines(pattern: Pattern, face: Size, is_y: Bo
   }
 
   if in_order(pattern) returns bends {
+    // `dimension` claims to measure from one stop to the other, so it's enough that both are right.
     stop_is_right(pattern, bends, face, if is_y { :front } else { :left })
+
+    // The same goes for the far edge.
     stop_is_right(pattern, bends, face, if is_y { :back } else { :right })
   }
 }

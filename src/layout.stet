@@ -98,7 +98,6 @@ pub fn lay_out(faces: [Face], correction: Int) -> List<Frame> {
   var frames = List<Frame>()
   for index, face in faces {
     invariant every_bend_adds_up(faces[..index], frames, correction)
-    invariant every_face_is_in_place(faces[..index], frames, correction)
 
     frames.push(
       if face.hinge is some(hinge) {

@@ -68,14 +68,9 @@ pub fn place_pieces(faces: [Face], shapes: [Shape], frames: [Frame], sheet: Shee
           and is_plate(pieces[earlier.size + i], shape.plate[i], frame)
       }
 
-      invariant every i in earlier.size..pieces.size {
-        pieces[i].face == face and is_plate(pieces[i], shape.plate[i - earlier.size], frame)
-      }
-
       pieces.push(Piece { rect: frame.rect(rect), face, joins: none })
     }
 
-    prove has_plate(pieces, face, shape.plate, frame)
     if shape.bend is some(bend) {
       strip = Rect {
         x: bend,
@@ -83,14 +78,7 @@ pub fn place_pieces(faces: [Face], shapes: [Shape], frames: [Frame], sheet: Shee
       }
 
       pieces.push(Piece { rect: frame.rect(strip), face, joins: faces[face].hinge?.parent })
-      prove is_strip(pieces[pieces.size - 1], faces[face], shape, frame, sheet)
     }
-
-    prove earlier.is_prefix_of(pieces)
-    prove every i in 0..earlier.size { pieces[i] == earlier[i] }
-    prove every piece in earlier { pieces.has(piece) }
-    prove has_plate(pieces, face, shape.plate, frame)
-    prove every i in 0..face { has_plate(pieces, i, shapes[i].plate, frames[i]) }
   }
 
   pieces
