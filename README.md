@@ -89,7 +89,7 @@ Proved of refusals:
 - A hole that's on its face and keeps those rules is never refused. The bend that's found to be too
   near is too near, and two faces that are found to clash, flat or folded, do meet.
 - Nothing is written, not even the folder, until every size has been accepted. Each size's files are
-  drawn from that size's own pattern.
+  drawn from that size's own pattern. Saving them under the right names is only tested.
 
 Checked on every run: the outline is one closed path that never crosses or touches itself. The check
 is proved to let no other path through, and the program would stop before writing one. That it never
