@@ -58,6 +58,11 @@ test "a file from Windows reads the same" {
   expect parse("\u{feff}" + full_order.replace("\n", "\r\n")) == parse(full_order)
 }
 
+test "a flap isn't lost in a comment that ends with a lone CR" {
+  expect verdict("{opening_lines}# the wall\rflap a on=base edge=left height=20\nsize a W=100")
+    == "3: a line break here isn't LF or CR LF: retype it"
+}
+
 test "an order has a part, a base and a size" {
   expect verdict("") == "1: an order begins with a part line, and then a base line"
   expect verdict("\nbase width=1 depth=1")
