@@ -58,6 +58,36 @@ test "a file from Windows reads the same" {
   expect parse("\u{feff}" + full_order.replace("\n", "\r\n")) == parse(full_order)
 }
 
+// All that Unicode counts as the end of a line. An editor may show any of them as one.
+table LineEnd | text: Str {
+  lf          | "\n"
+  cr_lf       | "\r\n"
+  cr_cr_lf    | "\r\r\n"
+  cr          | "\r"
+  line_tab    | "\u{b}"
+  form_feed   | "\u{c}"
+  next_line   | "\u{85}"
+  line_mark   | "\u{2028}"
+  paragraph   | "\u{2029}"
+}
+
+test "however a line ends, the order is read whole or else refused" {
+  // A CR before a blank line would just be a CR LF.
+  lines = full_order.lines().filter(line => not line.is_empty())
+  (odd_line, end, comment) = (each(0..lines.size), each(LineEnd.all), each("", " #", " # note"))
+  var text = ""
+  for index, line in lines {
+    text.add(if index == odd_line { "{line}{comment}{end.text}" } else { "{line}\n" })
+  }
+
+  order = parse(text) catch _ {
+    expect not end.text.ends_with("\n")
+    return
+  }
+
+  expect order == parse(lines.join("\n"))
+}
+
 test "a flap isn't lost in a comment that ends with a lone CR" {
   expect verdict("{opening_lines}# the wall\rflap a on=base edge=left height=20\nsize a W=100")
     == "3: a line break here isn't LF or CR LF: retype it"
