@@ -36,6 +36,7 @@
   hole's own face count as near it.
 - Only the first fault of each size is reported.
 - A size that gives a dimension which the part doesn't use is refused, as is any unknown setting.
+- Lines end with LF or CR LF. Any other line break inside a line of an order refuses the order.
 - Names of parts, flaps and sizes have only A to Z, digits and `_ - .`. Sizes can't differ only in case.
 - No length in an input, and no formula's value, may be over 1,000,000 mm.
 - The cutting file has only what's to be cut, with the holes first. Its bend lines are on the bending

@@ -12,8 +12,15 @@ pub type Statement {
   settings: Map<Text, Text>,
 }
 
+// Some editors start a new line at these and some don't, so it isn't clear where a comment ends.
+const odd_line_breaks: List<Char> = ['\r', '\u{b}', '\u{c}', '\u{85}', '\u{2028}', '\u{2029}']
+
 // Returns none for a line that's blank or only a comment.
 pub fn parse(text: Str, line: Int) -> Statement? {
+  if text.trim().char_list().any(char => odd_line_breaks.has(char)) {
+    fail Refusal { line, reason: "a line break here isn't LF or CR LF: retype it" }
+  }
+
   all_words = shlex.split(text, skip_comments: true)
     else fail Refusal { line, reason: "a quote is left open" }
   keyword = try all_words.first()
