@@ -1,5 +1,5 @@
 // These tests run the real main on a simulated machine.
-import server/scenarios { CommandResult, read_file, run_command, write_file }
+import server/scenarios { CommandResult, main_host, read_file, run_command, write_file }
 import ./faults
 import ./model { mm }
 import ./part { Part }
@@ -103,6 +103,22 @@ test "a file that can't be read or written has its own exit code" with scenarios
     expect run_command("angle.part").exit_code == 2
     expect run_command("angle.part -t bends.csv -o bends.csv").exit_code == 3
     expect read_file("bends.csv") == bends
+  })
+}
+
+// The same part and sizes, with a deeper base.
+fn revised_angle() -> Text { angle.replace("depth=D", "depth=D+10") }
+
+test "a sheet that can't be written doesn't leave the old one beside the new outline"
+    with scenarios {
+  with_order(angle, () => {
+    expect run_command(command).exit_code == 0
+    write_file("angle.part", revised_angle())
+    main_host().edit_disk(disk => { disk.max_file_size = 1000 })
+
+    expect run_command(command).exit_code == 3
+    expect read_file("cut/angle-short.svg")?.contains("M0.00,58.25") == true
+    expect read_file("cut/angle-short.html")?.contains("50.00 by 48.25") == false
   })
 }
 
