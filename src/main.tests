@@ -122,6 +122,33 @@ test "a sheet that can't be written doesn't leave the old one beside the new out
   })
 }
 
+// Each size's cutting file and bending sheet.
+fn angle_files(folder: Str) -> List<(Text?, Text?)> {
+  ["short", "long"].map(size => {
+    (read_file("{folder}/angle-{size}.svg"), read_file("{folder}/angle-{size}.html"))
+  })
+}
+
+test "wherever a run is stopped, a bending sheet is only ever beside its own outline"
+    with scenarios {
+  with_order(angle, () => {
+    expect run_command(command).exit_code == 0
+    earlier = angle_files("cut")
+    write_file("angle.part", revised_angle())
+    expect run_command("angle.part --table bends.csv --out revised").exit_code == 0
+    revised = angle_files("revised")
+
+    if simulate(() => run_command(command)).exit_code == 0 { expect angle_files("cut") == revised }
+    for i, (svg, page) in angle_files("cut") {
+      has_bends = page?.contains("<table>") == true
+      expect not has_bends or (svg, page) == earlier[i] or (svg, page) == revised[i]
+    }
+
+    expect run_command(command).exit_code == 0
+    expect angle_files("cut") == revised
+  })
+}
+
 // A bend table that has the part's sheet among others like it.
 fn table_for(part: Part) -> Text {
   sheet = part.sheet
