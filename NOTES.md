@@ -16,6 +16,7 @@
 5. No bend ends against flat metal, where it would tear: there's a relief or an open edge.
 6. The drawing is never a mirror image of the part.
 7. If any size of an order is refused, nothing is written.
+8. A run that fails or is killed never leaves a bending sheet beside an outline that it isn't for.
 
 ## Other rules
 - A correction is shared equally by the two faces at its bend, and the flap takes an odd hundredth.
@@ -43,3 +44,5 @@
   sheet, which lists the outermost flaps first.
 - Files of the same name in the output folder are replaced, and others are left alone. A refused
   order leaves an earlier run's files as they were.
+- A run that stops partway may leave some sizes as they were, and in place of one bending sheet, a
+  page that says to run the order again.

@@ -44,9 +44,14 @@ fn prepare(options: Options) -> List<Output> {
   job.prepare(wanted, sheet) catch e { fail refused(options.order, e.refusals) }
 }
 
+const unfinished_sheet =
+  "<!doctype html>\n<p>This bending sheet wasn't finished. Run the order again.</p>\n"
+
 fn write(folder: Path, outputs: [Output]) {
   io.make_folders(folder)
   for output in outputs {
+    // An earlier run's sheet goes first, or stopping here could leave it beside the new outline.
+    io.save("{folder}/{output.stem}.html", unfinished_sheet)
     io.save("{folder}/{output.stem}.svg", output.cutting_svg)
     io.save("{folder}/{output.stem}.html", output.bending_sheet)
   }
