@@ -106,6 +106,18 @@ test "a file that can't be read or written has its own exit code" with scenarios
   })
 }
 
+test "an order isn't replaced by its own bending sheet" with scenarios {
+  with_order("", () => {
+    write_file("cut/angle-long.html", angle)
+    expect run_command("cut/angle-long.html --table bends.csv --out cut") == CommandResult {
+      exit_code: 2,
+      stderr: "flatpattern: cut/angle-long.html would be replaced by the output: choose another --out\n",
+    }
+
+    expect read_file("cut/angle-long.html") == angle
+  })
+}
+
 // The same part and sizes, with a deeper base.
 fn revised_angle() -> Text { angle.replace("depth=D", "depth=D+10") }
 
