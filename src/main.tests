@@ -118,6 +118,26 @@ test "an order isn't replaced by its own bending sheet" with scenarios {
   })
 }
 
+test "an input in the output folder is kept, whatever it's called and however it's named"
+    with scenarios {
+  outputs = ["angle-short.svg", "angle-short.html", "angle-long.svg", "angle-long.html"]
+  name = if each(true, false) { outputs[each(0..4)] } else { "angle-other.svg" }
+  path = "{each("cut", "./cut", "/here/cut")}/{name}"
+  (text, arguments) = each(
+    (angle, "{path} --table bends.csv --out cut"),
+    (bends, "angle.part --table {path} --out cut"),
+  )
+
+  with_order(angle, () => {
+    write_file("cut/{name}", text)
+    is_in_the_way = outputs.has(name)
+    expect run_command(arguments).exit_code == if is_in_the_way { 2 } else { 0 }
+    expect read_file("cut/{name}") == text
+    expect outputs.count(output => read_file("cut/{output}") is not none)
+      == if is_in_the_way { 1 } else { 4 }
+  })
+}
+
 // The same part and sizes, with a deeper base.
 fn revised_angle() -> Text { angle.replace("depth=D", "depth=D+10") }
 
