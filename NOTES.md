@@ -43,6 +43,7 @@
 - The cutting file has only what's to be cut, with the holes first. Its bend lines are on the bending
   sheet, which lists the outermost flaps first.
 - Files of the same name in the output folder are replaced, and others are left alone. A refused
-  order leaves an earlier run's files as they were.
+  order leaves an earlier run's files as they were. If the order or the table itself would be
+  replaced, nothing is written, and it counts as a wrong option.
 - A run that stops partway may leave some sizes as they were, and in place of one bending sheet, a
   page that says to run the order again.

@@ -25,7 +25,7 @@ Options is cli.Cli {
 }
 
 // The ways that a run can fail, with the lines to show the user.
-type Failure = refused(List<Text>) | read_failed(Text) | write_failed(Text)
+type Failure = refused(List<Text>) | read_failed(Text) | wrong_folder(Text) | write_failed(Text)
 
 fn refused(file: cli.File, refusals: [Refusal]) -> Failure {
   :refused(refusals.map(each_one => "{file.text()}:{each_one.line}: {each_one.reason}"))
@@ -44,6 +44,27 @@ fn prepare(options: Options) -> List<Output> {
   job.prepare(wanted, sheet) catch e { fail refused(options.order, e.refusals) }
 }
 
+fn would_replace(input: cli.File, folder: Path, outputs: [Output]) -> Bool {
+  outputs.any(output => {
+    io.is_same_file(input.path(), "{folder}/{output.stem}.svg")
+      or io.is_same_file(input.path(), "{folder}/{output.stem}.html")
+  })
+}
+
+fn check_inputs_are_kept(options: Options, outputs: [Output]) {
+  for input in [options.order, options.table] {
+    is_in_the_way = would_replace(input, options.out.path(), outputs) catch e {
+      fail Failure.write_failed("{e}")
+    }
+
+    if is_in_the_way {
+      fail Failure.wrong_folder(
+        "{input.text()} would be replaced by the output: choose another --out"
+      )
+    }
+  }
+}
+
 const unfinished_sheet =
   "<!doctype html>\n<p>This bending sheet wasn't finished. Run the order again.</p>\n"
 
@@ -59,6 +80,7 @@ fn write(folder: Path, outputs: [Output]) {
 
 fn run(options: Options) {
   outputs = prepare(options)
+  check_inputs_are_kept(options, outputs)
   write(options.out.path(), outputs) catch e { fail Failure.write_failed("{e}") }
   for output in outputs { Console.print(output.summary) }
 }
@@ -75,7 +97,7 @@ fn main() -> u8 {
         for message in messages { _ = report(1, message) }
         report(1, "the order is refused, and nothing was written")
       }
-      :read_failed(message) => report(2, message)
+      :read_failed(message) | :wrong_folder(message) => report(2, message)
       :write_failed(message) => report(3, "not all the files were written: {message}")
     }
   }
