@@ -12,6 +12,11 @@ expect value_of("H+1") fails Fault.missing("H")
 expect value_of("4294967295*W") fails Fault.out_of_range
 expect parse("W-odd_1/2+3")?.names() == ["W", "odd_1"]
 
+test "halves or thirds of a hundredth that add up need no rounding" {
+  expect value_of("odd_1/2-0.25/2") == 488
+  expect value_of("100/3+2*40/3") == 6000
+}
+
 test "anything else isn't a formula" {
   text = each(
     "",
