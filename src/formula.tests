@@ -17,6 +17,42 @@ test "halves or thirds of a hundredth that add up need no rounding" {
   expect value_of("100/3+2*40/3") == 6000
 }
 
+type Small = Int where 1 <= it <= 6
+type Hundredths = Int where 0 <= it <= 100_000
+
+data Share { is_subtracted: Bool, factor: Small, value: Hundredths, divisor: Small }
+
+test "a formula has its exact value, and is refused only if that isn't whole" (
+  shares: List<Share>,
+) {
+  var text = "0", sixtieths = 0
+  for share in shares {
+    (symbol, sign) = if share.is_subtracted { ("-", -1) } else { ("+", 1) }
+    text.add("{symbol}{share.factor}*{length.mm(share.value)}/{share.divisor}")
+    sixtieths += sign * share.factor * share.value * (60 / share.divisor)
+  }
+
+  // One of these last terms makes the total whole.
+  for more in 0..60 {
+    whole_text = "{text}+{more}*0.01/60"
+    if (sixtieths + more) % 60 == 0 {
+      expect value_of(whole_text) == (sixtieths + more) / 60
+    } else {
+      expect value_of(whole_text) fails Fault.inexact
+    }
+  }
+}
+
+test "terms that cancel change nothing, however large their numbers" (
+  pairs: List<(u32, u32)>,
+  answer: Length,
+) {
+  terms = pairs.map(((factor, divisor)) => "{factor}*odd_1/{max(divisor, 1)}")
+  added = terms.map(term => "+{term}").join("")
+  taken = terms.map(term => "-{term}").join("")
+  expect value_of("{length.mm(answer)}{added}{taken}") == answer
+}
+
 test "anything else isn't a formula" {
   text = each(
     "",
