@@ -1,5 +1,6 @@
 // A length that depends on the size ordered, such as W/2-10 or H-2*thickness. It's a sum of terms.
 // Each is a number or a name, which may be multiplied and then divided by whole numbers.
+import big { Integer }
 import ./length { Length }
 
 pub type Formula { pub readonly text: Text, terms: List<Term> }
@@ -59,19 +60,24 @@ pub fn Formula.names(self) -> List<Text> {
   @terms.filter_map(term => if term.quantity is :dimension(name) { name } else { none })
 }
 
-// Nothing is rounded: a division that doesn't come to whole hundredths is a Fault.
+// Nothing is rounded. The terms are added as fractions, and a total that doesn't come to whole
+// hundredths is a Fault.
 pub fn Formula.evaluate(self, dimensions: Map<Text, Length>) -> Length {
-  var total: i128 = 0
+  var numerator = Integer.from_int(0), denominator = Integer.from_int(1)
   for term in @terms {
     value = match term.quantity {
       :number(value) => value
       :dimension(name) => dimensions.get(name) else fail Fault.missing(name)
     }
 
-    product = value * Int(term.factor)
-    if product % term.divisor != 0 { fail Fault.inexact }
-    total += if term.is_subtracted { -product / term.divisor } else { product / term.divisor }
+    product = Int(term.factor) * if term.is_subtracted { -value } else { value }
+    numerator = numerator.mul_int(term.divisor).add(denominator.mul_int(product))
+    denominator = denominator.mul_int(term.divisor)
   }
 
-  Length.of(total) else fail Fault.out_of_range
+  total = numerator.div_rem_truncated(denominator) else panic("no divisor is 0")
+  if not total.remainder.is_zero() { fail Fault.inexact }
+
+  hundredths = total.quotient.to_int() else fail Fault.out_of_range
+  Length.of(hundredths) else fail Fault.out_of_range
 }
