@@ -33,6 +33,10 @@ test "a bad table is refused at its line" {
   expect refusal_of("") == "1: there's no column called material"
 }
 
+test "a header that follows blank lines is blamed at its own line" {
+  expect refusal_of("\n\nmaterial,thickness,radius\n") == "3: there's no column called correction"
+}
+
 test "an order gets exactly one row, or is refused" {
   sheets = parse("{header}steel,1,1,1.8\nsteel,2,2,3.6\nsteel,2,4,4.4\n")
   steel = SheetChoice { line: 7, material: "STEEL", thickness: 100, radius: none }
