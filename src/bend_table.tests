@@ -37,6 +37,22 @@ test "a header that follows blank lines is blamed at its own line" {
   expect refusal_of("\n\nmaterial,thickness,radius\n") == "3: there's no column called correction"
 }
 
+test "each kind of fault moves down with the lines that are put above it" {
+  (line, text) = each(
+    (1, "material,thickness,radius\n"),
+    (1, "material,thickness,radius,correction,hole\n"),
+    (1, "material,thickness,radius,correction,Radius\n"),
+    (2, "{header},1,1,2"),
+    (2, "{header}steel,0,1,1"),
+    (2, "{header}steel,1,1,x"),
+    (2, "{header}steel,1,1,4"),
+    (2, "{header}steel,1,1"),
+    (3, "{header}steel,1,1,2\nsteel,1,1,2"),
+  )
+  blanks = each(0..3)
+  expect refusal_of(each("\n", "\r\n").repeat(blanks) + text).starts_with("{line + blanks}: ")
+}
+
 test "an order gets exactly one row, or is refused" {
   sheets = parse("{header}steel,1,1,1.8\nsteel,2,2,3.6\nsteel,2,4,4.4\n")
   steel = SheetChoice { line: 7, material: "STEEL", thickness: 100, radius: none }
