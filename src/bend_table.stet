@@ -43,7 +43,7 @@ pub fn parse(text: Str) -> List<Sheet> {
 fn read_rows(text: Str) -> List<Sheet> {
   var reader = csv.named_reader(text, ',')
   reader.rename_columns(name => name.trim().lower_ascii())
-  check_columns(reader.names)
+  check_columns(reader.names, reader.line)
 
   var sheets = List<Sheet>(), seen = Set<(Text, Int, Int)>()
   while reader.next() {
@@ -62,16 +62,16 @@ fn read_rows(text: Str) -> List<Sheet> {
 }
 
 // An unknown column is refused, since a misspelled hole_clearance would otherwise go unnoticed.
-fn check_columns(names: [Text]) {
+fn check_columns(names: [Text], line: Int) {
   for name in required_columns {
     if not names.has(name) {
-      fail Refusal { line: 1, reason: "there's no column called {name}" }
+      fail Refusal { line, reason: "there's no column called {name}" }
     }
   }
 
   for name in names {
     if not required_columns.has(name) and name != "hole_clearance" {
-      fail Refusal { line: 1, reason: "'{name}' isn't a column of a bend table" }
+      fail Refusal { line, reason: "'{name}' isn't a column of a bend table" }
     }
   }
 }
