@@ -1,5 +1,7 @@
 // These tests run the real main on a simulated machine.
-import server/scenarios { CommandResult, main_host, read_file, run_command, write_file }
+import server/scenarios {
+  CommandResult, check_concurrent, main_host, read_file, run_command, write_file,
+}
 import ./faults
 import ./model { mm }
 import ./part { Part }
@@ -178,6 +180,13 @@ test "wherever a run is stopped, a bending sheet is only ever beside its own out
 
     expect run_command(command).exit_code == 0
     expect angle_files("cut") == revised
+  })
+}
+
+test "two runs into one folder leave the files of one or the other" with scenarios {
+  with_order(angle, () => {
+    write_file("revised.part", revised_angle())
+    check_concurrent(command, "revised.part --table bends.csv --out cut")
   })
 }
 
