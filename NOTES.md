@@ -47,3 +47,4 @@
   replaced, nothing is written, and it counts as a wrong option.
 - A run that stops partway may leave some sizes as they were, and in place of one bending sheet, a
   page that says to run the order again.
+- Runs into one folder take turns, if its disk has locks. Runs on different machines may not.

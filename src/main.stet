@@ -10,7 +10,8 @@ import ./refusal { Refusal }
 // Nothing is written until every size has been accepted.
 claim before io.save(_, _) { job.prepare returned _ }
 claim before io.make_folders(_, _) { job.prepare returned _ }
-claim never uses files except [files.read, io.make_folders, io.save]
+claim before io.lock(_, _, _) { job.prepare returned _ }
+claim never uses files except [files.read, io.make_folders, io.lock, io.save]
 
 // Unfolds a sheet metal part, and writes a cutting outline and a bending sheet for each size
 // ordered.
@@ -70,6 +71,9 @@ const unfinished_sheet =
 
 fn write(folder: Path, outputs: [Output]) {
   io.make_folders(folder)
+
+  // Runs take turns, so that their files aren't mixed. A disk that has no locks is still written.
+  _lock: io.Lock? = io.lock("{folder}/") catch io.Error { reason: :unsupported, .. } { none }
   for output in outputs {
     // An earlier run's sheet goes first, or stopping here could leave it beside the new outline.
     io.save("{folder}/{output.stem}.html", unfinished_sheet)

@@ -190,6 +190,14 @@ test "two runs into one folder leave the files of one or the other" with scenari
   })
 }
 
+test "a disk that has no locks still gets its files" with scenarios {
+  with_order(angle, () => {
+    main_host().edit_disk(disk => { disk.has_flock = false })
+    expect run_command(command).exit_code == 0
+    expect read_file("cut/angle-long.html")?.contains("50.00 by 73.75") == true
+  })
+}
+
 // A bend table that has the part's sheet among others like it.
 fn table_for(part: Part) -> Text {
   sheet = part.sheet
