@@ -32,7 +32,8 @@ This is examples/bracket.part, and examples/tray.part has a tray with tabs and f
     size tall  W=60 H=82.5 quantity=4
 
 Lengths are millimeters with up to two decimals, and are measured to the **outside** of each bend.
-`#` starts a comment, and a material with a space in it goes in quotes.
+`#` starts a comment, at the start of a line or after a space. A material with a space in it goes in
+quotes.
 
 | Line | Settings |
 |-|-|
@@ -45,13 +46,14 @@ Lengths are millimeters with up to two decimals, and are measured to the **outsi
 - The base's edges are `front`, `back`, `left` and `right`. A flap's are `tip`, and its sides `start`
   (low x) and `end` (high x).
 - A flap's x carries on the coordinate that runs along its parent's edge. So on a front wall it's the
-  base's x, and on a left wall it's the base's y. A flap's y is the height above its parent's outside.
+  base's x, and on a left wall it's the base's y. A flap's y is its height, from the outside
+  of its bend. For a tray's outward flange, that's the surface of the wall that faces into the tray.
 - `bend` is `up` (the default) or `down`, as you look at the flat blank in the drawing. So on a wall
   that goes up, `up` makes an inward lip and `down` an outward flange.
 - Without `from` and `to`, a flap runs the length of its edge. It stops one thickness short of a
   corner that it shares with another flap, and on the side of a flap it starts above the bend.
 - The lengths of a base, flap or hole can be formulas, with no spaces or parentheses, such as
-  `3*W/4-10` or `H-thickness`. One that would need rounding is refused.
+  `3*W/4-10` or `H-thickness`. One whose total would need rounding is refused.
 
 ## The bend table
 
@@ -65,8 +67,9 @@ A CSV file like examples/bends.csv, whose figures are only samples.
 
 ## What's proved, and what's tested
 
-The proofs start from a part's dimensions in hundredths, and stop at its flat pattern and the figures
-for its bending sheet. Reading the inputs and writing out the text of the two files are only tested.
+The proofs start from a part's dimensions in hundredths, and stop at the pieces of its blank and the
+figures for its bending sheet. Reading the inputs, that the outline to be cut follows those pieces,
+and writing out the text of the two files are only tested.
 
 Proved, for every accepted part:
 - **Faces.** Each has the dimensions that the order gives, and lies on the sheet where its parent's
@@ -79,7 +82,7 @@ Proved, for every accepted part:
   line runs down the middle of its strip.
 - **Reliefs.** The face that a flap is on has no flat metal in the bend, or against its ends for half a
   thickness past the curve. An end where the next flap starts at that very point is only tested, as
-  are a relief's width and that the strip is joined to metal along its whole length.
+  are a relief's width, a bend's length, and that the strip is joined to metal all along it.
 - **Overlaps.** No two pieces of the blank use the same metal, and no two fill the same space once it's
   folded. Working out where they are once it's folded is only tested.
 - **Holes.** Each is cut in its own face, at the ordered center and diameter. It's at least the
@@ -87,7 +90,8 @@ Proved, for every accepted part:
 
 Proved of refusals:
 - A hole that's on its face and keeps those rules is never refused. The bend that's found to be too
-  near is too near, and two faces that are found to clash, flat or folded, do meet.
+  near is too near, and two faces that are found to clash do meet. Once folded, a bend counts as the
+  whole square around its curve, so their metal may not.
 - Nothing is written, not even the folder, until every size has been accepted. Each size's files are
   drawn from that size's own pattern. Saving them under the right names is only tested.
 
@@ -95,9 +99,10 @@ Checked on every run: the outline is one closed path that never crosses or touch
 is proved to let no other path through, and the program would stop before writing one. That it never
 has to stop is only tested.
 
-Also only tested: where a flap ends if it has no `from` or `to`, that the outline follows the pieces,
-that nothing is mirrored, that any other part which can be made is accepted, and each refusal's line
-and words. Besides fixed cases, the tests make small random parts with holes, and:
+Also only tested: where a flap ends if it has no `from` or `to`, that nothing is mirrored, that any
+other part which keeps the rules is accepted, and each refusal's line and words. So is that a run never
+replaces its own inputs, and that a kill, a disk fault or a second run can't leave a bending sheet
+beside the wrong outline. Besides fixed cases, the tests make small random parts with holes, and:
 - bend each blank, and compare it and its holes with what was ordered (src/workshop.tests)
 - compare each verdict, word for word, with the faults that a plain model finds (src/verdicts.tests)
 - read the SVG and the bending sheet back, and compare their figures with the model's
@@ -106,4 +111,5 @@ and words. Besides fixed cases, the tests make small random parts with holes, an
 
 The model follows this page and NOTES.md, so it can't show that their rules suit a shop.
 
-It doesn't allow for the laser's kerf, or check that the press brake's tools can reach each bend.
+It doesn't allow for the laser's kerf, or refuse metal that's too thin to last. Nor does it check that
+the press brake's tools can reach each bend, or that flaps clear each other while they're being bent.
