@@ -6,7 +6,19 @@
   of inside dimensions, has to be converted first. Negative corrections are refused, not guessed at.
 - **How near is too near for a hole?** The spec doesn't say. It's twice the thickness, from the
   hole's rim to where the curve begins, unless the shop's table gives its own figure.
-- **Do flaps overlap on the sheet, or in the finished part?** Either one is refused.
+- **Do flaps overlap on the sheet, or in the finished part?** Either one is refused. So is a flap
+  that only reaches into the hollow of another's bend, though it would fit if the radius is large.
+- **How thin may metal or a slot be?** Anything over 0 is accepted, so a part can fall apart on the
+  laser. In 1 mm steel, a wall 4.6 high with a short lip has ends that hang on by 0.10, and a wall 5.1
+  wide with two tabs has a bend 0.10 long. A hole may be 0.01 from an edge or another hole, two flaps
+  may be 0.01 apart, and a flap may go just 0.01 past its curve. The shop could give a least width and
+  a least flap height, and parts under them would be refused.
+- **Must the bends work in the order that they're listed?** Only the finished part is checked. Walls
+  are listed as the order has them, so one with a lip can come before one whose tab then can't swing
+  in under that lip. The sheet could be sorted to avoid that, or say that its order is only a guide.
+- **May a run replace another order's files?** It does, with no warning, if they have the same name,
+  as part `a-b` in size `c` and part `a` in size `b-c` do. It also leaves the files of a size that's no
+  longer ordered, or is now refused. The alternative is to insist on a new folder for each run.
 
 ## What must always hold
 1. The outer outline is one closed path that never crosses or touches itself.
@@ -24,7 +36,8 @@
   nothing is interpolated. A bad row, a repeated row or an unknown column refuses the whole table.
 - A relief is a square-ended slot in the parent, one thickness wide, that goes half a thickness past
   the curve. It's widened to the next flap or the corner if it would leave a tooth narrower than a
-  thickness. A bend that runs to the end of its edge needs none there.
+  thickness. Between flaps that are less than a thickness apart, it's only as wide as their gap. A
+  bend that runs to the end of its edge needs none there.
 - Where two bends would meet at a corner, both stop at a square notch of that same depth. They count
   as meeting if each flap ends less than that depth and two thicknesses from the corner.
 - A flap with no `from` or `to` leaves room at a corner only for a neighbor that has none there either,
@@ -41,7 +54,8 @@
 - Names of parts, flaps and sizes have only A to Z, digits and `_ - .`. Sizes can't differ only in case.
 - No length in an input, and no formula's value, may be over 1,000,000 mm.
 - The cutting file has only what's to be cut, with the holes first. Its bend lines are on the bending
-  sheet, which lists the outermost flaps first.
+  sheet, which lists the outermost flaps first. Its "Tip to line" is measured once any lip on that
+  flap has been bent, from the outside of the lip.
 - Files of the same name in the output folder are replaced, and others are left alone. A refused
   order leaves an earlier run's files as they were. If the order or the table itself would be
   replaced, nothing is written, and it counts as a wrong option.
