@@ -1,24 +1,7 @@
 # Notes
 
 ## Open questions
-- **What does the shop's correction mean?** It's read as the bend deduction: two legs, each measured
-  to the outside of the other, are that much longer than their blank. A table of bend allowances, or
-  of inside dimensions, has to be converted first. Negative corrections are refused, not guessed at.
-- **How near is too near for a hole?** The spec doesn't say. It's twice the thickness, from the
-  hole's rim to where the curve begins, unless the shop's table gives its own figure.
-- **Do flaps overlap on the sheet, or in the finished part?** Either one is refused. So is a flap
-  that only reaches into the hollow of another's bend, though it would fit if the radius is large.
-- **How thin may metal or a slot be?** Anything over 0 is accepted, so a part can fall apart on the
-  laser. In 1 mm steel, a wall 4.6 high with a short lip has ends that hang on by 0.10, and a wall 5.1
-  wide with two tabs has a bend 0.10 long. A hole may be 0.01 from an edge or another hole, two flaps
-  may be 0.01 apart, and a flap may go just 0.01 past its curve. The shop could give a least width and
-  a least flap height, and parts under them would be refused.
-- **Must the bends work in the order that they're listed?** Only the finished part is checked. Walls
-  are listed as the order has them, so one with a lip can come before one whose tab then can't swing
-  in under that lip. The sheet could be sorted to avoid that, or say that its order is only a guide.
-- **May a run replace another order's files?** It does, with no warning, if they have the same name,
-  as part `a-b` in size `c` and part `a` in size `b-c` do. It also leaves the files of a size that's no
-  longer ordered, or is now refused. The alternative is to insist on a new folder for each run.
+There are none.
 
 ## What must always hold
 1. The outer outline is one closed path that never crosses or touches itself.
@@ -29,8 +12,13 @@
 6. The drawing is never a mirror image of the part.
 7. If any size of an order is refused, nothing is written.
 8. A run that fails or is killed never leaves a bending sheet beside an outline that it isn't for.
+9. No accepted part has metal narrower than the least width, or a leg shorter than the least leg.
+10. Those two limits only refuse. A part that keeps both gets the cutting file that it would get
+    without them, and no outline is altered to pass.
 
 ## Other rules
+- A correction is the bend deduction, on outside dimensions. A table of bend allowances, or of inside
+  dimensions, has to be converted first. A negative correction is refused.
 - A correction is shared equally by the two faces at its bend, and the flap takes an odd hundredth.
 - An order needs an exact row of the bend table. Materials match in either case of A to Z, and
   nothing is interpolated. A bad row, a repeated row or an unknown column refuses the whole table.
@@ -44,11 +32,21 @@
   or that ends less than a thickness from it.
 - The part of an edge that has no flap keeps its full dimension, level with the outside of the flap.
 - A face has to be longer than the bends and reliefs at its opposite edges put together.
-- On the sheet, flaps may not even touch. Once folded, they may rest against each other, and a bend
-  counts as filling the square around its curve.
-- Holes are round. One that touches an edge, a relief or another hole is refused. Only the bends of a
+- On the sheet, flaps may not even touch, but any gap between them is enough. Once folded, they may
+  rest against each other. A bend fills the whole square around its curve, so a flap that only reaches
+  into its hollow is refused.
+- Holes are round. One that touches an edge, a relief or another hole is refused, even if the least
+  width is 0. The hole clearance is two thicknesses unless the table says, and only the bends of a
   hole's own face count as near it.
-- Only the first fault of each size is reported.
+- Only the first fault of each size is reported. A short leg comes after every other kind but thin
+  metal, which is last.
+- A short leg is blamed on the line of the first flap that has one. The flap's own height is looked at
+  before the face that it's on.
+- Of all the thin metal in a part, the thinnest is reported, rounded down to a hundredth. Between two
+  holes, it's blamed on the later one's line. Between two stretches of the outline, it's blamed on the
+  face that has the middle of it, and a bend belongs to its flap.
+- Two inside corners that are exactly level, with their notches on opposite sides, count as facing each
+  other. So do the two sides of a tooth, however short it is.
 - A size that gives a dimension which the part doesn't use is refused, as is any unknown setting.
 - Lines end with LF or CR LF. Any other line break inside a line of an order refuses the order.
 - Names of parts, flaps and sizes have only A to Z, digits and `_ - .`. Sizes can't differ only in case.
@@ -56,9 +54,9 @@
 - The cutting file has only what's to be cut, with the holes first. Its bend lines are on the bending
   sheet, which lists the outermost flaps first. Its "Tip to line" is measured once any lip on that
   flap has been bent, from the outside of the lip.
-- Files of the same name in the output folder are replaced, and others are left alone. A refused
-  order leaves an earlier run's files as they were. If the order or the table itself would be
-  replaced, nothing is written, and it counts as a wrong option.
+- Files of the same name in the output folder are replaced with no warning, even another order's, and
+  the rest are left alone. A refused order leaves an earlier run's files as they were. If the order or
+  the table itself would be replaced, nothing is written, and it counts as a wrong option.
 - A run that stops partway may leave some sizes as they were, and in place of one bending sheet, a
   page that says to run the order again.
 - Runs into one folder take turns, if its disk has locks. Runs on different machines may not.
