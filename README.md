@@ -64,6 +64,10 @@ A CSV file like examples/bends.csv, whose figures are only samples.
 | `material`, `thickness`, `radius` | Which sheet the row is for. The radius is on the inside of the bend |
 | `correction` | The deduction for one 90° bend: legs of 40 and 30 with a correction of 1.80 are cut 68.20 long |
 | `hole_clearance` | Optional. The least distance from a hole's rim to the curve of a bend. If it's blank, twice the thickness |
+| `least_leg` | Optional. The least that either face at a bend may measure. If it's blank, the radius plus three thicknesses |
+
+A leg is measured square to its bend, as ordered: the flap's height, and the whole dimension of the
+face that it's on. Exactly the least is enough.
 
 ## What's proved, and what's tested
 

@@ -10,7 +10,8 @@ pub data Sheet {
   radius: Int,          // on the inside of the bend
   correction: Int,      // how much longer two outside dimensions are than their blank
   hole_clearance: Int,  // the least distance from a hole's rim to the curve of a bend
-} where thickness > 0, radius >= 0, hole_clearance >= 0, correction >= 0
+  least_leg: Int,       // the least that either face at a bend may measure, square to the bend
+} where thickness > 0, radius >= 0, hole_clearance >= 0, correction >= 0, least_leg >= 0
 
 // The distance from the outside of a bend's corner back to where the metal is flat again.
 pub fn Sheet.setback(self) -> Int { @radius + @thickness }
@@ -33,6 +34,7 @@ pub fn Sheet.flap_share(self) -> Int {
 }
 
 const required_columns: List<Text> = ["material", "thickness", "radius", "correction"]
+const optional_columns: List<Text> = ["hole_clearance", "least_leg"]
 
 pub fn parse(text: Str) -> List<Sheet> {
   read_rows(text) catch csv.ParseError(e) {
@@ -70,7 +72,7 @@ fn check_columns(names: [Text], line: Int) {
   }
 
   for name in names {
-    if not required_columns.has(name) and name != "hole_clearance" {
+    if not required_columns.has(name) and not optional_columns.has(name) {
       fail Refusal { line, reason: "'{name}' isn't a column of a bend table" }
     }
   }
@@ -86,17 +88,14 @@ fn read_row(reader: csv.Reader) -> Sheet {
     fail Refusal { line, reason: "thickness must be more than 0" }
   }
 
-  has_clearance = not cell(reader, "hole_clearance").is_empty()
+  radius = length_cell(reader, "radius")
   sheet = Sheet {
     material,
     thickness,
-    radius: length_cell(reader, "radius"),
+    radius,
     correction: length_cell(reader, "correction"),
-    hole_clearance: if has_clearance {
-      length_cell(reader, "hole_clearance")
-    } else {
-      2 * thickness
-    },
+    hole_clearance: optional_length_cell(reader, "hole_clearance") else (2 * thickness),
+    least_leg: optional_length_cell(reader, "least_leg") else (radius + 3 * thickness),
   }
 
   if sheet.allowance() <= 0 {
@@ -111,6 +110,10 @@ fn read_row(reader: csv.Reader) -> Sheet {
 
 // An optional column that the table leaves out reads as a blank cell.
 fn cell(reader: csv.Reader, column: Str) -> Text { (reader.get(column) else "").trim() }
+
+fn optional_length_cell(reader: csv.Reader, column: Str) -> Int? {
+  if cell(reader, column).is_empty() { none } else { length_cell(reader, column) }
+}
 
 fn length_cell(reader: csv.Reader, column: Str) -> Int {
   text = cell(reader, column)

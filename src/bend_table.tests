@@ -5,15 +5,33 @@ fn refusal_of(text: Str) -> Text {
   "accepted"
 }
 
-test "a row is read in hundredths, and its hole clearance is twice the thickness" {
+test "a row is read in hundredths, and its limits follow from its thickness and radius" {
   expect parse("{header}steel,1.5,1,2.61\n") == [
-    Sheet { material: "steel", thickness: 150, radius: 100, correction: 261, hole_clearance: 300 },
+    Sheet {
+      material: "steel",
+      thickness: 150,
+      radius: 100,
+      correction: 261,
+      hole_clearance: 300,
+      least_leg: 550,
+    },
   ]
 }
 
 test "a spreadsheet's export is read, with the shop's own hole clearance" {
   text = "\u{feff}Radius, Material,Thickness,Correction,Hole_clearance\r\n1, brass ,1,1.8,5\r\n2,brass,1,2.2,\r\n"
   expect parse(text).map(sheet => (sheet.radius, sheet.hole_clearance)) == [(100, 500), (200, 200)]
+}
+
+test "the shop's own least leg is used, even if it's 0, and a blank one is worked out" {
+  text = "material,thickness,radius,correction,Least_leg\na,1,2,2,7.5\nb,1,2,2,0\nc,1,2,2, \n"
+  expect parse(text).map(sheet => sheet.least_leg) == [750, 0, 500]
+}
+
+test "a limit has to be a length of 0 or more" {
+  (column, text) = (each("hole_clearance", "least_leg"), each("-0.01", "0.005", "x"))
+  expect refusal_of("material,thickness,radius,correction,{column}\nsteel,1,1,2,{text}")
+    == "2: {column} must be 0 to 1000000 mm, with at most two decimals, but it's '{text}'"
 }
 
 test "a bad table is refused at its line" {

@@ -13,6 +13,8 @@ pub fn of(part: Part) -> List<Text> {
       reasons = hole_faults(plain, hole, part.holes[..index])
       model.refuse_if_any(reasons.map(reason => "{hole.line}: the hole at {place} {reason}"))
     }
+
+    model.refuse_if_any(short_legs(plain).first_items(1))
   } catch e {
     return e.messages
   }
@@ -177,4 +179,31 @@ fn bend_faults(plain: Model, hole: Hole) -> List<Text> {
   }
 
   reasons
+}
+
+// Each face at a bend is measured from the outside of that bend to its own far side.
+fn short_legs(plain: Model) -> List<Text> {
+  least = plain.part.sheet.least_leg
+  var messages = List<Text>()
+  for flap in plain.panels {
+    hinge = flap.hinge else continue
+    parent = plain.panels[hinge.parent]
+    (name, across) = if hinge.edge is :left | :right {
+      ("width", parent.to - parent.from)
+    } else {
+      (if hinge.parent == 0 { "depth" } else { "height" }, parent.height)
+    }
+
+    for (what, leg) in [
+      ("height of {flap.name}", flap.height),
+      ("{name} of {parent.name}", across),
+    ] {
+      if leg >= least { continue }
+
+      figures = "the {what} is {mm(leg)}, and the least leg is {mm(least)}"
+      messages.push("{flap.line}: flap {flap.name} can't be bent: {figures}")
+    }
+  }
+
+  messages
 }

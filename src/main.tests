@@ -98,6 +98,34 @@ test "a mistake is reported in the file that has it" with scenarios {
   })
 }
 
+const shop_table = "material,thickness,radius,correction\nsteel,1,1,1.8\n"
+
+// Orders a part of 1 mm steel, whose lines from the second on are these. Returns what's printed if
+// it's accepted, and otherwise its one refusal.
+fn outcome_of(lines: [Str], table_text: Str = shop_table) -> Text {
+  write_file("bends.csv", table_text)
+  write_file("p.part", "part p material=steel thickness=1\n{lines.join("\n")}\n")
+  run = run_command("p.part --table bends.csv --out cut")
+  if run.exit_code == 0 { return run.stdout }
+
+  [refusal, _] = run.stderr.lines() else panic("one size is refused")
+  expect run == CommandResult { exit_code: 1, stderr: "{refusal}\n{nothing_written}" }
+  refusal.trim_prefix("flatpattern: p.part:")
+}
+
+test "a size with a leg under the radius and three thicknesses is refused" with scenarios {
+  with_order("", () => {
+    expect outcome_of([
+      "base width=50 depth=D",
+      "flap wall on=base edge=back height=20",
+      "size good D=4",
+      "size shallow D=3.99",
+    ])
+      == "3: size shallow: flap wall can't be bent: the depth of base is 3.99, and the least leg is 4.00"
+    expect read_file("cut/p-good.svg") is none
+  })
+}
+
 test "a file that can't be read or written has its own exit code" with scenarios {
   with_order(angle, () => {
     expect run_command("x.part -t bends.csv -o cut")
@@ -202,12 +230,13 @@ test "a disk that has no locks still gets its files" with scenarios {
 fn table_for(part: Part) -> Text {
   sheet = part.sheet
   (thickness, radius) = (mm(sheet.thickness), mm(sheet.radius))
+  limits = "{mm(sheet.hole_clearance)},{mm(sheet.least_leg)}"
   """
-    material,thickness,radius,correction,hole_clearance
-    zinc,{thickness},{radius},0,9
-    {sheet.material},{thickness},{radius},{mm(sheet.correction)},{mm(sheet.hole_clearance)}
-    {sheet.material},{thickness},9,0,9
-    {sheet.material},9,{radius},0,9
+    material,thickness,radius,correction,hole_clearance,least_leg
+    zinc,{thickness},{radius},0,9,9
+    {sheet.material},{thickness},{radius},{mm(sheet.correction)},{limits}
+    {sheet.material},{thickness},9,0,9,9
+    {sheet.material},9,{radius},0,9,9
 
     """
 }

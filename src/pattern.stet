@@ -5,6 +5,7 @@ import ./frame { Frame }
 import ./geometry { Rect }
 import ./holes { Circle }
 import ./layout
+import ./legs
 import ./length { mm }
 import ./outline { Outline }
 import ./overlap { Clash, Piece }
@@ -58,6 +59,8 @@ pub fn unfold(part: Part) -> Pattern {
     folded.fill_no_space_twice(folded.fold(result.faces, result.shapes, result.sheet))
   }
 
+  claim if succeeds { legs.are_long_enough(result.faces, part.sheet.least_leg) }
+
   // A part is refused only for a fault that one of these found.
   claim if fails {
     Part.faces failed
@@ -65,6 +68,7 @@ pub fn unfold(part: Part) -> Pattern {
       or overlap.find_clash returned some(_)
       or folded.find_clash returned some(_)
       or Pattern.place_hole failed
+      or legs.check failed
   }
 
   sheet = part.sheet
@@ -88,6 +92,7 @@ pub fn unfold(part: Part) -> Pattern {
     pattern.circles.push(pattern.place_hole(hole, part.holes, sides))
   }
 
+  legs.check(faces, sheet.least_leg)
   pattern
 }
 

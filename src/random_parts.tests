@@ -11,7 +11,11 @@ fn random_sheet(edit rng: random.Rng) -> Sheet {
   radius = rng.below(4)
   correction = rng.below(2 * (thickness + radius))
   hole_clearance = if rng.below(2) == 0 { 2 * thickness } else { rng.below(6) }
-  Sheet { material: "tin", thickness, radius, correction, hole_clearance }
+  Sheet { material: "tin", thickness, radius, correction, hole_clearance, least_leg: 0 }
+}
+
+fn with_limits(edit rng: random.Rng, sheet: Sheet) -> Sheet {
+  Sheet { ..sheet, least_leg: rng.below(16) }
 }
 
 // The line of an order that would have the part's next flap or hole.
@@ -70,11 +74,11 @@ fn with_more(edit rng: random.Rng, part: Part, count: Int, adds_flaps: Bool) -> 
 
 // Tries many flaps and then many holes, and keeps each attempt that's accepted. None of them may
 // cause a panic. Some attempts add three at once, so that a fault isn't always in the last.
-fn grow(seed: u64, on_attempt: fn(Part)) -> Part {
+fn grow(seed: u64, has_limits: Bool, on_attempt: fn(Part)) -> Part {
   var rng = random.new(seed)
   sheet = random_sheet(edit rng)
   var part = Part {
-    sheet,
+    sheet: if has_limits { with_limits(edit rng, sheet) } else { sheet },
     base_line: 2,
     width: 1 + rng.below(90),
     depth: 1 + rng.below(90),
@@ -92,13 +96,14 @@ fn grow(seed: u64, on_attempt: fn(Part)) -> Part {
   part
 }
 
-pub fn accepted(seed: u64) -> Part {
-  grow(seed, _ => {})
+// Without limits, a part may have the shortest legs and the thinnest metal that can be drawn.
+pub fn accepted(seed: u64, has_limits: Bool = false) -> Part {
+  grow(seed, has_limits, _ => {})
 }
 
 // All the parts that were tried on the way to that one. Most of them are refused.
-pub fn attempts(seed: u64) -> List<Part> {
+pub fn attempts(seed: u64, has_limits: Bool = false) -> List<Part> {
   var parts = List<Part>()
-  _ = grow(seed, part => parts.push(part))
+  _ = grow(seed, has_limits, part => parts.push(part))
   parts
 }

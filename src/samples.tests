@@ -5,12 +5,14 @@ import ./geometry { Point, Rect }
 import ./part { Direction, Flap, Hinge, Part }
 
 // Its setback is 2.00, its bend allowance 2.25, and its reliefs are 1.00 wide and 2.50 deep.
+// Its shop sets no least leg.
 pub const steel = Sheet {
   material: "steel",
   thickness: 100,
   radius: 100,
   correction: 175,
   hole_clearance: 200,
+  least_leg: 0,
 }
 
 pub fn rect(x_low: Int, y_low: Int, x_high: Int, y_high: Int) -> Rect {

@@ -46,3 +46,23 @@ test "the same holds for 100 fixed seeds, which get every kind of verdict often"
   ]
   expect kinds.filter(kind => verdicts.count(verdict => verdict.contains(kind)) < 20) == []
 }
+
+test "with a shop's limits too, a part is refused just when it has a fault" (seed: u64) {
+  for part in random_parts.attempts(seed, has_limits: true) { _ = checked_verdict(part) }
+}
+
+test "the same holds for 100 fixed seeds, which break each limit often" {
+  set_time_limit(120s)
+  var verdicts = List<Text>()
+  for seed in 0..100 {
+    verdicts.append(random_parts.attempts(u64(seed), has_limits: true).map(checked_verdict))
+  }
+
+  kinds = [
+    "accepted",
+    "can't be bent: the height",
+    "can't be bent: the width",
+    "can't be bent: the depth",
+  ]
+  expect kinds.filter(kind => verdicts.count(verdict => verdict.contains(kind)) < 20) == []
+}
