@@ -65,9 +65,16 @@ A CSV file like examples/bends.csv, whose figures are only samples.
 | `correction` | The deduction for one 90° bend: legs of 40 and 30 with a correction of 1.80 are cut 68.20 long |
 | `hole_clearance` | Optional. The least distance from a hole's rim to the curve of a bend. If it's blank, twice the thickness |
 | `least_leg` | Optional. The least that either face at a bend may measure. If it's blank, the radius plus three thicknesses |
+| `least_width` | Optional. The narrowest that the metal may be. If it's blank, one thickness |
 
 A leg is measured square to its bend, as ordered: the flap's height, and the whole dimension of the
-face that it's on. Exactly the least is enough.
+face that it's on. Width is measured on the flat blank, bends included, by the shortest straight line
+through the metal:
+- between two sides of the outline that face each other
+- between two inside corners that face each other diagonally
+
+A corner or a small step isn't thin metal, and nor is a narrow gap. Exactly the least is enough, and
+a limit of 0 refuses nothing.
 
 ## What's proved, and what's tested
 

@@ -14,6 +14,7 @@ test "a row is read in hundredths, and its limits follow from its thickness and 
       correction: 261,
       hole_clearance: 300,
       least_leg: 550,
+      least_width: 150,
     },
   ]
 }
@@ -28,8 +29,13 @@ test "the shop's own least leg is used, even if it's 0, and a blank one is worke
   expect parse(text).map(sheet => sheet.least_leg) == [750, 0, 500]
 }
 
+test "the same goes for its least width" {
+  text = "material,thickness,radius,correction,Least_width\na,1,2,2,0.5\nb,1,2,2,0\nc,1,2,2,\n"
+  expect parse(text).map(sheet => sheet.least_width) == [50, 0, 100]
+}
+
 test "a limit has to be a length of 0 or more" {
-  (column, text) = (each("hole_clearance", "least_leg"), each("-0.01", "0.005", "x"))
+  (column, text) = (each("hole_clearance", "least_leg", "least_width"), each("-0.01", "0.005", "x"))
   expect refusal_of("material,thickness,radius,correction,{column}\nsteel,1,1,2,{text}")
     == "2: {column} must be 0 to 1000000 mm, with at most two decimals, but it's '{text}'"
 }

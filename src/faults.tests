@@ -1,6 +1,7 @@
 // Finds what's wrong with a part, by looking through the plain model one square or cube at a time.
 import ./model { Bounds, Model, Vector, mm }
 import ./part { Hole, Part }
+import ./thin_metal
 
 // Each way of refusing the part that would be right. If there's none, it can be made.
 pub fn of(part: Part) -> List<Text> {
@@ -15,6 +16,7 @@ pub fn of(part: Part) -> List<Text> {
     }
 
     model.refuse_if_any(short_legs(plain).first_items(1))
+    model.refuse_if_any(thin_metal.faults(plain))
   } catch e {
     return e.messages
   }

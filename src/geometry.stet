@@ -7,6 +7,8 @@ pub data Span { low: Int, high: Int } where low <= high
 
 pub data Rect { x: Span, y: Span }
 
+pub fn square(n: Int) -> i128 { i128(n) * n }
+
 pub fn Span.between(a: Int, b: Int) -> Span { Span { low: min(a, b), high: max(a, b) } }
 
 pub fn Span.length(self) -> Int { @high - @low }

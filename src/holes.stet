@@ -1,6 +1,6 @@
 // Checks where holes are on the flat sheet. Distances are doubled wherever they're compared with a
 // diameter, so that an odd one needs no rounding.
-import ./geometry { Point, Rect }
+import ./geometry { Point, Rect, square }
 import ./outline { Outline }
 import ./overlap { Piece }
 
@@ -47,8 +47,6 @@ pub spec fn has_metal_around(hole: Circle, pieces: [Piece], outline: Outline) ->
 pub spec fn are_apart(a: Circle, b: Circle) -> Bool {
   4 * squared_distance(a.center, b.center) > (a.diameter + b.diameter) * (a.diameter + b.diameter)
 }
-
-fn square(n: Int) -> i128 { i128(n) * n }
 
 fn doubled_distance_squared(a: Point, b: Point) -> i128 {
   4 * (square(a.x - b.x) + square(a.y - b.y))

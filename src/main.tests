@@ -126,6 +126,26 @@ test "a size with a leg under the radius and three thicknesses is refused" with 
   })
 }
 
+test "an end that hangs on by 0.10, or a bend that's 0.10 long, is refused" with scenarios {
+  with_order("", () => {
+    expect outcome_of([
+      "base width=100 depth=60",
+      "flap front on=base edge=front height=4.6",
+      "flap left on=base edge=left height=30",
+      "flap lip on=front edge=tip height=10 bend=down from=3 to=80",
+      "size a",
+    ]) == "3: size a: front has metal only 0.10 wide, and the least width is 1.00"
+
+    expect outcome_of([
+      "base width=100 depth=60",
+      "flap wall on=base edge=front height=30 from=20 to=25.1",
+      "flap one on=wall edge=start height=10",
+      "flap two on=wall edge=end height=10",
+      "size a",
+    ]) == "3: size a: wall has metal only 0.10 wide, and the least width is 1.00"
+  })
+}
+
 test "a file that can't be read or written has its own exit code" with scenarios {
   with_order(angle, () => {
     expect run_command("x.part -t bends.csv -o cut")
@@ -230,13 +250,13 @@ test "a disk that has no locks still gets its files" with scenarios {
 fn table_for(part: Part) -> Text {
   sheet = part.sheet
   (thickness, radius) = (mm(sheet.thickness), mm(sheet.radius))
-  limits = "{mm(sheet.hole_clearance)},{mm(sheet.least_leg)}"
+  limits = "{mm(sheet.hole_clearance)},{mm(sheet.least_leg)},{mm(sheet.least_width)}"
   """
-    material,thickness,radius,correction,hole_clearance,least_leg
-    zinc,{thickness},{radius},0,9,9
+    material,thickness,radius,correction,hole_clearance,least_leg,least_width
+    zinc,{thickness},{radius},0,9,9,9
     {sheet.material},{thickness},{radius},{mm(sheet.correction)},{limits}
-    {sheet.material},{thickness},9,0,9,9
-    {sheet.material},9,{radius},0,9,9
+    {sheet.material},{thickness},9,0,9,9,9
+    {sheet.material},9,{radius},0,9,9,9
 
     """
 }

@@ -2,7 +2,7 @@
 import ./bend_table { Sheet }
 import ./folded
 import ./frame { Frame }
-import ./geometry { Rect }
+import ./geometry { Point, Rect }
 import ./holes { Circle }
 import ./layout
 import ./legs
@@ -13,6 +13,7 @@ import ./part { Face, Hole, Part }
 import ./placement
 import ./refusal { Refusal }
 import ./relief { Shape }
+import ./widths { Neck }
 
 // `faces`, `shapes` and `frames` have an item for each face. The rest is in the
 // sheet's coordinates.
@@ -69,6 +70,7 @@ pub fn unfold(part: Part) -> Pattern {
       or folded.find_clash returned some(_)
       or Pattern.place_hole failed
       or legs.check failed
+      or widths.thinnest returned some(_)
   }
 
   sheet = part.sheet
@@ -93,6 +95,10 @@ pub fn unfold(part: Part) -> Pattern {
   }
 
   legs.check(faces, sheet.least_leg)
+  if widths.thinnest(pattern.outline, sheet.least_width) is some(neck) {
+    fail pattern.thin_refusal(neck)
+  }
+
   pattern
 }
 
@@ -158,6 +164,19 @@ fn Pattern.place_hole(self, hole: Hole, all_holes: [Hole], sides: [Rect]) -> Cir
 fn hole_refusal(hole: Hole, face: Face, fault: Str) -> Refusal {
   place = "x={mm(hole.center.x)} y={mm(hole.center.y)} on {face.name}"
   Refusal { line: hole.line, reason: "the hole at {place} {fault}" }
+}
+
+fn Pattern.thin_refusal(self, neck: Neck) -> Refusal {
+  face = @face_at(neck.middle)
+  limit = "and the least width is {mm(@sheet.least_width)}"
+  Refusal { line: face.line, reason: "{face.name} has metal only {mm(neck.width)} wide, {limit}" }
+}
+
+// The face that has the square hundredth above and to the right of a point in the metal.
+fn Pattern.face_at(self, point: Point) -> Face {
+  spot = Rect.between(point, Point { x: point.x + 1, y: point.y + 1 })
+  piece = @pieces.first_where(piece => piece.rect.overlaps(spot)) else panic("it's in the metal")
+  @faces[piece.face]
 }
 
 fn clash_refusal(faces: [Face], clash: Clash, verb: Str, place: Str) -> Refusal {

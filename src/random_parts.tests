@@ -11,11 +11,19 @@ fn random_sheet(edit rng: random.Rng) -> Sheet {
   radius = rng.below(4)
   correction = rng.below(2 * (thickness + radius))
   hole_clearance = if rng.below(2) == 0 { 2 * thickness } else { rng.below(6) }
-  Sheet { material: "tin", thickness, radius, correction, hole_clearance, least_leg: 0 }
+  Sheet {
+    material: "tin",
+    thickness,
+    radius,
+    correction,
+    hole_clearance,
+    least_leg: 0,
+    least_width: 0,
+  }
 }
 
 fn with_limits(edit rng: random.Rng, sheet: Sheet) -> Sheet {
-  Sheet { ..sheet, least_leg: rng.below(16) }
+  Sheet { ..sheet, least_leg: rng.below(25), least_width: rng.below(8) }
 }
 
 // The line of an order that would have the part's next flap or hole.

@@ -5,7 +5,7 @@ import ./geometry { Point, Rect }
 import ./part { Direction, Flap, Hinge, Part }
 
 // Its setback is 2.00, its bend allowance 2.25, and its reliefs are 1.00 wide and 2.50 deep.
-// Its shop sets no least leg.
+// Its shop sets no least leg or least width.
 pub const steel = Sheet {
   material: "steel",
   thickness: 100,
@@ -13,6 +13,7 @@ pub const steel = Sheet {
   correction: 175,
   hole_clearance: 200,
   least_leg: 0,
+  least_width: 0,
 }
 
 pub fn rect(x_low: Int, y_low: Int, x_high: Int, y_high: Int) -> Rect {

@@ -63,6 +63,7 @@ test "the same holds for 100 fixed seeds, which break each limit often" {
     "can't be bent: the height",
     "can't be bent: the width",
     "can't be bent: the depth",
+    "has metal only",
   ]
   expect kinds.filter(kind => verdicts.count(verdict => verdict.contains(kind)) < 20) == []
 }
