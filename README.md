@@ -70,6 +70,7 @@ A CSV file like examples/bends.csv, whose figures are only samples.
 A leg is measured square to its bend, as ordered: the flap's height, and the whole dimension of the
 face that it's on. Width is measured on the flat blank, bends included, by the shortest straight line
 through the metal:
+- between two holes, or a hole and the outline
 - between two sides of the outline that face each other
 - between two inside corners that face each other diagonally
 

@@ -56,7 +56,7 @@ fn nearest_point(rect: Rect, to: Point) -> Point {
   Point { x: to.x.clamp(rect.x.low, rect.x.high), y: to.y.clamp(rect.y.low, rect.y.high) }
 }
 
-fn Circle.is_too_near(self, strip: Rect, clearance: Int) -> Bool {
+pub fn Circle.is_too_near(self, strip: Rect, clearance: Int) -> Bool {
   claim result == not keeps_clear(self, strip, clearance)
 
   nearest = nearest_point(strip, @center)
@@ -107,4 +107,15 @@ pub fn Circle.touches(self, other: Circle) -> Bool {
   claim result == not are_apart(self, other)
 
   doubled_distance_squared(@center, other.center) <= square(@diameter + other.diameter)
+}
+
+pub fn Circle.is_too_near_hole(self, other: Circle, distance: Int) -> Bool {
+  doubled_distance_squared(@center, other.center)
+    < square(@diameter + other.diameter + 2 * distance)
+}
+
+// The distance between the rims of two nearby holes, rounded down.
+pub fn Circle.gap_to_hole(self, other: Circle) -> Int {
+  doubled = Int(doubled_distance_squared(@center, other.center)).isqrt()
+  (doubled - @diameter - other.diameter).floor_div(2)
 }

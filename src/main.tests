@@ -146,6 +146,50 @@ test "an end that hangs on by 0.10, or a bend that's 0.10 long, is refused" with
   })
 }
 
+test "two holes that leave 0.99 between them are refused" with scenarios {
+  with_order("", () => {
+    expect outcome_of([
+      "base width=50 depth=40",
+      "hole on=base x=20 y=20 diameter=6",
+      "hole on=base x=26.99 y=20 diameter=6",
+      "size a",
+    ])
+      == "4: size a: the hole at x=26.99 y=20.00 on base is 0.99 from the hole on line 3, at x=20.00 y=20.00 on base, and the least width is 1.00"
+  })
+}
+
+// Its back wall, both its holes and the tooth above its tab are exactly at a limit.
+const tight_tray: List<Str> = [
+  "base width=120 depth=80",
+  "flap left on=base edge=left height=30",
+  "flap lip on=left edge=tip height=12",
+  "flap front on=base edge=front height=30",
+  "flap tab on=front edge=start height=15 to=28",
+  "flap back on=base edge=back height=4",
+  "hole on=base x=116 y=40 diameter=6",
+  "hole on=base x=109 y=40 diameter=6",
+  "size a",
+]
+
+test "exactly the least is enough" with scenarios {
+  with_order("", () => {
+    expect outcome_of(tight_tray) == "p-a: cut 1, blank 158.40 x 110.40 mm\n"
+  })
+}
+
+test "a shop's table can allow less" with scenarios {
+  with_order("", () => {
+    lines = [
+      "base width=50 depth=40",
+      "flap wall on=base edge=back height=3",
+      "hole on=base x=3.5 y=20 diameter=6",
+      "size a",
+    ]
+    lenient = "material,thickness,radius,correction,least_leg,least_width\nsteel,1,1,1.8,3,0.5\n"
+    expect outcome_of(lines, lenient) == "p-a: cut 1, blank 50.00 x 41.20 mm\n"
+  })
+}
+
 test "a file that can't be read or written has its own exit code" with scenarios {
   with_order(angle, () => {
     expect run_command("x.part -t bends.csv -o cut")

@@ -95,8 +95,8 @@ pub fn unfold(part: Part) -> Pattern {
   }
 
   legs.check(faces, sheet.least_leg)
-  if widths.thinnest(pattern.outline, sheet.least_width) is some(neck) {
-    fail pattern.thin_refusal(neck)
+  if widths.thinnest(pattern.outline, pattern.circles, sheet.least_width) is some(neck) {
+    fail pattern.thin_refusal(neck, part.holes)
   }
 
   pattern
@@ -161,15 +161,32 @@ fn Pattern.place_hole(self, hole: Hole, all_holes: [Hole], sides: [Rect]) -> Cir
   circle
 }
 
-fn hole_refusal(hole: Hole, face: Face, fault: Str) -> Refusal {
-  place = "x={mm(hole.center.x)} y={mm(hole.center.y)} on {face.name}"
-  Refusal { line: hole.line, reason: "the hole at {place} {fault}" }
+fn hole_place(hole: Hole, face: Face) -> Text {
+  "x={mm(hole.center.x)} y={mm(hole.center.y)} on {face.name}"
 }
 
-fn Pattern.thin_refusal(self, neck: Neck) -> Refusal {
-  face = @face_at(neck.middle)
+fn hole_refusal(hole: Hole, face: Face, fault: Str) -> Refusal {
+  Refusal { line: hole.line, reason: "the hole at {hole_place(hole, face)} {fault}" }
+}
+
+fn Pattern.thin_refusal(self, neck: Neck, all_holes: [Hole]) -> Refusal {
+  width = mm(neck.width)
   limit = "and the least width is {mm(@sheet.least_width)}"
-  Refusal { line: face.line, reason: "{face.name} has metal only {mm(neck.width)} wide, {limit}" }
+  match neck.place {
+    :within_outline(middle) => {
+      face = @face_at(middle)
+      Refusal { line: face.line, reason: "{face.name} has metal only {width} wide, {limit}" }
+    }
+    :beside_hole(index) => {
+      hole = all_holes[index]
+      hole_refusal(hole, @faces[hole.face], "is {width} from an edge or a relief, {limit}")
+    }
+    :between_holes(earlier, later) => {
+      (other, hole) = (all_holes[earlier], all_holes[later])
+      neighbor = "the hole on line {other.line}, at {hole_place(other, @faces[other.face])}"
+      hole_refusal(hole, @faces[hole.face], "is {width} from {neighbor}, {limit}")
+    }
+  }
 }
 
 // The face that has the square hundredth above and to the right of a point in the metal.

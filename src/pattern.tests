@@ -128,3 +128,37 @@ test "holes can't touch each other" {
   expect verdict(ear_with([hole(0, 2000, 3000), hole(0, 2600, 3000)]))
     == "the hole at x=26.00 y=30.00 on base runs into the hole on line 12"
 }
+
+// The same part, in a shop whose least leg is 4.00 and whose least width is 1.00.
+fn limited(part: Part) -> Part {
+  Part { ..part, sheet: Sheet { ..part.sheet, least_leg: 400, least_width: 100 } }
+}
+
+test "a hole's rim has to be the least width from an edge" {
+  expect verdict(limited(ear_with([hole(1, 3400, 1600)]))) == "accepted"
+  expect verdict(limited(ear_with([hole(1, 3400, 1200, diameter: 601)])))
+    == "the hole at x=34.00 y=12.00 on ear is 0.99 from an edge or a relief, and the least width is 1.00"
+}
+
+test "holes are measured on the diagonal, and both are named" {
+  first = Hole { ..hole(0, 2000, 3000), line: 11 }
+  expect verdict(limited(ear_with([first, hole(0, 1580, 3560)]))) == "accepted"
+  expect unfold(limited(ear_with([first, hole(0, 1581, 3560)]))) fails Refusal {
+    line: 12,
+    reason: "the hole at x=15.81 y=35.60 on base is 0.99 from the hole on line 11, at x=20.00 y=30.00 on base, and the least width is 1.00",
+  }
+}
+
+test "holes on two sides of a narrow gap aren't measured across it" {
+  ears = base_with([flap("a", 0, :front, 2000, to: 5000), flap("b", 0, :front, 2000, from: 5001)])
+  expect verdict(limited(Part { ..ears, holes: [hole(1, 4680, 1000), hole(2, 5311, 1000)] }))
+    .starts_with("the hole at x=53.11 y=10.00 on b is 0.10 from an edge")
+}
+
+test "a short leg comes after the other faults, and thin metal after that" {
+  (thin, broken) = (hole(0, 8000, 301), hole(0, 9000, 300))
+  low = base_with([flap("ear", 0, :back, 399)])
+  expect verdict(limited(Part { ..low, holes: [thin, broken] })).contains("breaks through")
+  expect verdict(limited(Part { ..low, holes: [thin] })).contains("least leg")
+  expect verdict(limited(ear_with([thin]))).contains("least width")
+}

@@ -1,5 +1,6 @@
 // Finds the thin metal in the plain model, by walking across its squares.
 import ./model { Model, mm }
+import ./part { Hole }
 
 type Square = (Int, Int)
 
@@ -11,7 +12,8 @@ pub fn faults(plain: Model) -> List<Text> {
   if plain.part.sheet.least_width == 0 { return [] }
 
   metal = squares_of(plain)
-  findings = between_sides(plain, metal) + between_corners(plain, metal)
+  findings =
+    between_sides(plain, metal) + between_corners(plain, metal) + beside_holes(plain, metal)
   thinnest = findings.map(finding => finding.width).min()
   findings.filter(finding => finding.width == thinnest).map(finding => finding.message)
 }
@@ -109,4 +111,54 @@ fn squares_along(from: (Int, Int), to: (Int, Int)) -> List<Square> {
   }
 
   squares
+}
+
+fn place_of(plain: Model, hole: Hole) -> Text {
+  "x={mm(hole.center.x)} y={mm(hole.center.y)} on {plain.panels[hole.face].name}"
+}
+
+// The whole hundredths that are left of the distance (dx, dy) once half of `diameters` is taken
+// off.
+fn left_over(dx: Int, dy: Int, diameters: Int) -> Int {
+  var width = 0
+  while (diameters + 2 * (width + 1)).pow(2) <= 4 * (dx * dx + dy * dy) { width += 1 }
+  width
+}
+
+// Each hole is measured to every square of air around it, and to every earlier hole.
+fn beside_holes(plain: Model, metal: Map<Square, Size>) -> List<Finding> {
+  least = plain.part.sheet.least_width
+  centers =
+    plain.part.holes.map(hole => plain.panels[hole.face].flat.point(hole.center.x, hole.center.y))
+  var findings = List<Finding>()
+  for index, hole in plain.part.holes {
+    (x, y) = (centers[index][0], centers[index][1])
+    reach = hole.diameter + least
+    var gaps = List<(Int, Text)>()
+    for dy in -reach..reach {
+      for dx in -reach..reach {
+        if metal.has((x + dx, y + dy)) { continue }
+        gaps.push(
+          (left_over(max(dx, -dx - 1), max(dy, -dy - 1), hole.diameter), "an edge or a relief")
+        )
+      }
+    }
+
+    for i, other in plain.part.holes[..index] {
+      width = left_over(centers[i][0] - x, centers[i][1] - y, hole.diameter + other.diameter)
+      gaps.push((width, "the hole on line {other.line}, at {place_of(plain, other)}"))
+    }
+
+    for (width, what) in gaps {
+      if width >= least { continue }
+
+      fault = "is {mm(width)} from {what}, and the least width is {mm(least)}"
+      findings.push(Finding {
+        width,
+        message: "{hole.line}: the hole at {place_of(plain, hole)} {fault}",
+      })
+    }
+  }
+
+  findings
 }

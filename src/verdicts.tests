@@ -64,6 +64,8 @@ test "the same holds for 100 fixed seeds, which break each limit often" {
     "can't be bent: the width",
     "can't be bent: the depth",
     "has metal only",
+    "from an edge or a relief",
+    "from the hole on line",
   ]
   expect kinds.filter(kind => verdicts.count(verdict => verdict.contains(kind)) < 20) == []
 }

@@ -3,7 +3,9 @@ import ./samples { rect }
 // The thinnest metal under 1.00 in a blank that's made of these, as its width and its middle.
 fn neck_in(pieces: [Rect]) -> (Int, Int, Int)? {
   traced = outline.trace(pieces) else panic("the pieces are joined")
-  thinnest(traced, 100).map(neck => (neck.width, neck.middle.x, neck.middle.y))
+  neck = try thinnest(traced, [], 100)
+  :within_outline(middle) = neck.place else panic("there are no holes")
+  (neck.width, middle.x, middle.y)
 }
 
 test "sides that face each other have to be the least width apart, and no more" {
