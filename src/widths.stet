@@ -19,48 +19,60 @@ pub type Place =
 // coordinate of `inward` is -1, 0 or 1.
 data Border { rect: Rect, inward: Point }
 
+// Somewhere that the metal ends, and where that lies along the length of the blank.
+data Feature { extent: Span, kind: Kind }
+
+type Kind = border(Border) | hole(index: Size, circle: Circle)
+
 // Returns the thinnest metal, if it's under the least width.
 pub fn thinnest(outline: Outline, circles: [Circle], least: Int) -> Neck? {
-  var search = Search { under: least }
-  search.between_borders(sides(outline.corners))
-  search.between_borders(inside_corners(outline.corners))
-  search.beside_holes(circles, outline.sides())
-  search.between_holes(circles)
-  search.found
-}
+  // In this order, each needs comparing only with the few that follow it.
+  features = features_of(outline, circles).sorted_by(feature => feature.extent.low)
+  var found: Neck? = none, under = least
+  for i, feature in features {
+    for other in features[i + 1..] {
+      if other.extent.low - feature.extent.high >= under { break }
 
-// The thinnest metal so far, and the width that any other has to be under to take its place.
-data Search { under: Int, found: Neck? = none }
-
-fn Search.keep(edit self, neck: Neck) {
-  @under = neck.width
-  @found = neck
-}
-
-fn Search.between_borders(edit self, borders: [Border]) {
-  for j, border in borders {
-    for other in borders[..j] {
-      if border.neck_to(other, @under) is some(neck) { @keep(neck) }
+      if neck_between(feature.kind, other.kind, under) is some(neck) {
+        found = neck
+        under = neck.width
+      }
     }
   }
+
+  found
 }
 
-fn Search.beside_holes(edit self, circles: [Circle], edges: [Rect]) {
+fn features_of(outline: Outline, circles: [Circle]) -> List<Feature> {
+  bounds = outline.bounds()
+  is_tall = bounds.y.length() > bounds.x.length()
+  var features = List<Feature>()
+  for border in sides(outline.corners) + inside_corners(outline.corners) {
+    extent = if is_tall { border.rect.y } else { border.rect.x }
+    features.push(Feature { extent, kind: :border(border) })
+  }
+
   for index, circle in circles {
-    for edge in edges {
-      if circle.is_too_near(edge, @under) {
-        @keep(Neck { width: circle.gap_to(edge), place: :beside_hole(index) })
-      }
-    }
+    center = if is_tall { circle.center.y } else { circle.center.x }
+    radius = circle.diameter.ceil_div(2)
+    extent = Span { low: center - radius, high: center + radius }
+    features.push(Feature { extent, kind: :hole(index, circle) })
   }
+
+  features
 }
 
-fn Search.between_holes(edit self, circles: [Circle]) {
-  for later, circle in circles {
-    for earlier, other in circles[..later] {
-      if circle.is_too_near_hole(other, @under) {
-        @keep(Neck { width: circle.gap_to_hole(other), place: :between_holes(earlier, later) })
-      }
+// The metal between the two, if it's under this width.
+fn neck_between(a: Kind, b: Kind, under: Int) -> Neck? {
+  match (a, b) {
+    (:border(border), :border(other)) => border.neck_to(other, under)
+    (:hole(index, circle), :border(border)) | (:border(border), :hole(index, circle)) => {
+      if not circle.is_too_near(border.rect, under) { return none }
+      Neck { width: circle.gap_to(border.rect), place: :beside_hole(index) }
+    }
+    (:hole(i, circle), :hole(j, other)) => {
+      if not circle.is_too_near_hole(other, under) { return none }
+      Neck { width: circle.gap_to_hole(other), place: :between_holes(min(i, j), max(i, j)) }
     }
   }
 }

@@ -21,6 +21,13 @@ awk 'BEGIN {
 [ "$(grep -c '<circle' comb/comb-one.svg)" = 5000 ]
 [ "$(grep -c '<line' comb/comb-one.html)" = 1000 ]
 
+# The one place where the metal is too thin is found.
+{ cat comb.part; echo "hole on=base x=9990 y=104.99 diameter=4"; } > thin.part
+code=0
+"$PROGRAM" thin.part --table bends.csv --out refused 2> err || code=$?
+[ "$code" = 1 ]
+grep -q 'thin.part:6004: size one: the hole .* is 0.99 from the hole on line 6002' err
+
 # One bad hole among them is found, and nothing is written.
 echo "hole on=lip499 x=9990 y=4 diameter=2" >> comb.part
 code=0
