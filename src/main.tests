@@ -342,8 +342,8 @@ fn order_for(sizes: [Part]) -> Text {
 
 // Orders a random part and two more sizes of it, which may not be possible. Returns whether the
 // order was accepted.
-fn run_random_order(seed: u64) -> Bool {
-  part = random_parts.accepted(seed)
+fn run_random_order(seed: u64, has_limits: Bool = false) -> Bool {
+  part = random_parts.accepted(seed, has_limits)
   sizes = [
     part,
     Part { ..part, width: part.width + 3 },
@@ -390,6 +390,10 @@ fn run_random_order(seed: u64) -> Bool {
 test "a random order gets the right files for each size, or its faults and no files" (seed: u64)
     with scenarios {
   with_order("", () => { _ = run_random_order(seed) })
+}
+
+test "the same holds if the table sets a least leg and a least width" (seed: u64) with scenarios {
+  with_order("", () => { _ = run_random_order(seed, has_limits: true) })
 }
 
 test "the same holds for 40 fixed orders, of which some are accepted and some refused"

@@ -106,7 +106,11 @@ fn grow(seed: u64, has_limits: Bool, on_attempt: fn(Part)) -> Part {
 
 // Without limits, a part may have the shortest legs and the thinnest metal that can be drawn.
 pub fn accepted(seed: u64, has_limits: Bool = false) -> Part {
-  grow(seed, has_limits, _ => {})
+  part = grow(seed, has_limits, _ => {})
+
+  // If the base itself is under the least width, so was every attempt.
+  is_too_thin = min(part.width, part.depth) < part.sheet.least_width
+  if is_too_thin { accepted(seed +% 1, has_limits) } else { part }
 }
 
 // All the parts that were tried on the way to that one. Most of them are refused.
