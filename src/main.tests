@@ -177,6 +177,16 @@ test "exactly the least is enough" with scenarios {
   })
 }
 
+test "a wall with a tab is bent before the lip that the tab goes under is up" with scenarios {
+  with_order("", () => {
+    _ = outcome_of(tight_tray)
+    page = read_file("cut/p-a.html") else panic("the tray is accepted")
+    for i, name in ["lip", "tab", "front", "left", "back"] {
+      expect page.contains("<tr><td>{i + 1}</td><td class=\"word\">{name}</td>")
+    }
+  })
+}
+
 test "a shop's table can allow less" with scenarios {
   with_order("", () => {
     lines = [
