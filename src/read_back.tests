@@ -152,6 +152,27 @@ fn bends_from_base(blank: Blank, face: Size) -> Int {
   bends_from_base(blank, hinge.parent) + 1
 }
 
+fn has_tab(blank: Blank, face: Size) -> Bool {
+  blank.plain.panels.any(panel => panel.is_on(face, :left) or panel.is_on(face, :right))
+}
+
+// From the outermost flaps inward: those with a tab, and then the rest, each as the order has them.
+fn expect_sequence(blank: Blank, bends: [Listed]) {
+  count = blank.plain.panels.size
+  var expected = List<Size>()
+  for level in reverse 1..count {
+    for is_tabbed in [true, false] {
+      for flap in 1..count {
+        if bends_from_base(blank, flap) == level and has_tab(blank, flap) == is_tabbed {
+          expected.push(flap)
+        }
+      }
+    }
+  }
+
+  expect bends.map(bend => bend.flap) == expected
+}
+
 // Measures a face on the blank toward one edge, as far as the listed bend lines there, or else the
 // edge itself.
 fn stops(blank: Blank, bends: [Listed], face: Size, edge: Edge) -> List<Int> {
@@ -238,6 +259,8 @@ fn expect_bending_sheet(blank: Blank, quantity: Int, page: Str) {
   expect bends.map(bend => bend.flap).sorted()
     == List.filled_by(blank.plain.part.flaps.size, i => i + 1)
   expect bends.map(bend => -bends_from_base(blank, bend.flap)).is_sorted()
+  expect_sequence(blank, bends)
+  expect page.contains("This sequence is a guide, and isn't checked for collisions.")
   expect_dimensions(blank, bends, dimension_rows)
   expect_sketch(blank, bends, page)
 }
