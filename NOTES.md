@@ -52,8 +52,8 @@ There are none.
 - Names of parts, flaps and sizes have only A to Z, digits and `_ - .`. Sizes can't differ only in case.
 - No length in an input, and no formula's value, may be over 1,000,000 mm.
 - The cutting file has only what's to be cut, with the holes first. Its bend lines are on the bending
-  sheet, which lists the outermost flaps first. Its "Tip to line" is measured once any lip on that
-  flap has been bent, from the outside of the lip.
+  sheet, whose "Tip to line" is measured once any lip on that flap has been bent, from the outside of
+  the lip.
 - Files of the same name in the output folder are replaced with no warning, even another order's, and
   the rest are left alone. A refused order leaves an earlier run's files as they were. If the order or
   the table itself would be replaced, nothing is written, and it counts as a wrong option.

@@ -77,6 +77,12 @@ through the metal:
 A corner or a small step isn't thin metal, and nor is a narrow gap. Exactly the least is enough, and
 a limit of 0 refuses nothing.
 
+## The sequence of bends
+
+The bending sheet lists the outermost flaps first. Among flaps equally far out, those that have a flap
+on their `start` or `end` come first, and otherwise they keep the order's sequence. That won't always
+work: the sequence is a guide, and isn't checked for collisions.
+
 ## What's proved, and what's tested
 
 The proofs start from a part's dimensions in hundredths, and stop at the pieces of its blank and the

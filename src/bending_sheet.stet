@@ -24,6 +24,7 @@ pub fn page(title: Str, quantity: Int, pattern: Pattern) -> Text {
     {sketch(pattern, all_bends)}
     <p>The blank is shown as it's cut. Up (blue, dashed) is toward you, and down (red, dotted) is away.</p>
     <h2>Bends, outermost first</h2>
+    <p>This sequence is a guide, and isn't checked for collisions.</p>
     <table>
     <tr><th>No.</th><th class="word">Flap</th><th class="word">On</th><th class="word">Way</th><th>Length</th><th>Tip to line</th><th>Line on the blank</th></tr>
     {bend_rows(pattern, all_bends)}</table>

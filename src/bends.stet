@@ -13,6 +13,7 @@ import ./pattern { Pattern }
 pub data Bend { flap: Size, hinge: Hinge, line: Rect, length: Int, gauge: Int }
 
 // Returns the bends from the outermost flaps inward, since a wall that's up hides the lip on it.
+// Of those equally far out, flaps with a tab come first, since it may have to go under a lip.
 pub fn in_order(pattern: Pattern) -> List<Bend> {
   claim lists_each_flap_once(result, pattern.faces)
   claim every bend in result { is_marked(bend, pattern) }
@@ -28,6 +29,7 @@ pub fn in_order(pattern: Pattern) -> List<Bend> {
   }
 
   var bends = List<Bend>(), levels = List.filled(pattern.faces.size, 0)
+  var has_tab = List.filled(pattern.faces.size, false)
   for flap, face in pattern.faces {
     invariant every i, known in levels {
       known == if i < flap { level(pattern.faces, i) } else { 0 }
@@ -36,13 +38,14 @@ pub fn in_order(pattern: Pattern) -> List<Bend> {
     hinge = face.hinge else continue
     span = pattern.shapes[flap].bend else panic("a flap has a bend")
     levels[flap] = levels[hinge.parent] + 1
+    if not hinge.edge.runs_along_x { has_tab[hinge.parent] = true }
 
     mark = pattern.sheet.flap_share()
     line = pattern.frames[flap].rect(Rect { x: span, y: Span { low: mark, high: mark } })
     bends.push(Bend { flap, hinge, line, length: span.length(), gauge: face.area.y.high - mark })
   }
 
-  bends.sorted_by(bend => -levels[bend.flap])
+  bends.sorted_by(bend => (-levels[bend.flap], not has_tab[bend.flap]))
 }
 
 // A bend line is in the same place whether it's measured on the flap or on its parent, so the flat
