@@ -200,6 +200,12 @@ test "a shop's table can allow less" with scenarios {
   })
 }
 
+test "a line that ends in a backslash is told so" with scenarios {
+  with_order("", () => {
+    expect outcome_of(["base width=50 depth=40 \\", "size a"]) == "2: the line ends in a backslash"
+  })
+}
+
 test "a file that can't be read or written has its own exit code" with scenarios {
   with_order(angle, () => {
     expect run_command("x.part -t bends.csv -o cut")
