@@ -25,3 +25,26 @@ test "a name can't lead out of a folder" {
   expect read_flap("flap {each("../x", "a/b", "..", "''", "-rf", "<b>")} height=1")
     .contains("can't be a name")
 }
+
+// Text that can be read, though it has quotes and backslashes in it.
+const sound_words: List<Str> = ["a", `"it's"`, `'"'`, `'\'`, `\'`, `\\`, `"\""`, `$'\''`]
+
+test "a line that can't be split into words is told what's really wrong with it" {
+  (ending, reason) = each(
+    (`\`, "the line ends in a backslash"),
+    (`b\\\`, "the line ends in a backslash"),
+    (`'b`, "a quote is left open"),
+    (`"b\"`, "a quote is left open"),
+    (`$'b\'`, "a quote is left open"),
+    (`"b\`, "a quote is left open, and the line ends in a backslash"),
+    (`'b\`, "a quote is left open, and the line ends in a backslash"),
+    (`$'\c'`, "an escape inside $'...' can't be read"),
+    (`$'\x'`, "an escape inside $'...' can't be read"),
+  )
+  line = "flap {sound_words[each(0..sound_words.size)]}{each("", " ")}{ending}"
+  expect read_flap(line) == "4: {reason}"
+}
+
+test "a backslash that's escaped, or is in a comment, doesn't refuse its line" {
+  expect parse("flap {each(`a\\`, `a # b\`)}", 4) is not none
+}
