@@ -49,6 +49,8 @@ There are none.
   other. So do the two sides of a tooth, however short it is.
 - A size that gives a dimension which the part doesn't use is refused, as is any unknown setting.
 - Lines end with LF or CR LF. Any other line break inside a line of an order refuses the order.
+- A line can't be continued with a backslash. One that ends in a backslash is refused, unless that's
+  escaped or in a comment.
 - Names of parts, flaps and sizes have only A to Z, digits and `_ - .`. Sizes can't differ only in case.
 - No length in an input, and no formula's value, may be over 1,000,000 mm.
 - The cutting file has only what's to be cut, with the holes first. Its bend lines are on the bending

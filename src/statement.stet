@@ -22,7 +22,7 @@ pub fn parse(text: Str, line: Int) -> Statement? {
   }
 
   all_words = shlex.split(text, skip_comments: true)
-    else fail Refusal { line, reason: "a quote is left open" }
+    else fail Refusal { line, reason: why_unreadable(text) }
   keyword = try all_words.first()
 
   var statement = Statement { line, keyword, words: Deque(), settings: Map() }
@@ -41,6 +41,19 @@ pub fn parse(text: Str, line: Int) -> Statement? {
   }
 
   statement
+}
+
+// Why a line can't be split into words.
+fn why_unreadable(text: Str) -> Text {
+  // The space keeps a last backslash from escaping the quote that's tried.
+  has_open_quote =
+    ["'", "\""].any(quote => shlex.split("{text} {quote}", skip_comments: true) is not none)
+  match (has_open_quote, text.ends_with("\\")) {
+    (true, true) => "a quote is left open, and the line ends in a backslash"
+    (true, false) => "a quote is left open"
+    (false, true) => "the line ends in a backslash"
+    (false, false) => "an escape inside $'...' can't be read"
+  }
 }
 
 pub fn Statement.refusal(self, reason: Str) -> Refusal { Refusal { line: @line, reason } }
