@@ -206,6 +206,16 @@ test "a line that ends in a backslash is told so" with scenarios {
   })
 }
 
+test "a formula that's far below 0 isn't said to be too large" with scenarios {
+  with_order("", () => {
+    expect outcome_of([
+      "base width=50 depth=40",
+      "hole on=base x=0-W-W y=10 diameter=5",
+      "size a W=600000",
+    ]) == "3: size a: 0-W-W comes to less than -1000000 mm"
+  })
+}
+
 test "a file that can't be read or written has its own exit code" with scenarios {
   with_order(angle, () => {
     expect run_command("x.part -t bends.csv -o cut")
