@@ -144,3 +144,27 @@ test "a formula that can't be read, or comes to too much, is refused at its line
   expect verdict("{opening_lines}hole on=base x=W+0.01 y=1 diameter=1\nsize a W=1000000")
     == "3: W+0.01 comes to more than 1000000 mm"
 }
+
+test "a formula that's out of range is told which limit it has passed" (
+  size: Length,
+  factor: u32,
+  repeats: u8,
+) {
+  // Enough large terms take the total past what an Int can hold.
+  for (times, count) in [(Int(factor), Int(repeats)), (4_294_967_295, 40), (1, 1), (1, 2)] {
+    for width in [size, -size, 100_000_000, -100_000_000] {
+      written = "0" + "+{times}*W".repeat(count)
+      total = i128(times) * count * width
+      expect verdict(
+        "{opening_lines}hole on=base x={written} y=1 diameter=1\nsize a W={length.mm(width)}"
+      )
+        == if total > 100_000_000 {
+          "3: {written} comes to more than 1000000 mm"
+        } else if total < -100_000_000 {
+          "3: {written} comes to less than -1000000 mm"
+        } else {
+          "accepted"
+        }
+    }
+  }
+}
