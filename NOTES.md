@@ -52,7 +52,7 @@ There are none.
 - A line can't be continued with a backslash. One that ends in a backslash is refused, unless that's
   escaped or in a comment.
 - Names of parts, flaps and sizes have only A to Z, digits and `_ - .`. Sizes can't differ only in case.
-- No length in an input, and no formula's value, may be over 1,000,000 mm.
+- No length in an input, and no formula's value, may be over 1,000,000 mm or under -1,000,000.
 - The cutting file has only what's to be cut, with the holes first. Its bend lines are on the bending
   sheet, whose "Tip to line" is measured once any lip on that flap has been bent, from the outside of
   the lip.

@@ -10,7 +10,7 @@ data Term { is_subtracted: Bool, factor: u32, quantity: Quantity, divisor: u32 }
 type Quantity = number(Length) | dimension(Text)
 
 // Why a formula has no value for a size.
-pub type Fault = missing(name: Text) | inexact | out_of_range
+pub type Fault = missing(name: Text) | inexact | too_high | too_low
 
 const signs = ascii_set("+-")
 
@@ -78,6 +78,9 @@ pub fn Formula.evaluate(self, dimensions: Map<Text, Length>) -> Length {
   total = numerator.div_rem_truncated(denominator) else panic("no divisor is 0")
   if not total.remainder.is_zero() { fail Fault.inexact }
 
-  hundredths = total.quotient.to_int() else fail Fault.out_of_range
-  Length.of(hundredths) else fail Fault.out_of_range
+  if total.quotient.to_int() is some(hundredths) and Length.of(hundredths) is some(value) {
+    return value
+  }
+
+  fail if total.quotient.negative { Fault.too_low } else { Fault.too_high }
 }

@@ -9,7 +9,8 @@ expect value_of("W/2-10") == 9000
 expect value_of("3*W/4+odd_1*2-2*0.5") == 16_902
 expect value_of("odd_1/2") fails Fault.inexact
 expect value_of("H+1") fails Fault.missing("H")
-expect value_of("4294967295*W") fails Fault.out_of_range
+expect value_of("4294967295*W") fails Fault.too_high
+expect value_of("-4294967295*W") fails Fault.too_low
 expect parse("W-odd_1/2+3")?.names() == ["W", "odd_1"]
 
 test "halves or thirds of a hundredth that add up need no rounding" {

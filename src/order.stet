@@ -207,7 +207,8 @@ fn value(written: Formula, line: Int, dimensions: Map<Text, Length>) -> Int {
     reason = match fault {
       :missing(name) => "{name} isn't given"
       :inexact => "{written.text} doesn't come to a whole number of hundredths"
-      :out_of_range => "{written.text} comes to more than 1000000 mm"
+      :too_high => "{written.text} comes to more than 1000000 mm"
+      :too_low => "{written.text} comes to less than -1000000 mm"
     }
 
     fail Refusal { line, reason }
