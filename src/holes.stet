@@ -7,12 +7,12 @@ import ./overlap { Piece }
 // A hole in the sheet's coordinates, and the face that it's in.
 pub data Circle { face: Size, center: Point, diameter: Int } where diameter > 0
 
-spec fn squared_distance(a: Point, b: Point) -> Int {
+pub spec fn squared_distance(a: Point, b: Point) -> Int {
   (a.x - b.x) * (a.x - b.x) + (a.y - b.y) * (a.y - b.y)
 }
 
 // Every point of the strip is at least `clearance` outside the hole's rim.
-spec fn keeps_clear(hole: Circle, strip: Rect, clearance: Int) -> Bool {
+pub spec fn keeps_clear(hole: Circle, strip: Rect, clearance: Int) -> Bool {
   reach = hole.diameter + 2 * clearance
   every point: Point {
     if strip.holds(point) { 4 * squared_distance(hole.center, point) >= reach * reach }
@@ -46,6 +46,12 @@ pub spec fn has_metal_around(hole: Circle, pieces: [Piece], outline: Outline) ->
 // The centers are farther apart than the two radii put together.
 pub spec fn are_apart(a: Circle, b: Circle) -> Bool {
   4 * squared_distance(a.center, b.center) > (a.diameter + b.diameter) * (a.diameter + b.diameter)
+}
+
+// The two rims are at least this far apart.
+pub spec fn keep_apart(a: Circle, b: Circle, distance: Int) -> Bool {
+  reach = a.diameter + b.diameter + 2 * distance
+  4 * squared_distance(a.center, b.center) >= reach * reach
 }
 
 fn doubled_distance_squared(a: Point, b: Point) -> i128 {
@@ -110,6 +116,8 @@ pub fn Circle.touches(self, other: Circle) -> Bool {
 }
 
 pub fn Circle.is_too_near_hole(self, other: Circle, distance: Int) -> Bool {
+  claim result == not keep_apart(self, other, distance)
+
   doubled_distance_squared(@center, other.center)
     < square(@diameter + other.diameter + 2 * distance)
 }

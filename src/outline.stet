@@ -5,11 +5,11 @@ import ./geometry { Point, Rect }
 pub type Outline { pub readonly corners: List<Point> }
   claim is_simple_loop(@corners)
 
-spec fn after(corners: [Point], index: Int) -> Point {
+pub spec fn after(corners: [Point], index: Int) -> Point {
   corners[if index + 1 == corners.size { 0 } else { index + 1 }]
 }
 
-spec fn before(corners: [Point], index: Int) -> Point {
+pub spec fn before(corners: [Point], index: Int) -> Point {
   corners[if index == 0 { corners.size - 1 } else { index - 1 }]
 }
 

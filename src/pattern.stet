@@ -61,6 +61,9 @@ pub fn unfold(part: Part) -> Pattern {
   }
 
   claim if succeeds { legs.are_long_enough(result.faces, part.sheet.least_leg) }
+  claim if succeeds {
+    widths.is_wide_enough(result.outline, result.circles, part.sheet.least_width)
+  }
 
   // A part is refused only for a fault that one of these found.
   claim if fails {

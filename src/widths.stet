@@ -2,6 +2,8 @@
 //
 // Nothing here asks whether a line stays in the metal. One that crosses a gap is longer than the
 // line from its end to that gap, so it's never the thinnest.
+part widths_rules
+
 import ./geometry { Point, Rect, Span, square }
 import ./holes { Circle }
 import ./outline { Outline }
@@ -15,9 +17,8 @@ pub type Place =
   | beside_hole(Size)
   | between_holes(earlier: Size, later: Size)
 
-// A side of the outline or one of its inside corners, and the way from there into the metal. Each
-// coordinate of `inward` is -1, 0 or 1.
-data Border { rect: Rect, inward: Point }
+// A side of the outline or one of its inside corners, and the way from there into the metal.
+data Border { rect: Rect, inward: Point } where -1 <= inward.x <= 1, -1 <= inward.y <= 1
 
 // Somewhere that the metal ends, and where that lies along the length of the blank.
 data Feature { extent: Span, kind: Kind }
@@ -26,11 +27,39 @@ type Kind = border(Border) | hole(index: Size, circle: Circle)
 
 // Returns the thinnest metal, if it's under the least width.
 pub fn thinnest(outline: Outline, circles: [Circle], least: Int) -> Neck? {
-  // In this order, each needs comparing only with the few that follow it.
-  features = features_of(outline, circles).sorted_by(feature => feature.extent.low)
+  require least >= 0
+  claim (result is none) == is_wide_enough(outline, circles, least)
+
+  bounds = outline.bounds()
+  is_tall = bounds.y.length() > bounds.x.length()
+  features = features_of(outline, circles, is_tall).sorted_by(feature => feature.extent.low)
+  proof features_settle_the_width(features, outline, circles, least)
+  proof far_features_are_clear(features, is_tall, least)
+  thinnest_among(features, least)
+}
+
+// The features are in order along the blank, so each is compared only with the few that follow it.
+fn thinnest_among(features: [Feature], least: Int) -> Neck? {
+  proved require every j in 0..features.size {
+    every i in 0..j { features[i].extent.low <= features[j].extent.low }
+  }
+
+  proved require are_clear_if_far(features, least)
+  claim (result is none) == are_all_clear(features, least)
+
   var found: Neck? = none, under = least
   for i, feature in features {
-    for other in features[i + 1..] {
+    invariant if found is none { under == least } else { not are_all_clear(features, least) }
+    invariant if found is none { are_first_clear(features, i, least) }
+
+    for j in i + 1..features.size {
+      invariant if found is none { under == least } else { not are_all_clear(features, least) }
+      invariant if found is none {
+        are_first_clear(features, i, least)
+          and every b in i + 1..j { are_clear(feature.kind, features[b].kind, least) }
+      }
+
+      other = features[j]
       if other.extent.low - feature.extent.high >= under { break }
 
       if neck_between(feature.kind, other.kind, under) is some(neck) {
@@ -43,27 +72,33 @@ pub fn thinnest(outline: Outline, circles: [Circle], least: Int) -> Neck? {
   found
 }
 
-fn features_of(outline: Outline, circles: [Circle]) -> List<Feature> {
-  bounds = outline.bounds()
-  is_tall = bounds.y.length() > bounds.x.length()
-  var features = List<Feature>()
-  for border in sides(outline.corners) + inside_corners(outline.corners) {
-    extent = if is_tall { border.rect.y } else { border.rect.x }
-    features.push(Feature { extent, kind: :border(border) })
-  }
+fn features_of(outline: Outline, circles: [Circle], is_tall: Bool) -> List<Feature> {
+  claim are_features_of(result, outline.corners, circles)
+  claim has_no_hole_twice(result)
+  claim every feature in result { feature.is_within_extent(is_tall) }
 
-  for index, circle in circles {
-    center = if is_tall { circle.center.y } else { circle.center.x }
-    radius = circle.diameter.ceil_div(2)
-    extent = Span { low: center - radius, high: center + radius }
-    features.push(Feature { extent, kind: :hole(index, circle) })
-  }
+  sides(outline).map(border => border.feature(is_tall))
+    + inside_corners(outline).map(border => border.feature(is_tall))
+    + List.filled_by(circles.size, index => hole_feature(index, circles[index], is_tall))
+}
 
-  features
+fn Border.feature(self, is_tall: Bool) -> Feature {
+  Feature { extent: if is_tall { @rect.y } else { @rect.x }, kind: :border(self) }
+}
+
+fn hole_feature(index: Size, circle: Circle, is_tall: Bool) -> Feature {
+  center = if is_tall { circle.center.y } else { circle.center.x }
+  radius = circle.diameter.ceil_div(2)
+  Feature {
+    extent: Span { low: center - radius, high: center + radius },
+    kind: :hole(index, circle),
+  }
 }
 
 // The metal between the two, if it's under this width.
 fn neck_between(a: Kind, b: Kind, under: Int) -> Neck? {
+  claim (result is none) == are_clear(a, b, under)
+
   match (a, b) {
     (:border(border), :border(other)) => border.neck_to(other, under)
     (:hole(index, circle), :border(border)) | (:border(border), :hole(index, circle)) => {
@@ -82,14 +117,29 @@ fn left_of(from: Point, to: Point) -> Point {
   Point { x: (from.y - to.y).sign(), y: (to.x - from.x).sign() }
 }
 
-fn sides(corners: [Point]) -> List<Border> {
+fn sides(outline: Outline) -> List<Border> {
+  claim result.size == outline.corners.size
+  claim every i, border in result { border.is_side(outline.corners, i) }
+
+  corners = outline.corners
   List.filled_by(corners.size, i => {
     next = corners[(i + 1) % corners.size]
     Border { rect: Rect.between(corners[i], next), inward: left_of(corners[i], next) }
   })
 }
 
-fn inside_corners(corners: [Point]) -> List<Border> {
+fn inside_corners(outline: Outline) -> List<Border> {
+  claim every border in result {
+    any i in 0..outline.corners.size { border.is_corner(outline.corners, i) }
+  }
+
+  claim every i in 0..outline.corners.size {
+    if is_inside_corner(outline.corners, i) {
+      any border in result { border.is_corner(outline.corners, i) }
+    }
+  }
+
+  corners = outline.corners
   var borders = List<Border>()
   for i, corner in corners {
     a = left_of(corners[(i + corners.size - 1) % corners.size], corner)
@@ -106,6 +156,8 @@ fn inside_corners(corners: [Point]) -> List<Border> {
 
 // The metal between two borders, if they face each other and it's under this width.
 fn Border.neck_to(self, other: Border, under: Int) -> Neck? {
+  claim (result is none) == @is_clear_of(other, under)
+
   if @inward.x != -other.inward.x or @inward.y != -other.inward.y { return none }
 
   x = try stretch_between(@rect.x, other.rect.x, @inward.x)

@@ -1,0 +1,311 @@
+// What's claimed of the metal's width. The metal is taken to be on the left of the outline.
+part of widths
+
+pub spec fn is_wide_enough(path: Outline, circles: [Circle], least: Int) -> Bool {
+  corners = path.corners
+  (every i in 0..corners.size {
+    every j in 0..corners.size {
+      sides_are_apart(corners, i, j, least) and corners_are_apart(corners, i, j, least)
+    }
+  })
+    and (every circle in circles {
+      every i in 0..corners.size { holes.keeps_clear(circle, side_from(corners, i), least) }
+    })
+    and every j in 0..circles.size {
+      every i in 0..j { holes.keep_apart(circles[i], circles[j], least) }
+    }
+}
+
+spec fn side_from(corners: [Point], index: Int) -> Rect {
+  Rect.between(corners[index], outline.after(corners, index))
+}
+
+// If side i has metal above it or to its right, and side j faces it from there, it's at least this
+// far away.
+spec fn sides_are_apart(corners: [Point], i: Int, j: Int, least: Int) -> Bool {
+  (a, a_end) = (corners[i], outline.after(corners, i))
+  (b, b_end) = (corners[j], outline.after(corners, j))
+  faces_up = max(a.x, b_end.x) < min(a_end.x, b.x) and a.y <= b.y
+  faces_right = max(a_end.y, b.y) < min(a.y, b_end.y) and a.x <= b.x
+  (if faces_up { b.y - a.y >= least }) and if faces_right { b.x - a.x >= least }
+}
+
+// Whether the outline turns right at this corner.
+spec fn is_inside_corner(corners: [Point], index: Int) -> Bool {
+  (from, at, to) = (outline.before(corners, index), corners[index], outline.after(corners, index))
+  (from.x < at.x and to.y < at.y)
+    or (from.x > at.x and to.y > at.y)
+    or (from.y < at.y and to.x > at.x)
+    or (from.y > at.y and to.x < at.x)
+}
+
+// Whether the notch at an inside corner is to its right, and whether it's above it.
+spec fn notch_at(corners: [Point], index: Int) -> (Bool, Bool) {
+  (from, at, to) = (outline.before(corners, index), corners[index], outline.after(corners, index))
+  (max(from.x, to.x) > at.x, max(from.y, to.y) > at.y)
+}
+
+// If these are inside corners, each with its notch on the side away from the other, they're at
+// least this far apart.
+spec fn corners_are_apart(corners: [Point], i: Int, j: Int, least: Int) -> Bool {
+  (a, b) = (corners[i], corners[j])
+  (is_right, is_above) = notch_at(corners, j)
+  face_each_other = is_inside_corner(corners, i)
+    and is_inside_corner(corners, j)
+    and notch_at(corners, i) == (not is_right, not is_above)
+    and (if is_right { a.x <= b.x } else { b.x <= a.x })
+    and (if is_above { a.y <= b.y } else { b.y <= a.y })
+  if face_each_other { holes.squared_distance(a, b) >= least * least }
+}
+
+// The rest ties those rules to the features that the search compares.
+
+spec fn Border.is_side(self, corners: [Point], index: Int) -> Bool {
+  (from, to) = (corners[index], outline.after(corners, index))
+  @rect == side_from(corners, index)
+    and @inward.x == (from.y - to.y).sign()
+    and @inward.y == (to.x - from.x).sign()
+}
+
+spec fn Border.is_corner(self, corners: [Point], index: Int) -> Bool {
+  (is_right, is_above) = notch_at(corners, index)
+  is_inside_corner(corners, index)
+    and @rect == Rect.between(corners[index], corners[index])
+    and @inward.x == (if is_right { -1 } else { 1 })
+    and @inward.y == (if is_above { -1 } else { 1 })
+}
+
+spec fn Kind.belongs_to(self, corners: [Point], circles: [Circle]) -> Bool {
+  match self {
+    :border(border) => any i in 0..corners.size {
+      border.is_side(corners, i) or border.is_corner(corners, i)
+    }
+    :hole(index, circle) => circles.get(index) == circle
+  }
+}
+
+// These are the blank's sides, inside corners and holes, and nothing else.
+spec fn are_features_of(features: [Feature], corners: [Point], circles: [Circle]) -> Bool {
+  (every feature in features { feature.kind.belongs_to(corners, circles) })
+    and (every i in 0..corners.size {
+      any feature in features {
+        feature.kind is :border(border) and border.is_side(corners, i)
+      }
+    })
+    and (every i in 0..corners.size {
+      if is_inside_corner(corners, i) {
+        any feature in features {
+          feature.kind is :border(border) and border.is_corner(corners, i)
+        }
+      }
+    })
+    and every i, circle in circles {
+      any feature in features {
+        feature.kind is :hole(index, same) and index == i and same == circle
+      }
+    }
+}
+
+spec fn has_no_hole_twice(features: [Feature]) -> Bool {
+  every j in 0..features.size {
+    every i in 0..j {
+      if features[i].kind is :hole(a, _) and features[j].kind is :hole(b, _) { a != b }
+    }
+  }
+}
+
+// Whether its extent has all of the feature, on y or else on x.
+spec fn Feature.is_within_extent(self, is_y: Bool) -> Bool {
+  match @kind {
+    :border(border) => @extent == (if is_y { border.rect.y } else { border.rect.x })
+    :hole(_, circle) => {
+      center = if is_y { circle.center.y } else { circle.center.x }
+      2 * @extent.low <= 2 * center - circle.diameter
+        and 2 * center + circle.diameter <= 2 * @extent.high
+    }
+  }
+}
+
+// On one axis, how far it is inward from `near` to `far`. It's negative if `far` isn't that way.
+spec fn distance_inward(near: Span, far: Span, inward: Int) -> Int {
+  if inward > 0 {
+    far.low - near.high
+  } else if inward < 0 {
+    near.low - far.high
+  } else if max(near.low, far.low) < min(near.high, far.high) {
+    0
+  } else {
+    -1
+  }
+}
+
+spec fn Border.is_clear_of(self, other: Border, least: Int) -> Bool {
+  x = distance_inward(@rect.x, other.rect.x, @inward.x)
+  y = distance_inward(@rect.y, other.rect.y, @inward.y)
+  if @inward.x == -other.inward.x and @inward.y == -other.inward.y and x >= 0 and y >= 0 {
+    x * x + y * y >= least * least
+  }
+}
+
+spec fn are_clear(a: Kind, b: Kind, least: Int) -> Bool {
+  match (a, b) {
+    (:border(border), :border(other)) => border.is_clear_of(other, least)
+    (:hole(_, circle), :border(border)) | (:border(border), :hole(_, circle)) =>
+      holes.keeps_clear(circle, border.rect, least)
+    (:hole(_, circle), :hole(_, other)) => holes.keep_apart(circle, other, least)
+  }
+}
+
+// Whether each of the first `count` features is clear of all those after it.
+spec fn are_first_clear(features: [Feature], count: Int, least: Int) -> Bool {
+  every j in 0..features.size {
+    every i in 0..min(j, count) { are_clear(features[i].kind, features[j].kind, least) }
+  }
+}
+
+spec fn are_all_clear(features: [Feature], least: Int) -> Bool {
+  every j in 0..features.size {
+    every i in 0..j { are_clear(features[i].kind, features[j].kind, least) }
+  }
+}
+
+spec fn are_clear_if_far(features: [Feature], least: Int) -> Bool {
+  every a in features {
+    every b in features {
+      if b.extent.low - a.extent.high >= least { are_clear(a.kind, b.kind, least) }
+    }
+  }
+}
+
+proof fn far_features_are_clear(features: [Feature], is_y: Bool, least: Int) {
+  require least >= 0, every feature in features { feature.is_within_extent(is_y) }
+  claim are_clear_if_far(features, least)
+
+  prove every a in features {
+    every b in features {
+      if b.extent.low - a.extent.high >= least { are_clear(a.kind, b.kind, least) }
+    }
+  } by {
+    far_pair_is_clear(a, b, is_y, least)
+  }
+}
+
+proof fn far_pair_is_clear(a: Feature, b: Feature, is_y: Bool, least: Int) {
+  require a.is_within_extent(is_y), b.is_within_extent(is_y)
+  require 0 <= least <= b.extent.low - a.extent.high
+  claim are_clear(a.kind, b.kind, least)
+
+  match (a.kind, b.kind) {
+    (:border(_), :border(_)) => {}
+    (:hole(_, circle), :border(border)) | (:border(border), :hole(_, circle)) => {
+      reach = circle.diameter + 2 * least
+      prove every point: Point {
+        if border.rect.holds(point) {
+          4 * holes.squared_distance(circle.center, point) >= reach * reach
+        }
+      } by {
+        if border.rect.holds(point) { one_axis_is_enough(circle.center, point, reach) }
+      }
+    }
+    (:hole(_, circle), :hole(_, other)) => {
+      one_axis_is_enough(circle.center, other.center, circle.diameter + other.diameter + 2 * least)
+    }
+  }
+}
+
+proof fn one_axis_is_enough(a: Point, b: Point, reach: Int) {
+  require 0 <= reach <= 2 * max((a.x - b.x).abs(), (a.y - b.y).abs())
+  claim 4 * holes.squared_distance(a, b) >= reach * reach
+}
+
+proof fn features_settle_the_width(
+  features: [Feature],
+  path: Outline,
+  circles: [Circle],
+  least: Int,
+) {
+  require least >= 0, are_features_of(features, path.corners, circles), has_no_hole_twice(features)
+  claim are_all_clear(features, least) == is_wide_enough(path, circles, least)
+
+  if are_all_clear(features, least) {
+    clear_features_are_wide_enough(features, path, circles, least)
+  }
+
+  if is_wide_enough(path, circles, least) {
+    prove every j in 0..features.size {
+      every i in 0..j { are_clear(features[i].kind, features[j].kind, least) }
+    } by {
+      wide_features_are_clear(features[i].kind, features[j].kind, path, circles, least)
+    }
+  }
+}
+
+proof fn clear_features_are_wide_enough(
+  features: [Feature],
+  path: Outline,
+  circles: [Circle],
+  least: Int,
+) {
+  require least >= 0,
+    are_features_of(features, path.corners, circles),
+    are_all_clear(features, least)
+  claim is_wide_enough(path, circles, least)
+
+  prove every a in features {
+    every b in features { a.kind == b.kind or are_clear(a.kind, b.kind, least) }
+  } by {
+    clear_both_ways(a.kind, b.kind, least)
+  }
+
+  corners = path.corners
+  prove every i in 0..corners.size {
+    every j in 0..corners.size { sides_are_apart(corners, i, j, least) }
+  } by {
+    prove every a: Border, b: Border {
+      if a.is_side(corners, i) and b.is_side(corners, j) and (a == b or a.is_clear_of(b, least)) {
+        sides_are_apart(corners, i, j, least)
+      }
+    } by {
+      clear_sides_are_apart(path, i, j, a, b, least)
+    }
+  }
+
+  prove every i in 0..corners.size {
+    every j in 0..corners.size { corners_are_apart(corners, i, j, least) }
+  } by {
+    prove every a: Border, b: Border {
+      if a.is_corner(corners, i)
+          and b.is_corner(corners, j)
+          and (a == b or a.is_clear_of(b, least)) {
+        corners_are_apart(corners, i, j, least)
+      }
+    } by {
+      clear_corners_are_apart(path, i, j, a, b, least)
+    }
+  }
+}
+
+proof fn clear_both_ways(a: Kind, b: Kind, least: Int) {
+  claim are_clear(a, b, least) == are_clear(b, a, least)
+}
+
+proof fn clear_sides_are_apart(path: Outline, i: Int, j: Int, a: Border, b: Border, least: Int) {
+  require least >= 0, 0 <= i < path.corners.size, 0 <= j < path.corners.size
+  require a.is_side(path.corners, i), b.is_side(path.corners, j), a == b or a.is_clear_of(b, least)
+  claim sides_are_apart(path.corners, i, j, least)
+}
+
+proof fn clear_corners_are_apart(path: Outline, i: Int, j: Int, a: Border, b: Border, least: Int) {
+  require least >= 0, 0 <= i < path.corners.size, 0 <= j < path.corners.size
+  require a.is_corner(path.corners, i),
+    b.is_corner(path.corners, j),
+    a == b or a.is_clear_of(b, least)
+  claim corners_are_apart(path.corners, i, j, least)
+}
+
+proof fn wide_features_are_clear(a: Kind, b: Kind, path: Outline, circles: [Circle], least: Int) {
+  require least >= 0, is_wide_enough(path, circles, least)
+  require a.belongs_to(path.corners, circles), b.belongs_to(path.corners, circles)
+  require if a is :hole(i, _) and b is :hole(j, _) { i != j }
+  claim are_clear(a, b, least)
+}
