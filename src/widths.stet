@@ -50,10 +50,8 @@ fn thinnest_among(features: [Feature], least: Int) -> Neck? {
   var found: Neck? = none, under = least
   for i, feature in features {
     invariant if found is none { under == least } else { not are_all_clear(features, least) }
-    invariant if found is none { are_first_clear(features, i, least) }
 
     for j in i + 1..features.size {
-      invariant if found is none { under == least } else { not are_all_clear(features, least) }
       invariant if found is none {
         are_first_clear(features, i, least)
           and every b in i + 1..j { are_clear(feature.kind, features[b].kind, least) }

@@ -253,8 +253,6 @@ proof fn clear_features_are_wide_enough(
 
   prove every a in features {
     every b in features { a.kind == b.kind or are_clear(a.kind, b.kind, least) }
-  } by {
-    clear_both_ways(a.kind, b.kind, least)
   }
 
   corners = path.corners
@@ -279,28 +277,14 @@ proof fn clear_features_are_wide_enough(
           and (a == b or a.is_clear_of(b, least)) {
         corners_are_apart(corners, i, j, least)
       }
-    } by {
-      clear_corners_are_apart(path, i, j, a, b, least)
     }
   }
-}
-
-proof fn clear_both_ways(a: Kind, b: Kind, least: Int) {
-  claim are_clear(a, b, least) == are_clear(b, a, least)
 }
 
 proof fn clear_sides_are_apart(path: Outline, i: Int, j: Int, a: Border, b: Border, least: Int) {
   require least >= 0, 0 <= i < path.corners.size, 0 <= j < path.corners.size
   require a.is_side(path.corners, i), b.is_side(path.corners, j), a == b or a.is_clear_of(b, least)
   claim sides_are_apart(path.corners, i, j, least)
-}
-
-proof fn clear_corners_are_apart(path: Outline, i: Int, j: Int, a: Border, b: Border, least: Int) {
-  require least >= 0, 0 <= i < path.corners.size, 0 <= j < path.corners.size
-  require a.is_corner(path.corners, i),
-    b.is_corner(path.corners, j),
-    a == b or a.is_clear_of(b, least)
-  claim corners_are_apart(path.corners, i, j, least)
 }
 
 proof fn wide_features_are_clear(a: Kind, b: Kind, path: Outline, circles: [Circle], least: Int) {
