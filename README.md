@@ -10,6 +10,9 @@ Build it with `stet build`, and then:
     bracket-short: cut 10, blank 60.00 x 82.80 mm
     bracket-tall: cut 4, blank 60.00 x 130.30 mm
 
+Use a folder for each order. A run replaces files of the same name with no warning and leaves the
+rest, including those of a size that's no longer ordered.
+
 If any size can't be made, it names the place, writes nothing and exits with 1. It exits with 2 for
 a wrong option or a file that it can't read, and with 3 if it can't write.
 
@@ -105,11 +108,17 @@ Proved, for every accepted part:
   folded. Working out where they are once it's folded is only tested.
 - **Holes.** Each is cut in its own face, at the ordered center and diameter. It's at least the
   clearance from every bend of that face, and touches neither the outline nor another hole.
+- **Legs.** Both faces at each bend measure at least the least leg.
+- **Width.** Each hole is at least the least width from the outline and from every other hole. So are
+  any two sides, or inside corners, that face each other. This takes the metal to be on the left of
+  the outline, and that the outline is traced that way round is only tested.
 
 Proved of refusals:
-- A hole that's on its face and keeps those rules is never refused. The bend that's found to be too
-  near is too near, and two faces that are found to clash do meet. Once folded, a bend counts as the
-  whole square around its curve, so their metal may not.
+- A hole that's on its face and keeps the rules under Holes is refused for nothing but the least width.
+  The bend that's found to be too near is too near, and two faces that are found to clash do meet.
+  Once folded, a bend counts as the whole square around its curve, so their metal may not.
+- A part is refused for a short leg or thin metal only if it breaks a rule under Legs or Width. That
+  the place named is the thinnest, and is never measured across a gap, is only tested.
 - Nothing is written, not even the folder, until every size has been accepted. Each size's files are
   drawn from that size's own pattern. Saving them under the right names is only tested.
 
@@ -118,16 +127,19 @@ is proved to let no other path through, and the program would stop before writin
 has to stop is only tested.
 
 Also only tested: where a flap ends if it has no `from` or `to`, that nothing is mirrored, that any
-other part which keeps the rules is accepted, and each refusal's line and words. So is that a run never
-replaces its own inputs, and that a kill, a disk fault or a second run can't leave a bending sheet
-beside the wrong outline. Besides fixed cases, the tests make small random parts with holes, and:
+other part which keeps the rules is accepted, the sequence of flaps that are equally far out, and each
+refusal's line and words. So is that a run never replaces its own inputs, and that a kill, a disk fault
+or a second run can't leave a bending sheet beside the wrong outline. Besides fixed cases, the tests
+make small random parts with holes, and:
 - bend each blank, and compare it and its holes with what was ordered (src/workshop.tests)
 - compare each verdict, word for word, with the faults that a plain model finds (src/verdicts.tests)
+- try every short cut across a blank, which has to be refused just when one would take a piece off, and
+  check that the two limits don't change a cutting file (src/limits.tests)
 - read the SVG and the bending sheet back, and compare their figures with the model's
   (src/read_back.tests)
 - run the command on whole orders of them, in three sizes (src/main.tests)
 
 The model follows this page and NOTES.md, so it can't show that their rules suit a shop.
 
-It doesn't allow for the laser's kerf, or refuse metal that's too thin to last. Nor does it check that
-the press brake's tools can reach each bend, or that flaps clear each other while they're being bent.
+It doesn't allow for the laser's kerf, or refuse a gap for being narrow. Nor does it check that the
+press brake's tools can reach each bend, or that flaps clear each other while they're being bent.
