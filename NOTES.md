@@ -1,13 +1,17 @@
 # Notes
 
 ## Open questions
-There are none.
+- Openings are checked in order, but of several thin places it's still the thinnest that's reported,
+  as it is for holes, and the order only settles a tie. Should it be the first one instead?
+- The sheet's table gives each center as it was ordered, on its face. Would whoever checks the flat
+  blank rather have it from the blank's left and bottom, as the bend lines are?
 
 ## What must always hold
 1. The outer outline is one closed path that never crosses or touches itself.
 2. Flat lengths plus bend corrections equal the ordered dimensions, to the hundredth of a millimeter.
 3. A part whose flaps overlap, flat or folded, is refused, and the flaps are named.
-4. A hole that's too near a bend is refused, and the hole and the bend are named.
+4. No accepted opening, of any shape, is too near a bend or touches anything. One that's too near a
+   bend is refused, and the opening and the bend are named.
 5. No bend ends against flat metal, where it would tear: there's a relief or an open edge.
 6. The drawing is never a mirror image of the part.
 7. If any size of an order is refused, nothing is written.
@@ -15,6 +19,10 @@ There are none.
 9. No accepted part has metal narrower than the least width, or a leg shorter than the least leg.
 10. Those two limits only refuse. A part that keeps both gets the cutting file that it would get
     without them, and no outline is altered to pass.
+11. A row has just the openings ordered. A spread row's ends are exact, and its other centers are
+    within half a hundredth of even spacing.
+12. An order with no slot, cutout or row gets the verdict and cutting files that it got before there
+    were any.
 
 ## Other rules
 - A correction is the bend deduction, on outside dimensions. A table of bend allowances, or of inside
@@ -35,16 +43,23 @@ There are none.
 - On the sheet, flaps may not even touch, but any gap between them is enough. Once folded, they may
   rest against each other. A bend fills the whole square around its curve, so a flap that only reaches
   into its hollow is refused.
-- Holes are round. One that touches an edge, a relief or another hole is refused, even if the least
-  width is 0. The hole clearance is two thicknesses unless the table says, and only the bends of a
-  hole's own face count as near it.
+- An opening that touches an edge, a relief or another opening is refused, even if the least width is
+  0. So is one that's inside another or around it, and the later of the two is blamed.
+- The hole clearance is two thicknesses unless the table says, and only the bends of an opening's own
+  face count as near it. If it's 0, an opening may reach the curve of a bend, but not cut into it.
+- A `count_x` whose `to_x` equals `x` puts its openings in one place, so they're refused for touching.
+- Every line with a `to_x` or a `to_y` counts toward the limit of 100000 openings, even if it makes just
+  one, and no other line does. A size's formulas, rows and that limit are checked line by line, before
+  its faces or any opening.
 - Only the first fault of each size is reported. A short leg comes after every other kind but thin
   metal, which is last.
 - A short leg is blamed on the line of the first flap that has one. The flap's own height is looked at
   before the face that it's on.
 - Of all the thin metal in a part, the thinnest is reported, rounded down to a hundredth. Between two
-  holes, it's blamed on the later one's line. Between two stretches of the outline, it's blamed on the
+  openings, it's blamed on the later one. Between two stretches of the outline, it's blamed on the
   face that has the middle of it, and a bend belongs to its flap.
+- Of places that are equally thin, the outline's own comes first, and then the first opening to be
+  checked. But in an order with no slot, cutout or row, it's the first along the blank's longer side.
 - Two inside corners that are exactly level, with their notches on opposite sides, count as facing each
   other. So do the two sides of a tooth, however short it is.
 - A size that gives a dimension which the part doesn't use is refused, as is any unknown setting.
@@ -53,7 +68,8 @@ There are none.
   escaped or in a comment.
 - Names of parts, flaps and sizes have only A to Z, digits and `_ - .`. Sizes can't differ only in case.
 - No length in an input, and no formula's value, may be over 1,000,000 mm or under -1,000,000.
-- The cutting file has only what's to be cut, with the holes first. Its bend lines are on the bending
+- The cutting file has only what's to be cut, with the openings first, in the order that they're
+  checked. A hole is a circle, and a slot or a cutout is a path. The bend lines are on the bending
   sheet, whose "Tip to line" is measured once any lip on that flap has been bent, from the outside of
   the lip.
 - Files of the same name in the output folder are replaced with no warning, even another order's, and
