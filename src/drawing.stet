@@ -27,7 +27,7 @@ pub fn outline_path(pattern: Pattern) -> Text {
 pub fn hole_circles(pattern: Pattern) -> List<Html> {
   bounds = pattern.outline.bounds()
   var circles = List<Html>()
-  for circle in pattern.circles {
+  for circle in pattern.cuts {
     center = to_svg(circle.center, bounds)
     radius = Thousandths.units(5 * circle.diameter)
     circles.push("""

@@ -1,9 +1,9 @@
-import ./part { Hole, Part }
+import ./part { Opening, Part }
 import ./samples { base_with, flap }
 
 test "the cutting file is to scale, with the front at the bottom and the left on the left" {
-  hole = Hole { line: 1, face: 0, center: Point { x: 9000, y: 5000 }, diameter: 505 }
-  part = Part { ..base_with([flap("ear", 0, :front, 2000, to: 3000)]), holes: [hole] }
+  hole = Opening { line: 1, face: 0, center: Point { x: 9000, y: 5000 }, diameter: 505 }
+  part = Part { ..base_with([flap("ear", 0, :front, 2000, to: 3000)]), openings: [hole] }
   expect cutting_svg("ear", pattern.unfold(part)) == """
     <svg xmlns="http://www.w3.org/2000/svg" width="102.00mm" height="80.25mm" viewBox="-1.00 -1.00 102.00 80.25">
     <title>ear</title>

@@ -1,6 +1,6 @@
 // Finds what's wrong with a part, by looking through the plain model one square or cube at a time.
 import ./model { Bounds, Model, Vector, mm }
-import ./part { Hole, Part }
+import ./part { Opening, Part }
 import ./thin_metal
 
 // Each way of refusing the part that would be right. If there's none, it can be made.
@@ -9,9 +9,9 @@ pub fn of(part: Part) -> List<Text> {
     plain = model.of(part)
     model.refuse_if_any(clashes(plain, meet_on_sheet, "overlaps or touches", "in the flat pattern"))
     model.refuse_if_any(clashes(plain, collide, "overlaps", "once the part is folded"))
-    for index, hole in part.holes {
+    for index, hole in part.openings {
       place = "x={mm(hole.center.x)} y={mm(hole.center.y)} on {plain.panels[hole.face].name}"
-      reasons = hole_faults(plain, hole, part.holes[..index])
+      reasons = hole_faults(plain, hole, part.openings[..index])
       model.refuse_if_any(reasons.map(reason => "{hole.line}: the hole at {place} {reason}"))
     }
 
@@ -122,11 +122,11 @@ fn nearest(point: Vector, limit: Int, passes: fn(Int, Int) -> Bool) -> Int? {
   reaches.min()
 }
 
-fn center_of(plain: Model, hole: Hole) -> Vector {
+fn center_of(plain: Model, hole: Opening) -> Vector {
   plain.panels[hole.face].flat.point(hole.center.x, hole.center.y)
 }
 
-fn hole_faults(plain: Model, hole: Hole, earlier: [Hole]) -> List<Text> {
+fn hole_faults(plain: Model, hole: Opening, earlier: [Opening]) -> List<Text> {
   panel = plain.panels[hole.face]
   if hole.diameter <= 0 { return ["needs a diameter of more than 0"] }
   if not (panel.from <= hole.center.x <= panel.to and 0 <= hole.center.y <= panel.height) {
@@ -161,7 +161,7 @@ fn is_air(plain: Model, x: Int, y: Int) -> Bool {
   true
 }
 
-fn bend_faults(plain: Model, hole: Hole) -> List<Text> {
+fn bend_faults(plain: Model, hole: Opening) -> List<Text> {
   clearance = plain.part.sheet.hole_clearance
   var reasons = List<Text>()
   for index, flap in plain.panels {

@@ -76,7 +76,7 @@ fn shortest_severing_cut(blank: Pattern, longest: Int) -> Int {
 
 // Returns the shortest cut.
 fn expect_refused_if_it_would_fall_apart(seed: u64) -> Int {
-  part = Part { ..random_parts.accepted(seed, has_limits: seed % 2 == 0), holes: [] }
+  part = Part { ..random_parts.accepted(seed, has_limits: seed % 2 == 0), openings: [] }
   shortest = shortest_severing_cut(pattern.unfold(part), 8)
   for least in 0..=8 {
     expect is_accepted(limited(part, 0, least)) == (least <= shortest)

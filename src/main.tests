@@ -354,7 +354,7 @@ fn order_for(sizes: [Part]) -> Text {
     text.add("\n")
   }
 
-  for hole in part.holes {
+  for hole in part.openings {
     place = "x={mm(hole.center.x)} y={mm(hole.center.y)}"
     text.add("hole on={names[hole.face]} {place} diameter={mm(hole.diameter)}\n")
   }

@@ -4,7 +4,7 @@ import ./edges { Edge }
 import ./formula { Formula }
 import ./geometry { Point }
 import ./length { Length }
-import ./part { Direction, Flap, Hinge, Hole, Part }
+import ./part { Direction, Flap, Hinge, Opening, Part }
 import ./refusal { Refusal }
 import ./statement { Statement }
 
@@ -14,14 +14,14 @@ pub type Order {
   pub readonly sizes: List<OrderedSize> = [],
   base: BaseLine,
   flaps: List<FlapLine> = [],
-  holes: List<HoleLine> = [],
+  openings: List<OpeningLine> = [],
 }
 
 pub data OrderedSize { name: Text, line: Int, quantity: Int, dimensions: Map<Text, Length> }
 
 data BaseLine { line: Int, width: Formula, depth: Formula }
 data FlapLine { name: Text, line: Int, hinge: Hinge, height: Formula, from: Formula?, to: Formula? }
-data HoleLine { line: Int, face: Size, x: Formula, y: Formula, diameter: Formula }
+data OpeningLine { line: Int, face: Size, x: Formula, y: Formula, diameter: Formula }
 
 pub fn parse(text: Str) -> Order {
   var statements = Deque<Statement>()
@@ -29,7 +29,7 @@ pub fn parse(text: Str) -> Order {
     if statement.parse(line, index + 1) is some(parsed) { statements.push_back(parsed) }
   }
 
-  var heading = opening(edit statements, "part", 1)
+  var heading = expect_line(edit statements, "part", 1)
   name = heading.name()
   sheet = SheetChoice {
     line: heading.line,
@@ -40,7 +40,7 @@ pub fn parse(text: Str) -> Order {
 
   heading.finish()
 
-  var second = opening(edit statements, "base", heading.line)
+  var second = expect_line(edit statements, "base", heading.line)
   base = BaseLine {
     line: second.line,
     width: second.formula("width"),
@@ -59,7 +59,7 @@ pub fn parse(text: Str) -> Order {
   order
 }
 
-fn opening(edit statements: Deque<Statement>, keyword: Str, line_if_missing: Int) -> Statement {
+fn expect_line(edit statements: Deque<Statement>, keyword: Str, line_if_missing: Int) -> Statement {
   reason = "an order begins with a part line, and then a base line"
   next = statements.pop_front() else fail Refusal { line: line_if_missing, reason }
   if next.keyword != keyword { fail next.refusal(reason) }
@@ -69,7 +69,7 @@ fn opening(edit statements: Deque<Statement>, keyword: Str, line_if_missing: Int
 fn Order.add(edit self, take source: Statement) {
   match source.keyword {
     "flap" => @flaps.push(@read_flap(edit source))
-    "hole" => @holes.push(@read_hole(edit source))
+    "hole" => @openings.push(@read_opening(edit source))
     "size" => @sizes.push(@read_size(edit source))
     else => fail source.refusal("expected flap, hole or size, but found '{source.keyword}'")
   }
@@ -123,8 +123,8 @@ fn Order.read_flap(self, edit source: Statement) -> FlapLine {
   }
 }
 
-fn Order.read_hole(self, edit source: Statement) -> HoleLine {
-  HoleLine {
+fn Order.read_opening(self, edit source: Statement) -> OpeningLine {
+  OpeningLine {
     line: source.line,
     face: @read_face(edit source),
     x: source.formula("x"),
@@ -161,8 +161,8 @@ fn Order.check_dimensions(self) {
     if flap.to is some(to) { used.extend(to.names()) }
   }
 
-  for hole in @holes {
-    used.extend(hole.x.names() + hole.y.names() + hole.diameter.names())
+  for opening in @openings {
+    used.extend(opening.x.names() + opening.y.names() + opening.diameter.names())
   }
 
   for size in @sizes {
@@ -190,14 +190,14 @@ pub fn Order.part(self, size: OrderedSize, sheet: Sheet) -> Part {
       from: flap.from.map(from => value(from, flap.line, dimensions)),
       to: flap.to.map(to => value(to, flap.line, dimensions)),
     }),
-    holes: @holes.map(hole => Hole {
-      line: hole.line,
-      face: hole.face,
+    openings: @openings.map(opening => Opening {
+      line: opening.line,
+      face: opening.face,
       center: Point {
-        x: value(hole.x, hole.line, dimensions),
-        y: value(hole.y, hole.line, dimensions),
+        x: value(opening.x, opening.line, dimensions),
+        y: value(opening.y, opening.line, dimensions),
       },
-      diameter: value(hole.diameter, hole.line, dimensions),
+      diameter: value(opening.diameter, opening.line, dimensions),
     }),
   }
 }

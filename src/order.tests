@@ -50,7 +50,7 @@ test "an order gives a part for each size" {
         to: 2000,
       },
     ],
-    holes: [Hole { line: 7, face: 2, center: Point { x: 700, y: 650 }, diameter: 300 }],
+    openings: [Opening { line: 7, face: 2, center: Point { x: 700, y: 650 }, diameter: 300 }],
   }
 }
 

@@ -24,7 +24,7 @@ pub data Flap {
 }
 
 // A round hole, in the coordinates of its face.
-pub data Hole { line: Int, face: Size, center: Point, diameter: Int }
+pub data Opening { line: Int, face: Size, center: Point, diameter: Int }
 
 pub data Part {
   sheet: Sheet,
@@ -32,7 +32,7 @@ pub data Part {
   width: Int,
   depth: Int,
   flaps: List<Flap>,
-  holes: List<Hole> = [],
+  openings: List<Opening> = [],
 }
 
 // The base or a flap. `area` has its ordered dimensions, which reach to the outside of each bend.

@@ -3,13 +3,13 @@ import ./bend_table { Sheet }
 import ./folded
 import ./frame { Frame }
 import ./geometry { Point, Rect }
-import ./holes { Circle }
+import ./openings { Cut }
 import ./layout
 import ./legs
 import ./length { mm }
 import ./outline { Outline }
 import ./overlap { Clash, Piece }
-import ./part { Face, Hole, Part }
+import ./part { Face, Opening, Part }
 import ./placement
 import ./refusal { Refusal }
 import ./relief { Shape }
@@ -24,7 +24,7 @@ pub type Pattern {
   pub readonly frames: List<Frame>,
   pub readonly pieces: List<Piece>,
   pub readonly outline: Outline,
-  pub readonly circles: List<Circle>,
+  pub readonly cuts: List<Cut>,
 }
   claim every face in @faces { face.area.y.low == 0 }
   claim layout.every_bend_adds_up(@faces, @frames, @sheet.correction)
@@ -33,27 +33,28 @@ pub type Pattern {
   claim relief.are_relieved(@shapes, @faces, @sheet)
   claim placement.are_placed(@pieces, @faces, @shapes, @frames, @sheet)
   claim overlap.use_no_metal_twice(@pieces)
-  claim every circle in @circles {
-    holes.clears_its_bends(circle, @pieces, @sheet.hole_clearance)
-      and holes.has_metal_around(circle, @pieces, @outline)
+  claim every cut in @cuts {
+    openings.clears_its_bends(cut, @pieces, @sheet.hole_clearance)
+      and openings.has_metal_around(cut, @pieces, @outline)
   }
-  claim every j in 0..@circles.size {
-    every i in 0..j { holes.are_apart(@circles[i], @circles[j]) }
+  claim every j in 0..@cuts.size {
+    every i in 0..j { openings.are_apart(@cuts[i], @cuts[j]) }
   }
 
-// Whether the circle is this hole: in its face, at its center and of its size.
-spec fn is_cut_as_ordered(hole: Hole, circle: Circle, frames: [Frame]) -> Bool {
-  circle.face == hole.face
-    and circle.diameter == hole.diameter
-    and hole.face < frames.size
-    and frames[hole.face].puts(hole.center, circle.center)
+// Whether the cut is this opening: in its face, at its center and of its size.
+spec fn is_cut_as_ordered(opening: Opening, cut: Cut, frames: [Frame]) -> Bool {
+  cut.face == opening.face
+    and cut.diameter == opening.diameter
+    and opening.face < frames.size
+    and frames[opening.face].puts(opening.center, cut.center)
 }
 
 pub fn unfold(part: Part) -> Pattern {
   claim if succeeds { result.sheet == part.sheet and part.has_faces(result.faces) }
   claim if succeeds {
-    result.circles.size == part.holes.size
-      and every i, hole in part.holes { is_cut_as_ordered(hole, result.circles[i], result.frames) }
+    result.cuts.size == part.openings.size and every i, opening in part.openings {
+      is_cut_as_ordered(opening, result.cuts[i], result.frames)
+    }
   }
 
   claim if succeeds {
@@ -62,7 +63,7 @@ pub fn unfold(part: Part) -> Pattern {
 
   claim if succeeds { legs.are_long_enough(result.faces, part.sheet.least_leg) }
   claim if succeeds {
-    widths.is_wide_enough(result.outline, result.circles, part.sheet.least_width)
+    widths.is_wide_enough(result.outline, result.cuts, part.sheet.least_width)
   }
 
   // A part is refused only for a fault that one of these found.
@@ -71,7 +72,7 @@ pub fn unfold(part: Part) -> Pattern {
       or relief.shapes failed
       or overlap.find_clash returned some(_)
       or folded.find_clash returned some(_)
-      or Pattern.place_hole failed
+      or Pattern.place_opening failed
       or legs.check failed
       or widths.thinnest returned some(_)
   }
@@ -91,88 +92,89 @@ pub fn unfold(part: Part) -> Pattern {
 
   traced = outline.trace(pieces.map(piece => piece.rect))
     else panic("faces that are whole and don't clash make one piece")
-  var pattern = Pattern { sheet, faces, shapes, frames, pieces, outline: traced, circles: [] }
+  var pattern = Pattern { sheet, faces, shapes, frames, pieces, outline: traced, cuts: [] }
   sides = traced.sides()
-  for hole in part.holes {
-    pattern.circles.push(pattern.place_hole(hole, part.holes, sides))
+  for opening in part.openings {
+    pattern.cuts.push(pattern.place_opening(opening, part.openings, sides))
   }
 
   legs.check(faces, sheet.least_leg)
-  if widths.thinnest(pattern.outline, pattern.circles, sheet.least_width) is some(neck) {
-    fail pattern.thin_refusal(neck, part.holes)
+  if widths.thinnest(pattern.outline, pattern.cuts, sheet.least_width) is some(neck) {
+    fail pattern.thin_refusal(neck, part.openings)
   }
 
   pattern
 }
 
-spec fn Pattern.has_room_for(self, circle: Circle) -> Bool {
-  holes.clears_its_bends(circle, @pieces, @sheet.hole_clearance)
-    and holes.has_metal_around(circle, @pieces, @outline)
-    and every other in @circles { holes.are_apart(other, circle) }
+spec fn Pattern.has_room_for(self, cut: Cut) -> Bool {
+  openings.clears_its_bends(cut, @pieces, @sheet.hole_clearance)
+    and openings.has_metal_around(cut, @pieces, @outline)
+    and every other in @cuts { openings.are_apart(other, cut) }
 }
 
-// Puts the next of a part's holes on the sheet. `sides` are those of the outline.
-fn Pattern.place_hole(self, hole: Hole, all_holes: [Hole], sides: [Rect]) -> Circle {
+// Puts the next of a part's openings on the sheet. `sides` are those of the outline.
+fn Pattern.place_opening(self, opening: Opening, ordered: [Opening], sides: [Rect]) -> Cut {
   proved require @outline.has_sides(sides)
   claim if succeeds {
-    is_cut_as_ordered(hole, result, @frames) and @has_room_for(result)
+    is_cut_as_ordered(opening, result, @frames) and @has_room_for(result)
   }
 
-  // A hole that's on its face, and that there's room for, is never refused.
-  claim every circle: Circle {
-    if is_cut_as_ordered(hole, circle, @frames) and @faces[hole.face].area.holds(hole.center) {
-      succeeds == @has_room_for(circle)
+  // An opening that's on its face, and that there's room for, is never refused.
+  claim every cut: Cut {
+    if is_cut_as_ordered(opening, cut, @frames)
+        and @faces[opening.face].area.holds(opening.center) {
+      succeeds == @has_room_for(cut)
     }
   }
 
-  face = @faces[hole.face]
-  if hole.diameter <= 0 {
-    fail hole_refusal(hole, face, "needs a diameter of more than 0")
+  face = @faces[opening.face]
+  if opening.diameter <= 0 {
+    fail opening_refusal(opening, face, "needs a diameter of more than 0")
   }
 
-  if not face.area.touches(Rect.between(hole.center, hole.center)) {
+  if not face.area.touches(Rect.between(opening.center, opening.center)) {
     x = "{mm(face.area.x.low)} to {mm(face.area.x.high)}"
     y = "{mm(face.area.y.low)} to {mm(face.area.y.high)}"
-    fail hole_refusal(hole, face, "is off that face, where x is {x} and y is {y}")
+    fail opening_refusal(opening, face, "is off that face, where x is {x} and y is {y}")
   }
 
-  circle = Circle {
-    face: hole.face,
-    center: @frames[hole.face].point(hole.center),
-    diameter: hole.diameter,
+  cut = Cut {
+    face: opening.face,
+    center: @frames[opening.face].point(opening.center),
+    diameter: opening.diameter,
   }
 
-  if circle.find_near_bend(@pieces, @sheet.hole_clearance) is some(strip) {
-    gap = circle.gap_to(strip.rect)
+  if cut.find_near_bend(@pieces, @sheet.hole_clearance) is some(strip) {
+    gap = cut.gap_to(strip.rect)
     where_it_is = if gap < 0 { "cuts into" } else { "is {mm(gap)} from" }
     bend = "the bend of flap {@faces[strip.face].name}"
-    fail hole_refusal(
-      hole,
+    fail opening_refusal(
+      opening,
       face,
       "{where_it_is} {bend}, and has to stay {mm(@sheet.hole_clearance)} clear",
     )
   }
 
-  if not circle.is_enclosed(@pieces, sides) {
-    fail hole_refusal(hole, face, "breaks through an edge or a relief")
+  if not cut.is_enclosed(@pieces, sides) {
+    fail opening_refusal(opening, face, "breaks through an edge or a relief")
   }
 
-  if @circles.find_where(other => other.touches(circle)) is some(index) {
-    fail hole_refusal(hole, face, "runs into the hole on line {all_holes[index].line}")
+  if @cuts.find_where(other => other.touches(cut)) is some(index) {
+    fail opening_refusal(opening, face, "runs into the hole on line {ordered[index].line}")
   }
 
-  circle
+  cut
 }
 
-fn hole_place(hole: Hole, face: Face) -> Text {
-  "x={mm(hole.center.x)} y={mm(hole.center.y)} on {face.name}"
+fn opening_place(opening: Opening, face: Face) -> Text {
+  "x={mm(opening.center.x)} y={mm(opening.center.y)} on {face.name}"
 }
 
-fn hole_refusal(hole: Hole, face: Face, fault: Str) -> Refusal {
-  Refusal { line: hole.line, reason: "the hole at {hole_place(hole, face)} {fault}" }
+fn opening_refusal(opening: Opening, face: Face, fault: Str) -> Refusal {
+  Refusal { line: opening.line, reason: "the hole at {opening_place(opening, face)} {fault}" }
 }
 
-fn Pattern.thin_refusal(self, neck: Neck, all_holes: [Hole]) -> Refusal {
+fn Pattern.thin_refusal(self, neck: Neck, ordered: [Opening]) -> Refusal {
   width = mm(neck.width)
   limit = "and the least width is {mm(@sheet.least_width)}"
   match neck.place {
@@ -180,14 +182,14 @@ fn Pattern.thin_refusal(self, neck: Neck, all_holes: [Hole]) -> Refusal {
       face = @face_at(middle)
       Refusal { line: face.line, reason: "{face.name} has metal only {width} wide, {limit}" }
     }
-    :beside_hole(index) => {
-      hole = all_holes[index]
-      hole_refusal(hole, @faces[hole.face], "is {width} from an edge or a relief, {limit}")
+    :beside_opening(index) => {
+      opening = ordered[index]
+      opening_refusal(opening, @faces[opening.face], "is {width} from an edge or a relief, {limit}")
     }
-    :between_holes(earlier, later) => {
-      (other, hole) = (all_holes[earlier], all_holes[later])
-      neighbor = "the hole on line {other.line}, at {hole_place(other, @faces[other.face])}"
-      hole_refusal(hole, @faces[hole.face], "is {width} from {neighbor}, {limit}")
+    :between_openings(earlier, later) => {
+      (other, opening) = (ordered[earlier], ordered[later])
+      neighbor = "the hole on line {other.line}, at {opening_place(other, @faces[other.face])}"
+      opening_refusal(opening, @faces[opening.face], "is {width} from {neighbor}, {limit}")
     }
   }
 }

@@ -82,17 +82,17 @@ test "walls that both run to a corner collide only if they're bent the same way"
     == "accepted"
 }
 
-fn hole(face: Size, x: Int, y: Int, diameter: Int = 600) -> Hole {
-  Hole { line: 12, face, center: Point { x, y }, diameter }
+fn hole(face: Size, x: Int, y: Int, diameter: Int = 600) -> Opening {
+  Opening { line: 12, face, center: Point { x, y }, diameter }
 }
 
 // A base with an ear on its front edge, from 30 to 50 mm.
-fn ear_with(holes: [Hole]) -> Part {
-  Part { ..base_with([flap("ear", 0, :front, 2000, from: 3000, to: 5000)]), holes }
+fn ear_with(holes: [Opening]) -> Part {
+  Part { ..base_with([flap("ear", 0, :front, 2000, from: 3000, to: 5000)]), openings: holes }
 }
 
 test "a hole in a flap moves in by the correction" {
-  expect unfold(ear_with([hole(1, 3500, 1200)])).circles[0].center == Point { x: 3500, y: -1025 }
+  expect unfold(ear_with([hole(1, 3500, 1200)])).cuts[0].center == Point { x: 3500, y: -1025 }
 }
 
 test "a hole's rim has to be the clearance away from the curve, on either side of a bend" {
@@ -141,7 +141,7 @@ test "a hole's rim has to be the least width from an edge" {
 }
 
 test "holes are measured on the diagonal, and both are named" {
-  first = Hole { ..hole(0, 2000, 3000), line: 11 }
+  first = Opening { ..hole(0, 2000, 3000), line: 11 }
   expect verdict(limited(ear_with([first, hole(0, 1580, 3560)]))) == "accepted"
   expect unfold(limited(ear_with([first, hole(0, 1581, 3560)]))) fails Refusal {
     line: 12,
@@ -151,14 +151,14 @@ test "holes are measured on the diagonal, and both are named" {
 
 test "holes on two sides of a narrow gap aren't measured across it" {
   ears = base_with([flap("a", 0, :front, 2000, to: 5000), flap("b", 0, :front, 2000, from: 5001)])
-  expect verdict(limited(Part { ..ears, holes: [hole(1, 4680, 1000), hole(2, 5311, 1000)] }))
+  expect verdict(limited(Part { ..ears, openings: [hole(1, 4680, 1000), hole(2, 5311, 1000)] }))
     .starts_with("the hole at x=53.11 y=10.00 on b is 0.10 from an edge")
 }
 
 test "a short leg comes after the other faults, and thin metal after that" {
   (thin, broken) = (hole(0, 8000, 301), hole(0, 9000, 300))
   low = base_with([flap("ear", 0, :back, 399)])
-  expect verdict(limited(Part { ..low, holes: [thin, broken] })).contains("breaks through")
-  expect verdict(limited(Part { ..low, holes: [thin] })).contains("least leg")
+  expect verdict(limited(Part { ..low, openings: [thin, broken] })).contains("breaks through")
+  expect verdict(limited(Part { ..low, openings: [thin] })).contains("least leg")
   expect verdict(limited(ear_with([thin]))).contains("least width")
 }

@@ -3,7 +3,7 @@ import random
 import ./bend_table { Sheet }
 import ./edges { Edge }
 import ./geometry { Point, Span }
-import ./part { Face, Flap, Hinge, Hole, Part }
+import ./part { Face, Flap, Hinge, Opening, Part }
 import ./pattern
 
 fn random_sheet(edit rng: random.Rng) -> Sheet {
@@ -27,7 +27,7 @@ fn with_limits(edit rng: random.Rng, sheet: Sheet) -> Sheet {
 }
 
 // The line of an order that would have the part's next flap or hole.
-fn next_line(part: Part) -> Int { 3 + part.flaps.size + part.holes.size }
+fn next_line(part: Part) -> Int { 3 + part.flaps.size + part.openings.size }
 
 // The part's next flap, on one of these faces.
 fn random_flap(edit rng: random.Rng, part: Part, faces: [Face]) -> Flap {
@@ -49,16 +49,16 @@ fn random_gap(edit rng: random.Rng, span: Span) -> Int {
 }
 
 // The part's next hole, in one of these faces or just off it. Some are put beside an earlier hole.
-fn random_hole(edit rng: random.Rng, part: Part, faces: [Face]) -> Hole {
-  if rng.below(4) == 0 and rng.choice(part.holes) is some(other) {
+fn random_hole(edit rng: random.Rng, part: Part, faces: [Face]) -> Opening {
+  if rng.below(4) == 0 and rng.choice(part.openings) is some(other) {
     center = Point { x: other.center.x + rng.below(13) - 6, y: other.center.y + rng.below(13) - 6 }
-    return Hole { line: next_line(part), face: other.face, center, diameter: 1 + rng.below(9) }
+    return Opening { line: next_line(part), face: other.face, center, diameter: 1 + rng.below(9) }
   }
 
   face = rng.below(faces.size)
   area = faces[face].area
   center = Point { x: random_mark(edit rng, area.x), y: random_mark(edit rng, area.y) }
-  Hole { line: next_line(part), face, center, diameter: rng.below(10) }
+  Opening { line: next_line(part), face, center, diameter: rng.below(10) }
 }
 
 fn random_mark(edit rng: random.Rng, span: Span) -> Int {
@@ -73,7 +73,7 @@ fn with_more(edit rng: random.Rng, part: Part, count: Int, adds_flaps: Bool) -> 
     if adds_flaps {
       larger.flaps.push(random_flap(edit rng, larger, faces))
     } else {
-      larger.holes.push(random_hole(edit rng, larger, faces))
+      larger.openings.push(random_hole(edit rng, larger, faces))
     }
   }
 

@@ -69,7 +69,7 @@ fn expect_outline(blank: Blank, path: Tag) {
 
 fn expect_holes(blank: Blank, circles: [Tag]) {
   expect circles.map(tag => (spot(tag, "cx", "cy"), 2 * number(attribute(tag, "r"), places: 3)))
-    == blank.plain.part.holes.map(hole => {
+    == blank.plain.part.openings.map(hole => {
       center = blank.plain.panels[hole.face].flat.point(hole.center.x, hole.center.y)
       (blank.drawn(center), 10 * hole.diameter)
     })
@@ -78,7 +78,7 @@ fn expect_holes(blank: Blank, circles: [Tag]) {
 fn expect_cutting_file(blank: Blank, text: Str) {
   // There's nothing else to cut, and nothing that could move or scale what's there.
   tags = tags_of(text)
-  count = blank.plain.part.holes.size
+  count = blank.plain.part.openings.size
   outline =
     tags.map(tag => "{tag.name} {tag.attributes.map(pair => pair.0.lower_ascii()).join(" ")}")
   start: List<Text> = ["svg xmlns width height viewbox", "title ", "g fill stroke stroke-width"]
@@ -230,7 +230,7 @@ fn expect_sketch(blank: Blank, bends: [Listed], page: Str) {
 
   circles = tags.filter(tag => tag.name == "circle")
   lines = tags.filter(tag => tag.name == "line")
-  count = blank.plain.part.holes.size
+  count = blank.plain.part.openings.size
   expect lines.size == bends.size and circles.size == count + bends.size
   expect_holes(blank, circles[..count])
 

@@ -1,6 +1,6 @@
 // Finds the thin metal in the plain model, by walking across its squares.
 import ./model { Model, mm }
-import ./part { Hole }
+import ./part { Opening }
 
 type Square = (Int, Int)
 
@@ -113,7 +113,7 @@ fn squares_along(from: (Int, Int), to: (Int, Int)) -> List<Square> {
   squares
 }
 
-fn place_of(plain: Model, hole: Hole) -> Text {
+fn place_of(plain: Model, hole: Opening) -> Text {
   "x={mm(hole.center.x)} y={mm(hole.center.y)} on {plain.panels[hole.face].name}"
 }
 
@@ -128,10 +128,11 @@ fn left_over(dx: Int, dy: Int, diameters: Int) -> Int {
 // Each hole is measured to every square of air around it, and to every earlier hole.
 fn beside_holes(plain: Model, metal: Map<Square, Size>) -> List<Finding> {
   least = plain.part.sheet.least_width
-  centers =
-    plain.part.holes.map(hole => plain.panels[hole.face].flat.point(hole.center.x, hole.center.y))
+  centers = plain.part.openings.map(
+    hole => plain.panels[hole.face].flat.point(hole.center.x, hole.center.y)
+  )
   var findings = List<Finding>()
-  for index, hole in plain.part.holes {
+  for index, hole in plain.part.openings {
     (x, y) = (centers[index][0], centers[index][1])
     reach = hole.diameter + least
     var gaps = List<(Int, Text)>()
@@ -144,7 +145,7 @@ fn beside_holes(plain: Model, metal: Map<Square, Size>) -> List<Finding> {
       }
     }
 
-    for i, other in plain.part.holes[..index] {
+    for i, other in plain.part.openings[..index] {
       width = left_over(centers[i][0] - x, centers[i][1] - y, hole.diameter + other.diameter)
       gaps.push((width, "the hole on line {other.line}, at {place_of(plain, other)}"))
     }

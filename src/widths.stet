@@ -5,17 +5,17 @@
 part widths_rules
 
 import ./geometry { Point, Rect, Span, square }
-import ./holes { Circle }
+import ./openings { Cut }
 import ./outline { Outline }
 
 // Metal that's too thin. Its width is rounded down.
 pub data Neck { width: Int, place: Place }
 
-// A hole is given by its position in the part's list.
+// An opening is given by its position in the part's list.
 pub type Place =
   | within_outline(middle: Point)
-  | beside_hole(Size)
-  | between_holes(earlier: Size, later: Size)
+  | beside_opening(Size)
+  | between_openings(earlier: Size, later: Size)
 
 // A side of the outline or one of its inside corners, and the way from there into the metal.
 data Border { rect: Rect, inward: Point } where -1 <= inward.x <= 1, -1 <= inward.y <= 1
@@ -23,17 +23,17 @@ data Border { rect: Rect, inward: Point } where -1 <= inward.x <= 1, -1 <= inwar
 // Somewhere that the metal ends, and where that lies along the length of the blank.
 data Feature { extent: Span, kind: Kind }
 
-type Kind = border(Border) | hole(index: Size, circle: Circle)
+type Kind = border(Border) | opening(index: Size, cut: Cut)
 
 // Returns the thinnest metal, if it's under the least width.
-pub fn thinnest(outline: Outline, circles: [Circle], least: Int) -> Neck? {
+pub fn thinnest(outline: Outline, cuts: [Cut], least: Int) -> Neck? {
   require least >= 0
-  claim (result is none) == is_wide_enough(outline, circles, least)
+  claim (result is none) == is_wide_enough(outline, cuts, least)
 
   bounds = outline.bounds()
   is_tall = bounds.y.length() > bounds.x.length()
-  features = features_of(outline, circles, is_tall).sorted_by(feature => feature.extent.low)
-  proof features_settle_the_width(features, outline, circles, least)
+  features = features_of(outline, cuts, is_tall).sorted_by(feature => feature.extent.low)
+  proof features_settle_the_width(features, outline, cuts, least)
   proof far_features_are_clear(features, is_tall, least)
   thinnest_among(features, least)
 }
@@ -70,26 +70,26 @@ fn thinnest_among(features: [Feature], least: Int) -> Neck? {
   found
 }
 
-fn features_of(outline: Outline, circles: [Circle], is_tall: Bool) -> List<Feature> {
-  claim are_features_of(result, outline.corners, circles)
-  claim has_no_hole_twice(result)
+fn features_of(outline: Outline, cuts: [Cut], is_tall: Bool) -> List<Feature> {
+  claim are_features_of(result, outline.corners, cuts)
+  claim has_no_opening_twice(result)
   claim every feature in result { feature.is_within_extent(is_tall) }
 
   sides(outline).map(border => border.feature(is_tall))
     + inside_corners(outline).map(border => border.feature(is_tall))
-    + List.filled_by(circles.size, index => hole_feature(index, circles[index], is_tall))
+    + List.filled_by(cuts.size, index => opening_feature(index, cuts[index], is_tall))
 }
 
 fn Border.feature(self, is_tall: Bool) -> Feature {
   Feature { extent: if is_tall { @rect.y } else { @rect.x }, kind: :border(self) }
 }
 
-fn hole_feature(index: Size, circle: Circle, is_tall: Bool) -> Feature {
-  center = if is_tall { circle.center.y } else { circle.center.x }
-  radius = circle.diameter.ceil_div(2)
+fn opening_feature(index: Size, cut: Cut, is_tall: Bool) -> Feature {
+  center = if is_tall { cut.center.y } else { cut.center.x }
+  radius = cut.diameter.ceil_div(2)
   Feature {
     extent: Span { low: center - radius, high: center + radius },
-    kind: :hole(index, circle),
+    kind: :opening(index, cut),
   }
 }
 
@@ -99,13 +99,13 @@ fn neck_between(a: Kind, b: Kind, under: Int) -> Neck? {
 
   match (a, b) {
     (:border(border), :border(other)) => border.neck_to(other, under)
-    (:hole(index, circle), :border(border)) | (:border(border), :hole(index, circle)) => {
-      if not circle.is_too_near(border.rect, under) { return none }
-      Neck { width: circle.gap_to(border.rect), place: :beside_hole(index) }
+    (:opening(index, cut), :border(border)) | (:border(border), :opening(index, cut)) => {
+      if not cut.is_too_near(border.rect, under) { return none }
+      Neck { width: cut.gap_to(border.rect), place: :beside_opening(index) }
     }
-    (:hole(i, circle), :hole(j, other)) => {
-      if not circle.is_too_near_hole(other, under) { return none }
-      Neck { width: circle.gap_to_hole(other), place: :between_holes(min(i, j), max(i, j)) }
+    (:opening(i, cut), :opening(j, other)) => {
+      if not cut.is_too_near_opening(other, under) { return none }
+      Neck { width: cut.gap_to_opening(other), place: :between_openings(min(i, j), max(i, j)) }
     }
   }
 }

@@ -1,18 +1,18 @@
 // What's claimed of the metal's width. The metal is taken to be on the left of the outline.
 part of widths
 
-pub spec fn is_wide_enough(path: Outline, circles: [Circle], least: Int) -> Bool {
+pub spec fn is_wide_enough(path: Outline, cuts: [Cut], least: Int) -> Bool {
   corners = path.corners
   (every i in 0..corners.size {
     every j in 0..corners.size {
       sides_are_apart(corners, i, j, least) and corners_are_apart(corners, i, j, least)
     }
   })
-    and (every circle in circles {
-      every i in 0..corners.size { holes.keeps_clear(circle, side_from(corners, i), least) }
+    and (every cut in cuts {
+      every i in 0..corners.size { openings.keeps_clear(cut, side_from(corners, i), least) }
     })
-    and every j in 0..circles.size {
-      every i in 0..j { holes.keep_apart(circles[i], circles[j], least) }
+    and every j in 0..cuts.size {
+      every i in 0..j { openings.keep_apart(cuts[i], cuts[j], least) }
     }
 }
 
@@ -55,7 +55,7 @@ spec fn corners_are_apart(corners: [Point], i: Int, j: Int, least: Int) -> Bool 
     and notch_at(corners, i) == (not is_right, not is_above)
     and (if is_right { a.x <= b.x } else { b.x <= a.x })
     and (if is_above { a.y <= b.y } else { b.y <= a.y })
-  if face_each_other { holes.squared_distance(a, b) >= least * least }
+  if face_each_other { openings.squared_distance(a, b) >= least * least }
 }
 
 // The rest ties those rules to the features that the search compares.
@@ -75,18 +75,18 @@ spec fn Border.is_corner(self, corners: [Point], index: Int) -> Bool {
     and @inward.y == (if is_above { -1 } else { 1 })
 }
 
-spec fn Kind.belongs_to(self, corners: [Point], circles: [Circle]) -> Bool {
+spec fn Kind.belongs_to(self, corners: [Point], cuts: [Cut]) -> Bool {
   match self {
     :border(border) => any i in 0..corners.size {
       border.is_side(corners, i) or border.is_corner(corners, i)
     }
-    :hole(index, circle) => circles.get(index) == circle
+    :opening(index, cut) => cuts.get(index) == cut
   }
 }
 
-// These are the blank's sides, inside corners and holes, and nothing else.
-spec fn are_features_of(features: [Feature], corners: [Point], circles: [Circle]) -> Bool {
-  (every feature in features { feature.kind.belongs_to(corners, circles) })
+// These are the blank's sides, inside corners and openings, and nothing else.
+spec fn are_features_of(features: [Feature], corners: [Point], cuts: [Cut]) -> Bool {
+  (every feature in features { feature.kind.belongs_to(corners, cuts) })
     and (every i in 0..corners.size {
       any feature in features {
         feature.kind is :border(border) and border.is_side(corners, i)
@@ -99,17 +99,17 @@ spec fn are_features_of(features: [Feature], corners: [Point], circles: [Circle]
         }
       }
     })
-    and every i, circle in circles {
+    and every i, cut in cuts {
       any feature in features {
-        feature.kind is :hole(index, same) and index == i and same == circle
+        feature.kind is :opening(index, same) and index == i and same == cut
       }
     }
 }
 
-spec fn has_no_hole_twice(features: [Feature]) -> Bool {
+spec fn has_no_opening_twice(features: [Feature]) -> Bool {
   every j in 0..features.size {
     every i in 0..j {
-      if features[i].kind is :hole(a, _) and features[j].kind is :hole(b, _) { a != b }
+      if features[i].kind is :opening(a, _) and features[j].kind is :opening(b, _) { a != b }
     }
   }
 }
@@ -118,10 +118,9 @@ spec fn has_no_hole_twice(features: [Feature]) -> Bool {
 spec fn Feature.is_within_extent(self, is_y: Bool) -> Bool {
   match @kind {
     :border(border) => @extent == (if is_y { border.rect.y } else { border.rect.x })
-    :hole(_, circle) => {
-      center = if is_y { circle.center.y } else { circle.center.x }
-      2 * @extent.low <= 2 * center - circle.diameter
-        and 2 * center + circle.diameter <= 2 * @extent.high
+    :opening(_, cut) => {
+      center = if is_y { cut.center.y } else { cut.center.x }
+      2 * @extent.low <= 2 * center - cut.diameter and 2 * center + cut.diameter <= 2 * @extent.high
     }
   }
 }
@@ -150,9 +149,9 @@ spec fn Border.is_clear_of(self, other: Border, least: Int) -> Bool {
 spec fn are_clear(a: Kind, b: Kind, least: Int) -> Bool {
   match (a, b) {
     (:border(border), :border(other)) => border.is_clear_of(other, least)
-    (:hole(_, circle), :border(border)) | (:border(border), :hole(_, circle)) =>
-      holes.keeps_clear(circle, border.rect, least)
-    (:hole(_, circle), :hole(_, other)) => holes.keep_apart(circle, other, least)
+    (:opening(_, cut), :border(border)) | (:border(border), :opening(_, cut)) =>
+      openings.keeps_clear(cut, border.rect, least)
+    (:opening(_, cut), :opening(_, other)) => openings.keep_apart(cut, other, least)
   }
 }
 
@@ -197,45 +196,38 @@ proof fn far_pair_is_clear(a: Feature, b: Feature, is_y: Bool, least: Int) {
 
   match (a.kind, b.kind) {
     (:border(_), :border(_)) => {}
-    (:hole(_, circle), :border(border)) | (:border(border), :hole(_, circle)) => {
-      reach = circle.diameter + 2 * least
+    (:opening(_, cut), :border(border)) | (:border(border), :opening(_, cut)) => {
+      reach = cut.diameter + 2 * least
       prove every point: Point {
         if border.rect.holds(point) {
-          4 * holes.squared_distance(circle.center, point) >= reach * reach
+          4 * openings.squared_distance(cut.center, point) >= reach * reach
         }
       } by {
-        if border.rect.holds(point) { one_axis_is_enough(circle.center, point, reach) }
+        if border.rect.holds(point) { one_axis_is_enough(cut.center, point, reach) }
       }
     }
-    (:hole(_, circle), :hole(_, other)) => {
-      one_axis_is_enough(circle.center, other.center, circle.diameter + other.diameter + 2 * least)
+    (:opening(_, cut), :opening(_, other)) => {
+      one_axis_is_enough(cut.center, other.center, cut.diameter + other.diameter + 2 * least)
     }
   }
 }
 
 proof fn one_axis_is_enough(a: Point, b: Point, reach: Int) {
   require 0 <= reach <= 2 * max((a.x - b.x).abs(), (a.y - b.y).abs())
-  claim 4 * holes.squared_distance(a, b) >= reach * reach
+  claim 4 * openings.squared_distance(a, b) >= reach * reach
 }
 
-proof fn features_settle_the_width(
-  features: [Feature],
-  path: Outline,
-  circles: [Circle],
-  least: Int,
-) {
-  require least >= 0, are_features_of(features, path.corners, circles), has_no_hole_twice(features)
-  claim are_all_clear(features, least) == is_wide_enough(path, circles, least)
+proof fn features_settle_the_width(features: [Feature], path: Outline, cuts: [Cut], least: Int) {
+  require least >= 0, are_features_of(features, path.corners, cuts), has_no_opening_twice(features)
+  claim are_all_clear(features, least) == is_wide_enough(path, cuts, least)
 
-  if are_all_clear(features, least) {
-    clear_features_are_wide_enough(features, path, circles, least)
-  }
+  if are_all_clear(features, least) { clear_features_are_wide_enough(features, path, cuts, least) }
 
-  if is_wide_enough(path, circles, least) {
+  if is_wide_enough(path, cuts, least) {
     prove every j in 0..features.size {
       every i in 0..j { are_clear(features[i].kind, features[j].kind, least) }
     } by {
-      wide_features_are_clear(features[i].kind, features[j].kind, path, circles, least)
+      wide_features_are_clear(features[i].kind, features[j].kind, path, cuts, least)
     }
   }
 }
@@ -243,13 +235,11 @@ proof fn features_settle_the_width(
 proof fn clear_features_are_wide_enough(
   features: [Feature],
   path: Outline,
-  circles: [Circle],
+  cuts: [Cut],
   least: Int,
 ) {
-  require least >= 0,
-    are_features_of(features, path.corners, circles),
-    are_all_clear(features, least)
-  claim is_wide_enough(path, circles, least)
+  require least >= 0, are_features_of(features, path.corners, cuts), are_all_clear(features, least)
+  claim is_wide_enough(path, cuts, least)
 
   prove every a in features {
     every b in features { a.kind == b.kind or are_clear(a.kind, b.kind, least) }
@@ -287,9 +277,9 @@ proof fn clear_sides_are_apart(path: Outline, i: Int, j: Int, a: Border, b: Bord
   claim sides_are_apart(path.corners, i, j, least)
 }
 
-proof fn wide_features_are_clear(a: Kind, b: Kind, path: Outline, circles: [Circle], least: Int) {
-  require least >= 0, is_wide_enough(path, circles, least)
-  require a.belongs_to(path.corners, circles), b.belongs_to(path.corners, circles)
-  require if a is :hole(i, _) and b is :hole(j, _) { i != j }
+proof fn wide_features_are_clear(a: Kind, b: Kind, path: Outline, cuts: [Cut], least: Int) {
+  require least >= 0, is_wide_enough(path, cuts, least)
+  require a.belongs_to(path.corners, cuts), b.belongs_to(path.corners, cuts)
+  require if a is :opening(i, _) and b is :opening(j, _) { i != j }
   claim are_clear(a, b, least)
 }

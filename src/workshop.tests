@@ -5,7 +5,7 @@ import ./edges { Edge }
 import ./folded
 import ./geometry { Point, Rect, Span }
 import ./model
-import ./part { Flap, Hole, Part }
+import ./part { Flap, Opening, Part }
 import ./pattern { Pattern }
 import ./random_parts
 import ./relief { Shape }
@@ -118,12 +118,12 @@ fn expect_bends_to_order(blank: Pattern) {
 }
 
 // Once the blank is bent, a hole has to pass through the finished face at the ordered spot.
-fn expect_hole_as_ordered(blank: Pattern, index: Size, hole: Hole) {
+fn expect_hole_as_ordered(blank: Pattern, index: Size, hole: Opening) {
   var spots = List.filled(blank.faces.size, Shape { plate: [], bend: none })
   spots[hole.face].plate.push(Rect.between(hole.center, hole.center))
   [ordered] = folded.fold(blank.faces, spots, blank.sheet) else panic("one spot makes one block")
 
-  circle = blank.circles[index]
+  circle = blank.cuts[index]
   a = bend_up(blank, hole.face, [circle.center.x, circle.center.y, 0])
   b = bend_up(blank, hole.face, [circle.center.x, circle.center.y, blank.sheet.thickness])
   for axis in 0..3 { expect ordered.spans[axis] == Span.between(a[axis], b[axis]) }
@@ -137,7 +137,7 @@ fn inspect(part: Part) {
     == model.of(part).corners()
   for face in 1..blank.faces.size { expect_relieved(blank, strip_of(blank, face)) }
   expect_bends_to_order(blank)
-  for index, hole in part.holes { expect_hole_as_ordered(blank, index, hole) }
+  for index, hole in part.openings { expect_hole_as_ordered(blank, index, hole) }
 }
 
 test "any accepted blank is whole and relieved, and bends into the part that was ordered" (
@@ -153,7 +153,7 @@ test "the same holds for 500 fixed parts, with five or more flaps on average, an
     part = random_parts.accepted(u64(seed))
     inspect(part)
     flaps += part.flaps.size
-    holes_in_flaps += part.holes.count(hole => hole.face > 0)
+    holes_in_flaps += part.openings.count(hole => hole.face > 0)
   }
 
   expect flaps >= 500 * 5
