@@ -111,7 +111,7 @@ fn sketch(pattern: Pattern, all_bends: [Bend]) -> Html {
     <svg viewBox="{mm(-margin)} {mm(-margin)} {width} {height}" stroke-width="{mm(unit)}" font-size="{mm(11 * unit)}" text-anchor="middle">
     <path d="{drawing.outline_path(pattern)}" fill="#e8eaed" stroke="black"/>
     <g fill="white" stroke="black">
-    {drawing.hole_circles(pattern)}</g>
+    {drawing.opening_shapes(pattern)}</g>
     {lines}{labels}</svg>
     """
 }

@@ -2,6 +2,7 @@
 import markup
 import ./geometry { Point, Rect }
 import ./length { mm }
+import ./openings { Cut }
 import ./pattern { Pattern }
 
 // Room around the blank, so that a viewer doesn't clip its outermost lines.
@@ -24,25 +25,59 @@ pub fn outline_path(pattern: Pattern) -> Text {
   "M{corners.join(" L")} Z"
 }
 
-pub fn hole_circles(pattern: Pattern) -> List<Html> {
+// One closed shape for each opening.
+pub fn opening_shapes(pattern: Pattern) -> List<Html> {
   bounds = pattern.outline.bounds()
-  var circles = List<Html>()
-  for circle in pattern.cuts {
-    center = to_svg(circle.center, bounds)
-    radius = Thousandths.units(5 * circle.diameter)
-    circles.push("""
-      <circle cx="{mm(center.x)}" cy="{mm(center.y)}" r="{radius}"/>
-
-      """)
-  }
-
-  circles
+  pattern.cuts.map(cut => opening_shape(cut, to_svg(cut.center, bounds)))
 }
 
-// Half of an odd diameter needs a third decimal place.
+fn opening_shape(cut: Cut, center: Point) -> Html {
+  if cut.width == cut.diameter and cut.height == cut.diameter {
+    return """
+      <circle cx="{mm(center.x)}" cy="{mm(center.y)}" r="{half(cut.diameter)}"/>
+
+      """
+  }
+
+  """
+    <path d="{rounded_path(cut, center)}"/>
+
+    """
+}
+
+// Goes clockwise from the left end of the top side, with a line and then a quarter circle for each
+// corner. Any that would have no length is left out. Positions here are doubled.
+fn rounded_path(cut: Cut, center: Point) -> Text {
+  (left, right) = (2 * center.x - cut.width, 2 * center.x + cut.width)
+  (top, bottom) = (2 * center.y - cut.height, 2 * center.y + cut.height)
+  (inset, radius) = (cut.diameter, half(cut.diameter))
+  arcs = [
+    ((right - inset, top), (right, top + inset)),
+    ((right, bottom - inset), (right - inset, bottom)),
+    ((left + inset, bottom), (left, bottom - inset)),
+    ((left, top + inset), (left + inset, top)),
+  ]
+
+  var at = (left + inset, top)
+  var path = "M{half(at.0)},{half(at.1)}"
+  for (start, end) in arcs {
+    if start != at { path.add(" L{half(start.0)},{half(start.1)}") }
+    if end != start {
+      path.add(" A{radius},{radius} 0 0 1 {half(end.0)},{half(end.1)}")
+    }
+
+    at = end
+  }
+
+  "{path} Z"
+}
+
+// Half of an odd length needs a third decimal place.
 type Thousandths = Decimal(3)
 
-// The file for the laser, which has nothing in it that shouldn't be cut. The holes come first,
+fn half(hundredths: Int) -> Thousandths { Thousandths.units(5 * hundredths) }
+
+// The file for the laser, which has nothing in it that shouldn't be cut. The openings come first,
 // while the blank is still held by the sheet.
 pub fn cutting_svg(title: Str, pattern: Pattern) -> Text {
   bounds = pattern.outline.bounds()
@@ -52,7 +87,7 @@ pub fn cutting_svg(title: Str, pattern: Pattern) -> Text {
     <svg xmlns="http://www.w3.org/2000/svg" width="{width}mm" height="{height}mm" viewBox="{mm(-margin)} {mm(-margin)} {width} {height}">
     <title>{title}</title>
     <g fill="none" stroke="black" stroke-width="0.1">
-    {hole_circles(pattern)}<path d="{outline_path(pattern)}"/>
+    {opening_shapes(pattern)}<path d="{outline_path(pattern)}"/>
     </g>
     </svg>
 

@@ -1,8 +1,9 @@
-import ./part { Opening, Part }
+import ./edges { Edge }
+import ./part { Form, Opening, Part }
 import ./samples { base_with, flap }
 
 test "the cutting file is to scale, with the front at the bottom and the left on the left" {
-  hole = Opening { line: 1, face: 0, center: Point { x: 9000, y: 5000 }, diameter: 505 }
+  hole = Opening { line: 1, face: 0, center: Point { x: 9000, y: 5000 }, form: :hole(505) }
   part = Part { ..base_with([flap("ear", 0, :front, 2000, to: 3000)]), openings: [hole] }
   expect cutting_svg("ear", pattern.unfold(part)) == """
     <svg xmlns="http://www.w3.org/2000/svg" width="102.00mm" height="80.25mm" viewBox="-1.00 -1.00 102.00 80.25">
@@ -14,4 +15,29 @@ test "the cutting file is to scale, with the front at the bottom and the left on
     </svg>
 
     """
+}
+
+// What's cut for an opening that's 10 mm up a wall, and 30 mm along it.
+fn shape_on(edge: Edge, form: Form) -> Text {
+  opening = Opening { line: 1, face: 1, center: Point { x: 3000, y: 1000 }, form }
+  part = Part { ..base_with([flap("wall", 0, edge, 2000)]), openings: [opening] }
+  cutting_svg("x", pattern.unfold(part)).lines()[3]
+}
+
+test "a slot's ends are half circles, and half of an odd size gets a third decimal" {
+  expect shape_on(:back, :slot(2000, 505))
+    == `<path d="M22.525,7.475 L37.475,7.475 A2.525,2.525 0 0 1 40.000,10.000 A2.525,2.525 0 0 1 37.475,12.525 `
+      + `L22.525,12.525 A2.525,2.525 0 0 1 20.000,10.000 A2.525,2.525 0 0 1 22.525,7.475 Z"/>`
+}
+
+test "a cutout's width runs along its face's x, however that lies on the sheet" {
+  expect shape_on(:back, :cutout(2001, 600, 0))
+    == `<path d="M19.995,7.000 L40.005,7.000 L40.005,13.000 L19.995,13.000 L19.995,7.000 Z"/>`
+  expect shape_on(:left, :cutout(2001, 600, 0))
+    == `<path d="M7.000,19.995 L13.000,19.995 L13.000,40.005 L7.000,40.005 L7.000,19.995 Z"/>`
+}
+
+test "an opening that's all arcs is a circle" {
+  expect shape_on(:back, each(Form.slot(600, 600), Form.cutout(600, 600, 300)))
+    == `<circle cx="30.00" cy="10.00" r="3.000"/>`
 }

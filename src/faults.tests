@@ -128,7 +128,7 @@ fn center_of(plain: Model, hole: Opening) -> Vector {
 
 fn hole_faults(plain: Model, hole: Opening, earlier: [Opening]) -> List<Text> {
   panel = plain.panels[hole.face]
-  if hole.diameter <= 0 { return ["needs a diameter of more than 0"] }
+  if model.diameter_of(hole) <= 0 { return ["needs a diameter of more than 0"] }
   if not (panel.from <= hole.center.x <= panel.to and 0 <= hole.center.y <= panel.height) {
     x = "{mm(panel.from)} to {mm(panel.to)}"
     return ["is off that face, where x is {x} and y is 0.00 to {mm(panel.height)}"]
@@ -140,15 +140,15 @@ fn hole_faults(plain: Model, hole: Opening, earlier: [Opening]) -> List<Text> {
 
   center = center_of(plain, hole)
   own = nearest(center, 0, (x, y) => plain.stuff_on_sheet(hole.face, x, y) != :air)
-  air = nearest(center, hole.diameter / 2, (x, y) => is_air(plain, x, y))
-  if own is none or (air is some(reach) and reach <= hole.diameter.pow(2)) {
+  air = nearest(center, model.diameter_of(hole) / 2, (x, y) => is_air(plain, x, y))
+  if own is none or (air is some(reach) and reach <= model.diameter_of(hole).pow(2)) {
     return ["breaks through an edge or a relief"]
   }
 
   earlier.filter_map(other => {
     there = center_of(plain, other)
     reach = 4 * ((there[0] - center[0]).pow(2) + (there[1] - center[1]).pow(2))
-    if reach > (hole.diameter + other.diameter).pow(2) { return none }
+    if reach > (model.diameter_of(hole) + model.diameter_of(other)).pow(2) { return none }
     "runs into the hole on line {other.line}"
   })
 }
@@ -167,15 +167,15 @@ fn bend_faults(plain: Model, hole: Opening) -> List<Text> {
   for index, flap in plain.panels {
     if index != hole.face and flap.hinge?.parent != hole.face { continue }
 
-    to_curve = nearest(center_of(plain, hole), hole.diameter / 2 + clearance, (x, y) => {
+    to_curve = nearest(center_of(plain, hole), model.diameter_of(hole) / 2 + clearance, (x, y) => {
       plain.stuff_on_sheet(index, x, y) == :curve
     })
 
     reach = to_curve else continue
-    if reach >= (hole.diameter + 2 * clearance).pow(2) { continue }
+    if reach >= (model.diameter_of(hole) + 2 * clearance).pow(2) { continue }
 
     var gap = -1
-    while (hole.diameter + 2 * (gap + 1)).pow(2) <= reach { gap += 1 }
+    while (model.diameter_of(hole) + 2 * (gap + 1)).pow(2) <= reach { gap += 1 }
     how_near = if gap < 0 { "cuts into" } else { "is {mm(gap)} from" }
     reasons.push("{how_near} the bend of flap {flap.name}, and has to stay {mm(clearance)} clear")
   }

@@ -12,6 +12,16 @@ type Quantity = number(Length) | dimension(Text)
 // Why a formula has no value for a size.
 pub type Fault = missing(name: Text) | inexact | too_high | too_low
 
+// `written` is the formula that has the fault.
+pub fn Fault.reason(self, written: Str) -> Text {
+  match self {
+    :missing(name) => "{name} isn't given"
+    :inexact => "{written} doesn't come to a whole number of hundredths"
+    :too_high => "{written} comes to more than 1000000 mm"
+    :too_low => "{written} comes to less than -1000000 mm"
+  }
+}
+
 const signs = ascii_set("+-")
 
 pub fn is_dimension_name(text: Str) -> Bool {

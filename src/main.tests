@@ -83,10 +83,10 @@ test "a mistake is reported in the file that has it" with scenarios {
       stderr: "flatpattern: angle.part:1: the bend table has no row for brass 1.00 thick\n{nothing_written}",
     }
 
-    write_file("angle.part", "{angle}slot x=1\n")
+    write_file("angle.part", "{angle}vent x=1\n")
     expect run_command(command) == CommandResult {
       exit_code: 1,
-      stderr: "flatpattern: angle.part:7: expected flap, hole or size, but found 'slot'\n{nothing_written}",
+      stderr: "flatpattern: angle.part:7: expected flap, hole, slot, cutout or size, but found 'vent'\n{nothing_written}",
     }
 
     write_file("angle.part", angle.replace("steel", "brass"))
@@ -356,7 +356,7 @@ fn order_for(sizes: [Part]) -> Text {
 
   for hole in part.openings {
     place = "x={mm(hole.center.x)} y={mm(hole.center.y)}"
-    text.add("hole on={names[hole.face]} {place} diameter={mm(hole.diameter)}\n")
+    text.add("hole on={names[hole.face]} {place} diameter={mm(model.diameter_of(hole))}\n")
   }
 
   for i, size in sizes {

@@ -2,7 +2,7 @@
 // time. It shares the program's input types and none of its functions, so that a slip in the
 // program can't be in both.
 import ./edges { Edge }
-import ./part { Flap, Hinge, Part }
+import ./part { Flap, Hinge, Opening, Part }
 
 pub type Vector = [Int; 3]
 
@@ -355,4 +355,9 @@ pub fn Model.corners(self) -> Set<(Int, Int)> {
   }
 
   corners
+}
+
+pub fn diameter_of(hole: Opening) -> Int {
+  :hole(diameter) = hole.form else panic("random parts have only holes")
+  diameter
 }

@@ -1,21 +1,51 @@
 // Checks where openings are on the flat sheet. Distances are doubled wherever they're compared with
-// a diameter, so that an odd one needs no rounding.
-import ./geometry { Point, Rect, square }
+// an opening's size, so that an odd one needs no rounding.
+import ./geometry { Point, Rect, Span, square }
 import ./outline { Outline }
 import ./overlap { Piece }
 
-// An opening in the sheet's coordinates, and the face that it's in.
-pub data Cut { face: Size, center: Point, diameter: Int } where diameter > 0
+// An opening in the sheet's coordinates, and the face that it's in. Each kind is a rectangle whose
+// corners are arcs of this `diameter`, so it's all that lies within half of that from its core: the
+// smaller rectangle between the arcs' centers. A hole's core is a point, and a slot's is a line.
+pub data Cut { face: Size, center: Point, width: Int, height: Int, diameter: Int }
+  where width > 0, height > 0, 0 <= diameter <= width, diameter <= height
 
 pub spec fn squared_distance(a: Point, b: Point) -> Int {
   (a.x - b.x) * (a.x - b.x) + (a.y - b.y) * (a.y - b.y)
 }
 
-// Every point of the strip is at least `clearance` outside the opening's rim.
+// On one axis, twice the distance between two stretches. They have their middles at `a` and `b`,
+// and are `lengths` long put together.
+pub spec fn doubled_gap(a: Int, b: Int, lengths: Int) -> Int { max(2 * (a - b).abs() - lengths, 0) }
+
+// The square of twice the distance from the core to a point.
+pub spec fn Cut.core_to(self, point: Point) -> Int {
+  x = doubled_gap(@center.x, point.x, @width - @diameter)
+  y = doubled_gap(@center.y, point.y, @height - @diameter)
+  x * x + y * y
+}
+
+// The square of twice the distance between the two cores.
+pub spec fn between_cores(a: Cut, b: Cut) -> Int {
+  x = doubled_gap(a.center.x, b.center.x, a.width - a.diameter + b.width - b.diameter)
+  y = doubled_gap(a.center.y, b.center.y, a.height - a.diameter + b.height - b.diameter)
+  x * x + y * y
+}
+
+// Whether the point is in the core, and not just on its edge.
+pub spec fn Cut.has_in_core(self, point: Point) -> Bool {
+  2 * (@center.x - point.x).abs() < @width - @diameter
+    and 2 * (@center.y - point.y).abs() < @height - @diameter
+}
+
+// Every point of the strip is at least `clearance` outside the opening's rim. With square corners
+// and no clearance, the distance alone wouldn't tell the rim from the inside.
 pub spec fn keeps_clear(cut: Cut, strip: Rect, clearance: Int) -> Bool {
   reach = cut.diameter + 2 * clearance
   every point: Point {
-    if strip.holds(point) { 4 * squared_distance(cut.center, point) >= reach * reach }
+    if strip.holds(point) {
+      cut.core_to(point) >= reach * reach and not cut.has_in_core(point)
+    }
   }
 }
 
@@ -31,9 +61,7 @@ pub spec fn clears_its_bends(cut: Cut, pieces: [Piece], clearance: Int) -> Bool 
 }
 
 // Whether the point is in the opening or on its rim.
-spec fn Cut.reaches(self, point: Point) -> Bool {
-  4 * squared_distance(@center, point) <= @diameter * @diameter
-}
+spec fn Cut.reaches(self, point: Point) -> Bool { @core_to(point) <= @diameter * @diameter }
 
 // The center is in the metal of the opening's own face, and the opening doesn't reach the outline.
 pub spec fn has_metal_around(cut: Cut, pieces: [Piece], outline: Outline) -> Bool {
@@ -43,30 +71,55 @@ pub spec fn has_metal_around(cut: Cut, pieces: [Piece], outline: Outline) -> Boo
     }
 }
 
-// The centers are farther apart than the two radii put together.
+// The cores are farther apart than the two radii put together.
 pub spec fn are_apart(a: Cut, b: Cut) -> Bool {
-  4 * squared_distance(a.center, b.center) > (a.diameter + b.diameter) * (a.diameter + b.diameter)
+  between_cores(a, b) > (a.diameter + b.diameter) * (a.diameter + b.diameter)
 }
 
 // The two rims are at least this far apart.
 pub spec fn keep_apart(a: Cut, b: Cut, distance: Int) -> Bool {
   reach = a.diameter + b.diameter + 2 * distance
-  4 * squared_distance(a.center, b.center) >= reach * reach
+  between_cores(a, b) >= reach * reach
 }
 
-fn doubled_distance_squared(a: Point, b: Point) -> i128 {
-  4 * (square(a.x - b.x) + square(a.y - b.y))
+// The least rectangle of whole hundredths that has all of the opening.
+pub fn Cut.bounds(self) -> Rect {
+  (x, y) = (@width.ceil_div(2), @height.ceil_div(2))
+  Rect {
+    x: Span { low: @center.x - x, high: @center.x + x },
+    y: Span { low: @center.y - y, high: @center.y + y },
+  }
 }
 
-fn nearest_point(rect: Rect, to: Point) -> Point {
-  Point { x: to.x.clamp(rect.x.low, rect.x.high), y: to.y.clamp(rect.y.low, rect.y.high) }
+// On x and on y, twice the distance from the core out to a point. It's negative inside the core.
+fn Cut.past_core(self, point: Point) -> (Int, Int) {
+  (
+    2 * (@center.x - point.x).abs() - (@width - @diameter),
+    2 * (@center.y - point.y).abs() - (@height - @diameter),
+  )
+}
+
+// The same, for the nearest point of a rectangle.
+fn Cut.offsets_to(self, rect: Rect) -> (Int, Int) {
+  @past_core(Point {
+    x: @center.x.clamp(rect.x.low, rect.x.high),
+    y: @center.y.clamp(rect.y.low, rect.y.high),
+  })
+}
+
+fn doubled_distance_squared(x: Int, y: Int) -> i128 { square(max(x, 0)) + square(max(y, 0)) }
+
+// The square of twice the distance between the two cores.
+fn Cut.distance_to_core(self, other: Cut) -> i128 {
+  (x, y) = @past_core(other.center)
+  doubled_distance_squared(x - (other.width - other.diameter), y - (other.height - other.diameter))
 }
 
 pub fn Cut.is_too_near(self, strip: Rect, clearance: Int) -> Bool {
   claim result == not keeps_clear(self, strip, clearance)
 
-  nearest = nearest_point(strip, @center)
-  doubled_distance_squared(@center, nearest) < square(@diameter + 2 * clearance)
+  (x, y) = @offsets_to(strip)
+  max(x, y) < 0 or doubled_distance_squared(x, y) < square(@diameter + 2 * clearance)
 }
 
 // Returns the first of its face's bends that the opening is too near.
@@ -88,7 +141,8 @@ pub fn Cut.find_near_bend(self, pieces: [Piece], clearance: Int) -> Piece? {
 
 // The distance from the rim to a nearby rectangle, rounded down. It's negative if they overlap.
 pub fn Cut.gap_to(self, rect: Rect) -> Int {
-  doubled = Int(doubled_distance_squared(@center, nearest_point(rect, @center))).isqrt()
+  (x, y) = @offsets_to(rect)
+  doubled = if max(x, y) < 0 { max(x, y) } else { Int(doubled_distance_squared(x, y)).isqrt() }
   (doubled - @diameter).floor_div(2)
 }
 
@@ -106,24 +160,24 @@ pub fn Cut.is_enclosed(self, pieces: [Piece], sides: [Rect]) -> Bool {
 fn Cut.meets(self, side: Rect) -> Bool {
   claim result == any point: Point { side.holds(point) and @reaches(point) }
 
-  doubled_distance_squared(@center, nearest_point(side, @center)) <= square(@diameter)
+  (x, y) = @offsets_to(side)
+  doubled_distance_squared(x, y) <= square(@diameter)
 }
 
+// Whether the two have a point in common, as they do if one is inside the other.
 pub fn Cut.touches(self, other: Cut) -> Bool {
   claim result == not are_apart(self, other)
 
-  doubled_distance_squared(@center, other.center) <= square(@diameter + other.diameter)
+  @distance_to_core(other) <= square(@diameter + other.diameter)
 }
 
 pub fn Cut.is_too_near_opening(self, other: Cut, distance: Int) -> Bool {
   claim result == not keep_apart(self, other, distance)
 
-  doubled_distance_squared(@center, other.center)
-    < square(@diameter + other.diameter + 2 * distance)
+  @distance_to_core(other) < square(@diameter + other.diameter + 2 * distance)
 }
 
 // The distance between the rims of two nearby openings, rounded down.
 pub fn Cut.gap_to_opening(self, other: Cut) -> Int {
-  doubled = Int(doubled_distance_squared(@center, other.center)).isqrt()
-  (doubled - @diameter - other.diameter).floor_div(2)
+  (Int(@distance_to_core(other)).isqrt() - @diameter - other.diameter).floor_div(2)
 }

@@ -4,7 +4,7 @@ import ./edges { Edge }
 import ./formula { Formula }
 import ./geometry { Point }
 import ./length { Length }
-import ./part { Direction, Flap, Hinge, Opening, Part }
+import ./part { Direction, Flap, Form, Hinge, Opening, Part }
 import ./refusal { Refusal }
 import ./statement { Statement }
 
@@ -21,7 +21,12 @@ pub data OrderedSize { name: Text, line: Int, quantity: Int, dimensions: Map<Tex
 
 data BaseLine { line: Int, width: Formula, depth: Formula }
 data FlapLine { name: Text, line: Int, hinge: Hinge, height: Formula, from: Formula?, to: Formula? }
-data OpeningLine { line: Int, face: Size, x: Formula, y: Formula, diameter: Formula }
+data OpeningLine { line: Int, face: Size, x: Formula, y: Formula, form: WrittenForm }
+
+type WrittenForm =
+  | hole(diameter: Formula)
+  | slot(width: Formula, height: Formula)
+  | cutout(width: Formula, height: Formula, radius: Formula?)
 
 pub fn parse(text: Str) -> Order {
   var statements = Deque<Statement>()
@@ -69,9 +74,10 @@ fn expect_line(edit statements: Deque<Statement>, keyword: Str, line_if_missing:
 fn Order.add(edit self, take source: Statement) {
   match source.keyword {
     "flap" => @flaps.push(@read_flap(edit source))
-    "hole" => @openings.push(@read_opening(edit source))
+    "hole" | "slot" | "cutout" => @openings.push(@read_opening(edit source))
     "size" => @sizes.push(@read_size(edit source))
-    else => fail source.refusal("expected flap, hole or size, but found '{source.keyword}'")
+    else =>
+      fail source.refusal("expected flap, hole, slot, cutout or size, but found '{source.keyword}'")
   }
 
   source.finish()
@@ -129,7 +135,23 @@ fn Order.read_opening(self, edit source: Statement) -> OpeningLine {
     face: @read_face(edit source),
     x: source.formula("x"),
     y: source.formula("y"),
-    diameter: source.formula("diameter"),
+    form: read_form(edit source),
+  }
+}
+
+fn read_form(edit source: Statement) -> WrittenForm {
+  if source.keyword == "hole" { return :hole(source.formula("diameter")) }
+
+  (width, height) = (source.formula("width"), source.formula("height"))
+  if source.keyword == "slot" { return :slot(width, height) }
+  :cutout(width, height, if source.has("radius") { source.formula("radius") } else { none })
+}
+
+fn WrittenForm.names(self) -> List<Text> {
+  match self {
+    :hole(diameter) => diameter.names()
+    :slot(width, height) | :cutout(width, height, none) => width.names() + height.names()
+    :cutout(width, height, some(radius)) => width.names() + height.names() + radius.names()
   }
 }
 
@@ -162,7 +184,7 @@ fn Order.check_dimensions(self) {
   }
 
   for opening in @openings {
-    used.extend(opening.x.names() + opening.y.names() + opening.diameter.names())
+    used.extend(opening.x.names() + opening.y.names() + opening.form.names())
   }
 
   for size in @sizes {
@@ -197,20 +219,38 @@ pub fn Order.part(self, size: OrderedSize, sheet: Sheet) -> Part {
         x: value(opening.x, opening.line, dimensions),
         y: value(opening.y, opening.line, dimensions),
       },
-      diameter: value(opening.diameter, opening.line, dimensions),
+      form: opening.form.at(opening.line, dimensions),
     }),
   }
 }
 
-fn value(written: Formula, line: Int, dimensions: Map<Text, Length>) -> Int {
-  written.evaluate(dimensions) catch fault {
-    reason = match fault {
-      :missing(name) => "{name} isn't given"
-      :inexact => "{written.text} doesn't come to a whole number of hundredths"
-      :too_high => "{written.text} comes to more than 1000000 mm"
-      :too_low => "{written.text} comes to less than -1000000 mm"
-    }
+fn WrittenForm.at(self, line: Int, dimensions: Map<Text, Length>) -> Form {
+  match self {
+    :hole(diameter) => :hole(value(diameter, line, dimensions))
+    :slot(width, height) =>
+      :slot(setting("width", width, line, dimensions), setting("height", height, line, dimensions))
+    :cutout(width, height, radius) => :cutout(
+      setting("width", width, line, dimensions),
+      setting("height", height, line, dimensions),
+      if radius is some(given) { setting("radius", given, line, dimensions) } else { 0 },
+    )
+  }
+}
 
-    fail Refusal { line, reason }
+fn value(written: Formula, line: Int, dimensions: Map<Text, Length>) -> Length {
+  written.evaluate(dimensions) catch fault {
+    fail Refusal { line, reason: fault.reason(written.text) }
+  }
+}
+
+// The same, with a refusal that names the setting.
+fn setting(key: Str, written: Formula, line: Int, dimensions: Map<Text, Length>) -> Length {
+  written.evaluate(dimensions) catch fault {
+    named = "{key}={written.text}"
+    reason = fault.reason(named)
+    fail Refusal {
+      line,
+      reason: if fault is :missing(_) { "{reason}, for {named}" } else { reason },
+    }
   }
 }

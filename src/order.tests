@@ -50,7 +50,7 @@ test "an order gives a part for each size" {
         to: 2000,
       },
     ],
-    openings: [Opening { line: 7, face: 2, center: Point { x: 700, y: 650 }, diameter: 300 }],
+    openings: [Opening { line: 7, face: 2, center: Point { x: 700, y: 650 }, form: :hole(300) }],
   }
 }
 
@@ -98,7 +98,8 @@ test "an order has a part, a base and a size" {
   expect verdict("\nbase width=1 depth=1")
     == "2: an order begins with a part line, and then a base line"
   expect verdict(opening_lines) == "1: no size is ordered: add a line such as `size standard`"
-  expect verdict("{opening_lines}slot x=1") == "3: expected flap, hole or size, but found 'slot'"
+  expect verdict("{opening_lines}vent x=1")
+    == "3: expected flap, hole, slot, cutout or size, but found 'vent'"
 }
 
 test "a flap needs a new name, an earlier parent and one of its edges" {
@@ -134,6 +135,11 @@ test "a dimension may be used in just one place, wherever that is" {
     "hole on=base x=N y=1 diameter=1",
     "hole on=base x=1 y=N diameter=1",
     "hole on=base x=1 y=1 diameter=N",
+    "slot on=base x=1 y=1 width=N height=1",
+    "slot on=base x=1 y=1 width=1 height=N",
+    "cutout on=base x=1 y=1 width=N height=1 radius=0",
+    "cutout on=base x=1 y=1 width=1 height=N radius=0",
+    "cutout on=base x=1 y=1 width=1 height=1 radius=N",
   )
   expect verdict("{opening_lines}{line}\nsize a W=1 N=2") == "accepted"
 }
@@ -167,4 +173,34 @@ test "a formula that's out of range is told which limit it has passed" (
         }
     }
   }
+}
+
+// An order for one size, with a W of 100 and these lines from the third on.
+fn order_with(lines: [Str]) -> Text { "{opening_lines}{lines.join("\n")}\nsize a W=100" }
+
+fn openings_of(lines: [Str]) -> List<Opening> {
+  order = parse(order_with(lines))
+  order.part(order.sizes[0], steel).openings
+}
+
+test "slots and cutouts take formulas, and a cutout's corners are square unless it says" {
+  expect openings_of([
+    "slot on=base x=1 y=2 width=W/4 height=6.5",
+    "cutout on=base x=1 y=2 width=8 height=W-90",
+    "cutout on=base x=1 y=2 width=8 height=9 radius=2*thickness",
+  ]).map(opening => opening.form)
+    == [:slot(2500, 650), :cutout(800, 1000, 0), :cutout(800, 900, 200)]
+}
+
+test "a slot or a cutout is refused by the name of the setting that's wrong" {
+  (line, reason) = each(
+    ("slot height=1", "slot needs width="),
+    ("cutout width=1", "cutout needs height="),
+    ("slot width=1 height=1 radius=0", "slot doesn't take radius="),
+    ("cutout width=1 height=1 diameter=1", "cutout doesn't take diameter="),
+    ("hole diameter=1 width=1", "hole doesn't take width="),
+    ("slot width=W/3 height=1", "width=W/3 doesn't come to a whole number of hundredths"),
+    ("cutout width=1 height=1 radius=R", "R isn't given, for radius=R"),
+  )
+  expect verdict(order_with(["{line} on=base x=1 y=1"])) == "3: {reason}"
 }

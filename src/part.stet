@@ -23,8 +23,22 @@ pub data Flap {
   to: Int? = none,
 }
 
-// A round hole, in the coordinates of its face.
-pub data Opening { line: Int, face: Size, center: Point, diameter: Int }
+// The kind of an opening, and its dimensions. A width is along its face's x, and a height along y.
+pub type Form =
+  | hole(diameter: Int)
+  | slot(width: Int, height: Int)
+  | cutout(width: Int, height: Int, radius: Int)
+
+pub fn Form.kind(self) -> Str {
+  match self {
+    :hole(_) => "hole"
+    :slot(_, _) => "slot"
+    :cutout(_, _, _) => "cutout"
+  }
+}
+
+// An opening, in the coordinates of its face.
+pub data Opening { line: Int, face: Size, center: Point, form: Form }
 
 pub data Part {
   sheet: Sheet,

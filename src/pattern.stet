@@ -9,7 +9,7 @@ import ./legs
 import ./length { mm }
 import ./outline { Outline }
 import ./overlap { Clash, Piece }
-import ./part { Face, Opening, Part }
+import ./part { Face, Form, Opening, Part }
 import ./placement
 import ./refusal { Refusal }
 import ./relief { Shape }
@@ -41,12 +41,23 @@ pub type Pattern {
     every i in 0..j { openings.are_apart(@cuts[i], @cuts[j]) }
   }
 
-// Whether the cut is this opening: in its face, at its center and of its size.
+// Whether the cut is this opening: in its face, at its center, and of its size and shape.
 spec fn is_cut_as_ordered(opening: Opening, cut: Cut, frames: [Frame]) -> Bool {
   cut.face == opening.face
-    and cut.diameter == opening.diameter
     and opening.face < frames.size
     and frames[opening.face].puts(opening.center, cut.center)
+    and has_form(cut, opening.form, frames[opening.face].is_turned)
+}
+
+spec fn has_form(cut: Cut, form: Form, is_turned: Bool) -> Bool {
+  (along_x, along_y) = if is_turned { (cut.height, cut.width) } else { (cut.width, cut.height) }
+  match form {
+    :hole(diameter) => along_x == diameter and along_y == diameter and cut.diameter == diameter
+    :slot(width, height) =>
+      along_x == width and along_y == height and cut.diameter == min(width, height)
+    :cutout(width, height, radius) =>
+      along_x == width and along_y == height and cut.diameter == 2 * radius
+  }
 }
 
 pub fn unfold(part: Part) -> Pattern {
@@ -128,20 +139,11 @@ fn Pattern.place_opening(self, opening: Opening, ordered: [Opening], sides: [Rec
   }
 
   face = @faces[opening.face]
-  if opening.diameter <= 0 {
-    fail opening_refusal(opening, face, "needs a diameter of more than 0")
-  }
-
+  cut = cut_for(opening, face, @frames[opening.face])
   if not face.area.touches(Rect.between(opening.center, opening.center)) {
     x = "{mm(face.area.x.low)} to {mm(face.area.x.high)}"
     y = "{mm(face.area.y.low)} to {mm(face.area.y.high)}"
     fail opening_refusal(opening, face, "is off that face, where x is {x} and y is {y}")
-  }
-
-  cut = Cut {
-    face: opening.face,
-    center: @frames[opening.face].point(opening.center),
-    diameter: opening.diameter,
   }
 
   if cut.find_near_bend(@pieces, @sheet.hole_clearance) is some(strip) {
@@ -160,18 +162,53 @@ fn Pattern.place_opening(self, opening: Opening, ordered: [Opening], sides: [Rec
   }
 
   if @cuts.find_where(other => other.touches(cut)) is some(index) {
-    fail opening_refusal(opening, face, "runs into the hole on line {ordered[index].line}")
+    fail opening_refusal(opening, face, "runs into {opening_line(ordered[index])}")
   }
 
   cut
 }
+
+// The opening as it lies on the sheet. Fails if its dimensions don't make a shape.
+fn cut_for(opening: Opening, face: Face, frame: Frame) -> Cut {
+  (width, height, diameter) = match opening.form {
+    :hole(diameter) => {
+      if diameter <= 0 {
+        fail opening_refusal(opening, face, "needs a diameter of more than 0")
+      }
+
+      (diameter, diameter, diameter)
+    }
+    :slot(width, height) => (width, height, min(width, height))
+    :cutout(width, height, radius) => (width, height, 2 * radius)
+  }
+
+  if width <= 0 {
+    fail opening_refusal(opening, face, "needs a width of more than 0")
+  }
+
+  if height <= 0 {
+    fail opening_refusal(opening, face, "needs a height of more than 0")
+  }
+
+  if not (0 <= diameter <= min(width, height)) {
+    fail opening_refusal(opening, face, "needs a radius from 0 to half its smaller dimension")
+  }
+
+  (x, y) = if frame.is_turned { (height, width) } else { (width, height) }
+  Cut { face: opening.face, center: frame.point(opening.center), width: x, height: y, diameter }
+}
+
+fn opening_line(opening: Opening) -> Text { "the {opening.form.kind()} on line {opening.line}" }
 
 fn opening_place(opening: Opening, face: Face) -> Text {
   "x={mm(opening.center.x)} y={mm(opening.center.y)} on {face.name}"
 }
 
 fn opening_refusal(opening: Opening, face: Face, fault: Str) -> Refusal {
-  Refusal { line: opening.line, reason: "the hole at {opening_place(opening, face)} {fault}" }
+  Refusal {
+    line: opening.line,
+    reason: "the {opening.form.kind()} at {opening_place(opening, face)} {fault}",
+  }
 }
 
 fn Pattern.thin_refusal(self, neck: Neck, ordered: [Opening]) -> Refusal {
@@ -188,7 +225,7 @@ fn Pattern.thin_refusal(self, neck: Neck, ordered: [Opening]) -> Refusal {
     }
     :between_openings(earlier, later) => {
       (other, opening) = (ordered[earlier], ordered[later])
-      neighbor = "the hole on line {other.line}, at {opening_place(other, @faces[other.face])}"
+      neighbor = "{opening_line(other)}, at {opening_place(other, @faces[other.face])}"
       opening_refusal(opening, @faces[opening.face], "is {width} from {neighbor}, {limit}")
     }
   }

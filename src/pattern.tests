@@ -83,7 +83,7 @@ test "walls that both run to a corner collide only if they're bent the same way"
 }
 
 fn hole(face: Size, x: Int, y: Int, diameter: Int = 600) -> Opening {
-  Opening { line: 12, face, center: Point { x, y }, diameter }
+  Opening { line: 12, face, center: Point { x, y }, form: :hole(diameter) }
 }
 
 // A base with an ear on its front edge, from 30 to 50 mm.
@@ -161,4 +161,55 @@ test "a short leg comes after the other faults, and thin metal after that" {
   expect verdict(limited(Part { ..low, openings: [thin, broken] })).contains("breaks through")
   expect verdict(limited(Part { ..low, openings: [thin] })).contains("least leg")
   expect verdict(limited(ear_with([thin]))).contains("least width")
+}
+
+fn on_base(x: Int, y: Int, form: Form) -> Opening {
+  Opening { line: 13, face: 0, center: Point { x, y }, form }
+}
+
+test "a slot or a cutout needs dimensions that make its shape" {
+  (form, need) = each(
+    (Form.slot(0, 600), "a width of more than 0"),
+    (Form.slot(600, -1), "a height of more than 0"),
+    (Form.cutout(-1, 600, 0), "a width of more than 0"),
+    (Form.cutout(600, 0, 0), "a height of more than 0"),
+    (Form.cutout(900, 600, -1), "a radius from 0 to half its smaller dimension"),
+    (Form.cutout(900, 601, 301), "a radius from 0 to half its smaller dimension"),
+  )
+  expect verdict(ear_with([on_base(2000, 3000, form)]))
+    == "the {form.kind()} at x=20.00 y=30.00 on base needs {need}"
+  expect verdict(ear_with([on_base(2000, 3000, :cutout(900, 600, 300))])) == "accepted"
+}
+
+test "with no clearance, a square cutout may reach a bend, but not cut into it or cross it" {
+  sheet = Sheet { ..samples.steel, hole_clearance: 0 }
+  expect verdict(Part { ..ear_with([on_base(4000, 700, :cutout(600, 1000, 0))]), sheet })
+    == "accepted"
+  expect verdict(Part {
+    ..ear_with([on_base(4000, 700, :cutout(600, each(1001, 3000), 0))]),
+    sheet,
+  })
+    == "the cutout at x=40.00 y=7.00 on base cuts into the bend of flap ear, and has to stay 0.00 clear"
+}
+
+test "an opening can't cross another, lie inside it or surround it" {
+  window = on_base(5000, 3000, :cutout(4000, 1000, 0))
+  other = each(hole(0, 4500, 3000), on_base(6000, 3000, :slot(200, 3000)))
+  expect verdict(ear_with([window, other])).ends_with("runs into the cutout on line 13")
+  expect verdict(ear_with([other, window]))
+    == "the cutout at x=50.00 y=30.00 on base runs into the {other.form.kind()} on line {other.line}"
+}
+
+test "a cutout can't surround the whole blank" {
+  expect verdict(Part {
+    ..base_with([]),
+    openings: [on_base(5000, 3000, :cutout(20_000, 9000, 0))],
+  }).ends_with("breaks through an edge or a relief")
+}
+
+test "the least width is measured from a rounded corner, and not from the box around it" {
+  window = on_base(3000, 3000, :cutout(2000, 2000, 500))
+  expect verdict(limited(ear_with([window, hole(0, 4100, 4300, diameter: 800)]))) == "accepted"
+  expect verdict(limited(ear_with([window, hole(0, 4100, 4299, diameter: 800)])))
+    == "the hole at x=41.00 y=42.99 on base is 0.99 from the cutout on line 13, at x=30.00 y=30.00 on base, and the least width is 1.00"
 }

@@ -52,13 +52,18 @@ fn random_gap(edit rng: random.Rng, span: Span) -> Int {
 fn random_hole(edit rng: random.Rng, part: Part, faces: [Face]) -> Opening {
   if rng.below(4) == 0 and rng.choice(part.openings) is some(other) {
     center = Point { x: other.center.x + rng.below(13) - 6, y: other.center.y + rng.below(13) - 6 }
-    return Opening { line: next_line(part), face: other.face, center, diameter: 1 + rng.below(9) }
+    return Opening {
+      line: next_line(part),
+      face: other.face,
+      center,
+      form: :hole(1 + rng.below(9)),
+    }
   }
 
   face = rng.below(faces.size)
   area = faces[face].area
   center = Point { x: random_mark(edit rng, area.x), y: random_mark(edit rng, area.y) }
-  Opening { line: next_line(part), face, center, diameter: rng.below(10) }
+  Opening { line: next_line(part), face, center, form: :hole(rng.below(10)) }
 }
 
 fn random_mark(edit rng: random.Rng, span: Span) -> Int {

@@ -71,7 +71,7 @@ fn expect_holes(blank: Blank, circles: [Tag]) {
   expect circles.map(tag => (spot(tag, "cx", "cy"), 2 * number(attribute(tag, "r"), places: 3)))
     == blank.plain.part.openings.map(hole => {
       center = blank.plain.panels[hole.face].flat.point(hole.center.x, hole.center.y)
-      (blank.drawn(center), 10 * hole.diameter)
+      (blank.drawn(center), 10 * model.diameter_of(hole))
     })
 }
 

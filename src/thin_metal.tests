@@ -134,19 +134,26 @@ fn beside_holes(plain: Model, metal: Map<Square, Size>) -> List<Finding> {
   var findings = List<Finding>()
   for index, hole in plain.part.openings {
     (x, y) = (centers[index][0], centers[index][1])
-    reach = hole.diameter + least
+    reach = model.diameter_of(hole) + least
     var gaps = List<(Int, Text)>()
     for dy in -reach..reach {
       for dx in -reach..reach {
         if metal.has((x + dx, y + dy)) { continue }
         gaps.push(
-          (left_over(max(dx, -dx - 1), max(dy, -dy - 1), hole.diameter), "an edge or a relief")
+          (
+            left_over(max(dx, -dx - 1), max(dy, -dy - 1), model.diameter_of(hole)),
+            "an edge or a relief",
+          )
         )
       }
     }
 
     for i, other in plain.part.openings[..index] {
-      width = left_over(centers[i][0] - x, centers[i][1] - y, hole.diameter + other.diameter)
+      width = left_over(
+        centers[i][0] - x,
+        centers[i][1] - y,
+        model.diameter_of(hole) + model.diameter_of(other),
+      )
       gaps.push((width, "the hole on line {other.line}, at {place_of(plain, other)}"))
     }
 

@@ -85,12 +85,8 @@ fn Border.feature(self, is_tall: Bool) -> Feature {
 }
 
 fn opening_feature(index: Size, cut: Cut, is_tall: Bool) -> Feature {
-  center = if is_tall { cut.center.y } else { cut.center.x }
-  radius = cut.diameter.ceil_div(2)
-  Feature {
-    extent: Span { low: center - radius, high: center + radius },
-    kind: :opening(index, cut),
-  }
+  bounds = cut.bounds()
+  Feature { extent: if is_tall { bounds.y } else { bounds.x }, kind: :opening(index, cut) }
 }
 
 // The metal between the two, if it's under this width.

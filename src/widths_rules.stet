@@ -119,8 +119,8 @@ spec fn Feature.is_within_extent(self, is_y: Bool) -> Bool {
   match @kind {
     :border(border) => @extent == (if is_y { border.rect.y } else { border.rect.x })
     :opening(_, cut) => {
-      center = if is_y { cut.center.y } else { cut.center.x }
-      2 * @extent.low <= 2 * center - cut.diameter and 2 * center + cut.diameter <= 2 * @extent.high
+      (center, size) = if is_y { (cut.center.y, cut.height) } else { (cut.center.x, cut.width) }
+      2 * @extent.low <= 2 * center - size and 2 * center + size <= 2 * @extent.high
     }
   }
 }

@@ -127,7 +127,7 @@ fn expect_hole_as_ordered(blank: Pattern, index: Size, hole: Opening) {
   a = bend_up(blank, hole.face, [circle.center.x, circle.center.y, 0])
   b = bend_up(blank, hole.face, [circle.center.x, circle.center.y, blank.sheet.thickness])
   for axis in 0..3 { expect ordered.spans[axis] == Span.between(a[axis], b[axis]) }
-  expect circle.diameter == hole.diameter
+  expect circle.diameter == model.diameter_of(hole)
 }
 
 fn inspect(part: Part) {
