@@ -1,5 +1,5 @@
 // Finds what's wrong with a part, by looking through the plain model one square or cube at a time.
-import ./model { Bounds, Model, Vector, mm }
+import ./model { Bounds, Milled, Model, Vector, mm }
 import ./part { Opening, Part }
 import ./thin_metal
 
@@ -9,10 +9,17 @@ pub fn of(part: Part) -> List<Text> {
     plain = model.of(part)
     model.refuse_if_any(clashes(plain, meet_on_sheet, "overlaps or touches", "in the flat pattern"))
     model.refuse_if_any(clashes(plain, collide, "overlaps", "once the part is folded"))
-    for index, hole in part.openings {
-      place = "x={mm(hole.center.x)} y={mm(hole.center.y)} on {plain.panels[hole.face].name}"
-      reasons = hole_faults(plain, hole, part.openings[..index])
-      model.refuse_if_any(reasons.map(reason => "{hole.line}: the hole at {place} {reason}"))
+    var milled = List<Milled>()
+    for opening in part.openings {
+      place =
+        "x={mm(opening.center.x)} y={mm(opening.center.y)} on {plain.panels[opening.face].name}"
+      start = "{opening.line}: the {model.kind_of(opening)} at {place}"
+      model.refuse_if_any(form_faults(opening).map(reason => "{start} {reason}"))
+
+      cleared = plain.mill(opening)
+      reasons = place_faults(plain, opening, cleared, milled)
+      model.refuse_if_any(reasons.map(reason => "{start} {reason}"))
+      milled.push(cleared)
     }
 
     model.refuse_if_any(short_legs(plain).first_items(1))
@@ -102,55 +109,64 @@ fn fills(plain: Model, face: Size, cube: Vector) -> Bool {
   0 <= z < thickness and plain.stuff(face, x, y) == :plate
 }
 
-// Four times the square of the distance from a point to the nearest part of a square. That compares
-// with the square of a diameter.
-fn reach_to(point: Vector, x: Int, y: Int) -> Int {
-  dx = max(max(x - point[0], point[0] - x - 1), 0)
-  dy = max(max(y - point[1], point[1] - y - 1), 0)
-  4 * (dx * dx + dy * dy)
-}
-
-// The least `reach_to` any square that passes the test, and is at most `limit` away in x and y.
-fn nearest(point: Vector, limit: Int, passes: fn(Int, Int) -> Bool) -> Int? {
+// The least `reach_to` any square that passes the test, of those within `limit` of the opening.
+fn nearest(cleared: Milled, limit: Int, passes: fn(Int, Int) -> Bool) -> Int? {
+  (center, range) = (cleared.center, cleared.extent + limit)
   var reaches = List<Int>()
-  for y in point[1] - limit - 1..=point[1] + limit {
-    for x in point[0] - limit - 1..=point[0] + limit {
-      if passes(x, y) { reaches.push(reach_to(point, x, y)) }
+  for y in center[1] - range - 1..=center[1] + range {
+    for x in center[0] - range - 1..=center[0] + range {
+      if passes(x, y) { reaches.push(cleared.reach_to(x, y)) }
     }
   }
 
   reaches.min()
 }
 
-fn center_of(plain: Model, hole: Opening) -> Vector {
-  plain.panels[hole.face].flat.point(hole.center.x, hole.center.y)
+fn form_faults(opening: Opening) -> List<Text> {
+  (kind, width, height, diameter) = model.measure(opening)
+  if width <= 0 {
+    return ["needs a {if kind == "hole" { "diameter" } else { "width" }} of more than 0"]
+  }
+
+  if height <= 0 { return ["needs a height of more than 0"] }
+  if diameter < 0 or diameter > width or diameter > height {
+    return ["needs a radius from 0 to half its smaller dimension"]
+  }
+
+  []
 }
 
-fn hole_faults(plain: Model, hole: Opening, earlier: [Opening]) -> List<Text> {
-  panel = plain.panels[hole.face]
-  if model.diameter_of(hole) <= 0 { return ["needs a diameter of more than 0"] }
-  if not (panel.from <= hole.center.x <= panel.to and 0 <= hole.center.y <= panel.height) {
+// `earlier` has an item for each of the part's openings before this one.
+fn place_faults(plain: Model, opening: Opening, cleared: Milled, earlier: [Milled]) -> List<Text> {
+  panel = plain.panels[opening.face]
+  if not (panel.from <= opening.center.x <= panel.to and 0 <= opening.center.y <= panel.height) {
     x = "{mm(panel.from)} to {mm(panel.to)}"
     return ["is off that face, where x is {x} and y is 0.00 to {mm(panel.height)}"]
   }
 
   // A bend that's too near has to be named, whatever else is wrong.
-  near_bends = bend_faults(plain, hole)
+  near_bends = bend_faults(plain, opening.face, cleared)
   if not near_bends.is_empty() { return near_bends }
 
-  center = center_of(plain, hole)
-  own = nearest(center, 0, (x, y) => plain.stuff_on_sheet(hole.face, x, y) != :air)
-  air = nearest(center, model.diameter_of(hole) / 2, (x, y) => is_air(plain, x, y))
-  if own is none or (air is some(reach) and reach <= model.diameter_of(hole).pow(2)) {
+  is_in_face = [(0, 0), (0, 1), (1, 0), (1, 1)].any(((left, down)) => {
+    plain.stuff_on_sheet(opening.face, cleared.center[0] - left, cleared.center[1] - down) != :air
+  })
+
+  air = nearest(cleared, 0, (x, y) => is_air(plain, x, y))
+  if not is_in_face or (air is some(reach) and reach <= cleared.diameter.pow(2)) {
     return ["breaks through an edge or a relief"]
   }
 
-  earlier.filter_map(other => {
-    there = center_of(plain, other)
-    reach = 4 * ((there[0] - center[0]).pow(2) + (there[1] - center[1]).pow(2))
-    if reach > (model.diameter_of(hole) + model.diameter_of(other)).pow(2) { return none }
-    "runs into the hole on line {other.line}"
-  })
+  var reasons = List<Text>()
+  for index, other in earlier {
+    reach = cleared.reach_between(other, 0) else continue
+    if reach <= (cleared.diameter + other.diameter).pow(2) {
+      named = plain.part.openings[index]
+      reasons.push("runs into the {model.kind_of(named)} on line {named.line}")
+    }
+  }
+
+  reasons
 }
 
 fn is_air(plain: Model, x: Int, y: Int) -> Bool {
@@ -161,22 +177,25 @@ fn is_air(plain: Model, x: Int, y: Int) -> Bool {
   true
 }
 
-fn bend_faults(plain: Model, hole: Opening) -> List<Text> {
+fn bend_faults(plain: Model, face: Size, cleared: Milled) -> List<Text> {
   clearance = plain.part.sheet.hole_clearance
   var reasons = List<Text>()
   for index, flap in plain.panels {
-    if index != hole.face and flap.hinge?.parent != hole.face { continue }
+    if index != face and flap.hinge?.parent != face { continue }
 
-    to_curve = nearest(center_of(plain, hole), model.diameter_of(hole) / 2 + clearance, (x, y) => {
-      plain.stuff_on_sheet(index, x, y) == :curve
+    reach = nearest(cleared, clearance, (x, y) => plain.stuff_on_sheet(index, x, y) == :curve)
+      else continue
+
+    // A cutter with no diameter takes metal only where it's inside a square.
+    is_in_curve = cleared.spots.any(((x, y)) => {
+      x % 2 != 0 and y % 2 != 0 and plain.stuff_on_sheet(index, (x - 1) / 2, (y - 1) / 2) == :curve
     })
 
-    reach = to_curve else continue
-    if reach >= (model.diameter_of(hole) + 2 * clearance).pow(2) { continue }
+    if not is_in_curve and reach >= (cleared.diameter + 2 * clearance).pow(2) { continue }
 
     var gap = -1
-    while (model.diameter_of(hole) + 2 * (gap + 1)).pow(2) <= reach { gap += 1 }
-    how_near = if gap < 0 { "cuts into" } else { "is {mm(gap)} from" }
+    while (cleared.diameter + 2 * (gap + 1)).pow(2) <= reach { gap += 1 }
+    how_near = if gap < 0 or is_in_curve { "cuts into" } else { "is {mm(gap)} from" }
     reasons.push("{how_near} the bend of flap {flap.name}, and has to stay {mm(clearance)} clear")
   }
 

@@ -354,9 +354,15 @@ fn order_for(sizes: [Part]) -> Text {
     text.add("\n")
   }
 
-  for hole in part.openings {
-    place = "x={mm(hole.center.x)} y={mm(hole.center.y)}"
-    text.add("hole on={names[hole.face]} {place} diameter={mm(model.diameter_of(hole))}\n")
+  for opening in part.openings {
+    form = match opening.form {
+      :hole(diameter) => "hole diameter={mm(diameter)}"
+      :slot(width, height) => "slot width={mm(width)} height={mm(height)}"
+      :cutout(width, height, radius) =>
+        "cutout width={mm(width)} height={mm(height)} radius={mm(radius)}"
+    }
+
+    text.add("{form} on={names[opening.face]} x={mm(opening.center.x)} y={mm(opening.center.y)}\n")
   }
 
   for i, size in sizes {
@@ -368,8 +374,8 @@ fn order_for(sizes: [Part]) -> Text {
 
 // Orders a random part and two more sizes of it, which may not be possible. Returns whether the
 // order was accepted.
-fn run_random_order(seed: u64, has_limits: Bool = false) -> Bool {
-  part = random_parts.accepted(seed, has_limits)
+fn run_random_order(seed: u64, has_limits: Bool = false, has_shapes: Bool = false) -> Bool {
+  part = random_parts.accepted(seed, has_limits, has_shapes)
   sizes = [
     part,
     Part { ..part, width: part.width + 3 },
@@ -420,6 +426,12 @@ test "a random order gets the right files for each size, or its faults and no fi
 
 test "the same holds if the table sets a least leg and a least width" (seed: u64) with scenarios {
   with_order("", () => { _ = run_random_order(seed, has_limits: true) })
+}
+
+test "the same holds with slots and cutouts" (seed: u64) with scenarios {
+  with_order("", () => {
+    _ = run_random_order(seed, has_limits: seed % 2 == 0, has_shapes: true)
+  })
 }
 
 test "the same holds for 40 fixed orders, of which some are accepted and some refused"

@@ -100,7 +100,7 @@ pub fn mm(hundredths: Int) -> Text {
 // depth.
 pub data Model { part: Part, setback: Int, relief: Int, panels: List<Panel> }
 
-// Fails if the part's own dimensions rule it out. It doesn't look for overlaps, or at the holes.
+// Fails if the part's own dimensions rule it out. It doesn't look for overlaps, or at openings.
 pub fn of(part: Part) -> Model {
   if part.width <= 0 or part.depth <= 0 {
     refuse("{part.base_line}: the base's width and depth must be more than 0")
@@ -357,7 +357,59 @@ pub fn Model.corners(self) -> Set<(Int, Int)> {
   corners
 }
 
-pub fn diameter_of(hole: Opening) -> Int {
-  :hole(diameter) = hole.form else panic("random parts have only holes")
-  diameter
+// An opening's kind, its width and height on its face, and the diameter of its corners.
+pub fn measure(opening: Opening) -> (Text, Int, Int, Int) {
+  match opening.form {
+    :hole(diameter) => ("hole", diameter, diameter, diameter)
+    :slot(width, height) => ("slot", width, height, min(width, height))
+    :cutout(width, height, radius) => ("cutout", width, height, 2 * radius)
+  }
+}
+
+pub fn kind_of(opening: Opening) -> Text { measure(opening).0 }
+
+// An opening as a round cutter of this diameter would clear it, by visiting each of these spots on
+// the sheet. They're in half hundredths. Nothing that it clears is over `extent` from the center.
+pub data Milled { center: Vector, extent: Int, diameter: Int, spots: List<(Int, Int)> }
+
+pub fn Model.mill(self, opening: Opening) -> Milled {
+  (_, width, height, diameter) = measure(opening)
+  flat = @panels[opening.face].flat
+  center = flat.point(opening.center.x, opening.center.y)
+  var spots = List<(Int, Int)>()
+  for dy in diameter - height..=height - diameter {
+    for dx in diameter - width..=width - diameter {
+      moved = flat.point(opening.center.x + dx, opening.center.y + dy)
+      spots.push((center[0] + moved[0], center[1] + moved[1]))
+    }
+  }
+
+  Milled { center, extent: max(width, height).ceil_div(2), diameter, spots }
+}
+
+// Four times the square of the least distance from a spot to any part of a square. That compares
+// with the square of a diameter.
+pub fn Milled.reach_to(self, x: Int, y: Int) -> Int {
+  var least = Int.max_value()
+  for spot in @spots {
+    dx = max(max(2 * x - spot.0, spot.0 - 2 * x - 2), 0)
+    dy = max(max(2 * y - spot.1, spot.1 - 2 * y - 2), 0)
+    least = min(least, dx * dx + dy * dy)
+  }
+
+  least
+}
+
+// The same, to any of another's spots. It's none if the two are plainly over `limit` apart.
+pub fn Milled.reach_between(self, other: Milled, limit: Int) -> Int? {
+  is_far =
+    [0, 1].any(axis => (@center[axis] - other.center[axis]).abs() > @extent + other.extent + limit)
+  if is_far { return none }
+
+  var least = Int.max_value()
+  for a in @spots {
+    for b in other.spots { least = min(least, (a.0 - b.0).pow(2) + (a.1 - b.1).pow(2)) }
+  }
+
+  least
 }

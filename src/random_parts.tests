@@ -3,7 +3,7 @@ import random
 import ./bend_table { Sheet }
 import ./edges { Edge }
 import ./geometry { Point, Span }
-import ./part { Face, Flap, Hinge, Opening, Part }
+import ./part { Face, Flap, Form, Hinge, Opening, Part }
 import ./pattern
 
 fn random_sheet(edit rng: random.Rng) -> Sheet {
@@ -26,7 +26,7 @@ fn with_limits(edit rng: random.Rng, sheet: Sheet) -> Sheet {
   Sheet { ..sheet, least_leg: rng.below(25), least_width: rng.below(8) }
 }
 
-// The line of an order that would have the part's next flap or hole.
+// The line of an order that would have the part's next flap or opening.
 fn next_line(part: Part) -> Int { 3 + part.flaps.size + part.openings.size }
 
 // The part's next flap, on one of these faces.
@@ -48,46 +48,64 @@ fn random_gap(edit rng: random.Rng, span: Span) -> Int {
   rng.below(if rng.below(2) == 0 { 16 } else { span.length() })
 }
 
-// The part's next hole, in one of these faces or just off it. Some are put beside an earlier hole.
-fn random_hole(edit rng: random.Rng, part: Part, faces: [Face]) -> Opening {
-  if rng.below(4) == 0 and rng.choice(part.openings) is some(other) {
-    center = Point { x: other.center.x + rng.below(13) - 6, y: other.center.y + rng.below(13) - 6 }
-    return Opening {
-      line: next_line(part),
-      face: other.face,
-      center,
-      form: :hole(1 + rng.below(9)),
-    }
+// The part's next opening, in one of these faces or just off it. Some are beside an earlier one.
+fn random_opening(edit rng: random.Rng, part: Part, faces: [Face], has_shapes: Bool) -> Opening {
+  line = next_line(part)
+  (odds, spread) = if has_shapes { (2, 10) } else { (4, 6) }
+  if rng.below(odds) == 0 and rng.choice(part.openings) is some(other) {
+    (x, y) = (rng.below(2 * spread + 1) - spread, rng.below(2 * spread + 1) - spread)
+    center = Point { x: other.center.x + x, y: other.center.y + y }
+    form = random_form(edit rng, 1 + rng.below(9), has_shapes)
+    return Opening { line, face: other.face, center, form }
   }
 
   face = rng.below(faces.size)
   area = faces[face].area
   center = Point { x: random_mark(edit rng, area.x), y: random_mark(edit rng, area.y) }
-  Opening { line: next_line(part), face, center, form: :hole(rng.below(10)) }
+  Opening { line, face, center, form: random_form(edit rng, rng.below(10), has_shapes) }
+}
+
+fn random_form(edit rng: random.Rng, size: Int, has_shapes: Bool) -> Form {
+  if not has_shapes { return :hole(size) }
+
+  (width, height) = if rng.below(2) == 0 { (size, rng.below(16)) } else { (rng.below(16), size) }
+  match rng.below(4) {
+    0 => :hole(size)
+    1 => :slot(width, height)
+    2 => :cutout(width, height, 0)
+    else => :cutout(width, height, rng.below(size / 2 + 3) - 1)
+  }
 }
 
 fn random_mark(edit rng: random.Rng, span: Span) -> Int {
   span.low - 1 + rng.below(span.length() + 3)
 }
 
-// The part with more flaps, or more holes, on the faces that it already has.
-fn with_more(edit rng: random.Rng, part: Part, count: Int, adds_flaps: Bool) -> Part {
+// The part with more flaps, or more openings, on the faces that it already has.
+fn with_more(
+  edit rng: random.Rng,
+  part: Part,
+  count: Int,
+  adds_flaps: Bool,
+  has_shapes: Bool,
+) -> Part {
   faces = part.faces()
   var larger = copy part
   for _ in 0..count {
     if adds_flaps {
       larger.flaps.push(random_flap(edit rng, larger, faces))
     } else {
-      larger.openings.push(random_hole(edit rng, larger, faces))
+      larger.openings.push(random_opening(edit rng, larger, faces, has_shapes))
     }
   }
 
   larger
 }
 
-// Tries many flaps and then many holes, and keeps each attempt that's accepted. None of them may
-// cause a panic. Some attempts add three at once, so that a fault isn't always in the last.
-fn grow(seed: u64, has_limits: Bool, on_attempt: fn(Part)) -> Part {
+// Tries many flaps and then many openings, and keeps each attempt that's accepted. None of them may
+// cause a panic. Some attempts add three at once, so that a fault isn't always in the last. Without
+// `has_shapes`, the openings are all holes.
+fn grow(seed: u64, has_limits: Bool, has_shapes: Bool, on_attempt: fn(Part)) -> Part {
   var rng = random.new(seed)
   sheet = random_sheet(edit rng)
   var part = Part {
@@ -100,7 +118,7 @@ fn grow(seed: u64, has_limits: Bool, on_attempt: fn(Part)) -> Part {
 
   for attempt in 0..75 {
     count = if attempt % 5 == 4 { 3 } else { 1 }
-    larger = with_more(edit rng, part, count, adds_flaps: attempt < 50)
+    larger = with_more(edit rng, part, count, adds_flaps: attempt < 50, has_shapes: has_shapes)
     on_attempt(larger)
     _ = pattern.unfold(larger) catch _ { continue }
     part = larger
@@ -110,17 +128,17 @@ fn grow(seed: u64, has_limits: Bool, on_attempt: fn(Part)) -> Part {
 }
 
 // Without limits, a part may have the shortest legs and the thinnest metal that can be drawn.
-pub fn accepted(seed: u64, has_limits: Bool = false) -> Part {
-  part = grow(seed, has_limits, _ => {})
+pub fn accepted(seed: u64, has_limits: Bool = false, has_shapes: Bool = false) -> Part {
+  part = grow(seed, has_limits, has_shapes, _ => {})
 
   // If the base itself is under the least width, so was every attempt.
   is_too_thin = min(part.width, part.depth) < part.sheet.least_width
-  if is_too_thin { accepted(seed +% 1, has_limits) } else { part }
+  if is_too_thin { accepted(seed +% 1, has_limits, has_shapes) } else { part }
 }
 
 // All the parts that were tried on the way to that one. Most of them are refused.
-pub fn attempts(seed: u64, has_limits: Bool = false) -> List<Part> {
+pub fn attempts(seed: u64, has_limits: Bool = false, has_shapes: Bool = false) -> List<Part> {
   var parts = List<Part>()
-  _ = grow(seed, has_limits, part => parts.push(part))
+  _ = grow(seed, has_limits, has_shapes, part => parts.push(part))
   parts
 }

@@ -67,12 +67,80 @@ fn expect_outline(blank: Blank, path: Tag) {
   }
 }
 
-fn expect_holes(blank: Blank, circles: [Tag]) {
-  expect circles.map(tag => (spot(tag, "cx", "cy"), 2 * number(attribute(tag, "r"), places: 3)))
-    == blank.plain.part.openings.map(hole => {
-      center = blank.plain.panels[hole.face].flat.point(hole.center.x, hole.center.y)
-      (blank.drawn(center), 10 * model.diameter_of(hole))
-    })
+// An opening as it should be drawn, in thousandths.
+data Drawn { center: Spot, half: Spot, radius: Int }
+
+fn drawn_openings(blank: Blank) -> List<Drawn> {
+  blank.plain.part.openings.map(opening => {
+    (_, width, height, diameter) = model.measure(opening)
+    flat = blank.plain.panels[opening.face].flat
+    center = blank.drawn(flat.point(opening.center.x, opening.center.y))
+    far = blank.drawn(flat.point(opening.center.x + width, opening.center.y + height))
+    Drawn {
+      center: (10 * center.0, 10 * center.1),
+      half: (5 * (far.0 - center.0).abs(), 5 * (far.1 - center.1).abs()),
+      radius: 5 * diameter,
+    }
+  })
+}
+
+fn Drawn.is_round(self) -> Bool { @half == (@radius, @radius) }
+
+fn fine_pair(text: Str) -> Spot {
+  (x, y) = text.cut(',')
+  (number(x, places: 3), number(y else "", places: 3))
+}
+
+// The path has to go once around the points where the sides meet the arcs. If it's clockwise, and
+// so are its arcs, they bulge outward.
+fn expect_rounded_path(wanted: Drawn, path: Tag) {
+  steps = attribute(path, "d").strip_prefix("M")?.strip_suffix(" Z") else panic("it's closed")
+  commands = steps.replace(" L", ";L").replace(" A", ";A").split(';').map(step => copy step)
+  (start, radius) = (fine_pair(commands[0]), wanted.radius)
+  var points = List<Spot>(), at = start, twice_area = 0, arcs = 0
+  for command in commands[1..] {
+    words = command[1..].words().list()
+    to = fine_pair(words[words.size - 1])
+    step = ((to.0 - at.0).abs(), (to.1 - at.1).abs())
+    if command.starts_with("A") {
+      expect words[1..words.size - 1].join(" ") == "0 0 1"
+      expect fine_pair(words[0]) == (radius, radius) and step == (radius, radius)
+      arcs += 1
+    } else {
+      expect words.size == 1 and (step.0 == 0) != (step.1 == 0)
+    }
+
+    twice_area += at.0 * to.1 - to.0 * at.1
+    points.push(to)
+    at = to
+  }
+
+  (center, half) = (wanted.center, wanted.half)
+  var joints = List<Spot>()
+  for (x, y) in [(-1, -1), (-1, 1), (1, -1), (1, 1)] {
+    joints.push_unique((center.0 + x * half.0, center.1 + y * (half.1 - radius)))
+    joints.push_unique((center.0 + x * (half.0 - radius), center.1 + y * half.1))
+  }
+
+  expect at == start and points.sorted() == joints.sorted()
+  expect arcs == if radius > 0 { 4 } else { 0 }
+  expect twice_area == 8 * half.0 * half.1 - 4 * radius * radius
+}
+
+fn expect_openings(blank: Blank, shapes: [Tag]) {
+  expect shapes.size == blank.plain.part.openings.size
+  for i, wanted in drawn_openings(blank) {
+    tag = shapes[i]
+    expect tag.name == if wanted.is_round() { "circle" } else { "path" }
+    if tag.name == "path" {
+      expect_rounded_path(wanted, tag)
+      continue
+    }
+
+    (x, y) = spot(tag, "cx", "cy")
+    expect (10 * x, 10 * y) == wanted.center
+    expect number(attribute(tag, "r"), places: 3) == wanted.radius
+  }
 }
 
 fn expect_cutting_file(blank: Blank, text: Str) {
@@ -82,13 +150,15 @@ fn expect_cutting_file(blank: Blank, text: Str) {
   outline =
     tags.map(tag => "{tag.name} {tag.attributes.map(pair => pair.0.lower_ascii()).join(" ")}")
   start: List<Text> = ["svg xmlns width height viewbox", "title ", "g fill stroke stroke-width"]
-  expect outline == start + List.filled_by(count, _ => "circle cx cy r") + ["path d"]
+  shapes: List<Text> =
+    drawn_openings(blank).map(wanted => if wanted.is_round() { "circle cx cy r" } else { "path d" })
+  expect outline == start + shapes + ["path d"]
 
   // A unit is a millimeter, and the blank has a margin of one.
   (width, height) = (mm(blank.extent(0) + 200), mm(blank.extent(1) + 200))
   expect tags[0].attributes[1..].map(pair => pair.1)
     == ["{width}mm", "{height}mm", "-1.00 -1.00 {width} {height}"]
-  expect_holes(blank, tags[3..3 + count])
+  expect_openings(blank, tags[3..3 + count])
   expect_outline(blank, tags[3 + count])
 }
 
@@ -217,22 +287,22 @@ fn expect_dimensions(blank: Blank, bends: [Listed], rows: [List<Text>]) {
   }
 }
 
-// The sketch has the outline, the holes, a line for each bend, and then a label on each line.
+// The sketch has the outline, the openings, a line for each bend, and then a label on each line.
 fn expect_sketch(blank: Blank, bends: [Listed], page: Str) {
   tags = tags_of(page)
-  [path] = tags.filter(tag => tag.name == "path") else panic("the sketch has one outline")
-  expect_outline(blank, path)
+  shapes = tags.filter(tag => tag.name == "path" or tag.name == "circle")
+  expect shapes[0].name == "path"
+  expect_outline(blank, shapes[0])
 
   view =
     attribute(tags.first_where(tag => tag.name == "svg") else panic("there's a sketch"), "viewbox")
   [left, top, width, height] = view.words().map(word => number(word)) else panic("it has four")
   expect left < 0 and top < 0 and left + width > blank.extent(0) and top + height > blank.extent(1)
 
-  circles = tags.filter(tag => tag.name == "circle")
   lines = tags.filter(tag => tag.name == "line")
   count = blank.plain.part.openings.size
-  expect lines.size == bends.size and circles.size == count + bends.size
-  expect_holes(blank, circles[..count])
+  expect lines.size == bends.size and shapes.size == 1 + count + bends.size
+  expect_openings(blank, shapes[1..1 + count])
 
   numbers = page.split_text("</text>").map(before => before.cut_last('>').1 else "")
   for i, bend in bends {
@@ -243,7 +313,7 @@ fn expect_sketch(blank: Blank, bends: [Listed], page: Str) {
     is_up = blank.plain.panels[bend.flap].hinge?.direction == :up
     expect attribute(lines[i], "stroke") == if is_up { "#0b57d0" } else { "#c5221f" }
 
-    label = spot(circles[count + i], "cx", "cy")
+    label = spot(shapes[1 + count + i], "cx", "cy")
     expect touch(between(label, label), line) and numbers[i] == "{i + 1}"
   }
 }
@@ -285,6 +355,10 @@ fn inspect(part: Part) {
 
 test "the files of any accepted part read back as that part" (seed: u64) {
   inspect(random_parts.accepted(seed))
+}
+
+test "the same holds if it has slots and cutouts" (seed: u64) {
+  inspect(random_parts.accepted(seed, has_shapes: true))
 }
 
 test "the same holds for 200 fixed parts, many of which have flaps three deep" {

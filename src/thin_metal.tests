@@ -13,7 +13,7 @@ pub fn faults(plain: Model) -> List<Text> {
 
   metal = squares_of(plain)
   findings =
-    between_sides(plain, metal) + between_corners(plain, metal) + beside_holes(plain, metal)
+    between_sides(plain, metal) + between_corners(plain, metal) + beside_openings(plain, metal)
   thinnest = findings.map(finding => finding.width).min()
   findings.filter(finding => finding.width == thinnest).map(finding => finding.message)
 }
@@ -113,58 +113,45 @@ fn squares_along(from: (Int, Int), to: (Int, Int)) -> List<Square> {
   squares
 }
 
-fn place_of(plain: Model, hole: Opening) -> Text {
-  "x={mm(hole.center.x)} y={mm(hole.center.y)} on {plain.panels[hole.face].name}"
+fn place_of(plain: Model, opening: Opening) -> Text {
+  "x={mm(opening.center.x)} y={mm(opening.center.y)} on {plain.panels[opening.face].name}"
 }
 
-// The whole hundredths that are left of the distance (dx, dy) once half of `diameters` is taken
-// off.
-fn left_over(dx: Int, dy: Int, diameters: Int) -> Int {
+// The whole hundredths that are left of a reach once half of `diameters` is taken off.
+fn left_over(reach: Int, diameters: Int) -> Int {
   var width = 0
-  while (diameters + 2 * (width + 1)).pow(2) <= 4 * (dx * dx + dy * dy) { width += 1 }
+  while (diameters + 2 * (width + 1)).pow(2) <= reach { width += 1 }
   width
 }
 
-// Each hole is measured to every square of air around it, and to every earlier hole.
-fn beside_holes(plain: Model, metal: Map<Square, Size>) -> List<Finding> {
+// Each opening is measured to every square of air around it, and to every earlier opening.
+fn beside_openings(plain: Model, metal: Map<Square, Size>) -> List<Finding> {
   least = plain.part.sheet.least_width
-  centers = plain.part.openings.map(
-    hole => plain.panels[hole.face].flat.point(hole.center.x, hole.center.y)
-  )
+  milled = plain.part.openings.map(opening => plain.mill(opening))
   var findings = List<Finding>()
-  for index, hole in plain.part.openings {
-    (x, y) = (centers[index][0], centers[index][1])
-    reach = model.diameter_of(hole) + least
+  for index, opening in plain.part.openings {
+    cleared = milled[index]
+    (center, range) = (cleared.center, cleared.extent + least)
     var gaps = List<(Int, Text)>()
-    for dy in -reach..reach {
-      for dx in -reach..reach {
-        if metal.has((x + dx, y + dy)) { continue }
-        gaps.push(
-          (
-            left_over(max(dx, -dx - 1), max(dy, -dy - 1), model.diameter_of(hole)),
-            "an edge or a relief",
-          )
-        )
+    for y in center[1] - range..center[1] + range {
+      for x in center[0] - range..center[0] + range {
+        if metal.has((x, y)) { continue }
+        gaps.push((left_over(cleared.reach_to(x, y), cleared.diameter), "an edge or a relief"))
       }
     }
 
     for i, other in plain.part.openings[..index] {
-      width = left_over(
-        centers[i][0] - x,
-        centers[i][1] - y,
-        model.diameter_of(hole) + model.diameter_of(other),
-      )
-      gaps.push((width, "the hole on line {other.line}, at {place_of(plain, other)}"))
+      reach = cleared.reach_between(milled[i], least) else continue
+      neighbor = "the {model.kind_of(other)} on line {other.line}, at {place_of(plain, other)}"
+      gaps.push((left_over(reach, cleared.diameter + milled[i].diameter), neighbor))
     }
 
+    start = "{opening.line}: the {model.kind_of(opening)} at {place_of(plain, opening)}"
     for (width, what) in gaps {
       if width >= least { continue }
 
       fault = "is {mm(width)} from {what}, and the least width is {mm(least)}"
-      findings.push(Finding {
-        width,
-        message: "{hole.line}: the hole at {place_of(plain, hole)} {fault}",
-      })
+      findings.push(Finding { width, message: "{start} {fault}" })
     }
   }
 

@@ -69,3 +69,37 @@ test "the same holds for 100 fixed seeds, which break each limit often" {
   ]
   expect kinds.filter(kind => verdicts.count(verdict => verdict.contains(kind)) < 20) == []
 }
+
+fn verdicts_with_shapes(seed: u64) -> List<Text> {
+  random_parts.attempts(seed, has_limits: seed % 4 != 0, has_shapes: true)
+    .filter(part => not part.openings.is_empty())
+    .map(checked_verdict)
+}
+
+test "with slots and cutouts too, a part is refused just when it has a fault" (seed: u64) {
+  _ = verdicts_with_shapes(seed)
+}
+
+test "the same holds for 600 fixed seeds, in which both break every rule for holes" {
+  set_time_limit(120s)
+  var verdicts = List<Text>()
+  for seed in 0..600 { verdicts.append(verdicts_with_shapes(u64(seed))) }
+
+  rules = [
+    "needs a width",
+    "needs a height",
+    "is off that face",
+    "cuts into the bend",
+    "from the bend",
+    "breaks through",
+    "runs into the hole",
+    "runs into the slot",
+    "runs into the cutout",
+    "from an edge or a relief",
+    "from the cutout on line",
+  ]
+  for kind in [": the slot at", ": the cutout at"] {
+    own = verdicts.filter(verdict => verdict.contains(kind))
+    expect rules.filter(rule => own.count(verdict => verdict.contains(rule)) < 5) == []
+  }
+}

@@ -75,7 +75,7 @@ fn expect_relieved(blank: Pattern, strip: Strip) {
 }
 
 // Follows a point in the metal of a face as each strip between it and the base is rolled into a
-// quarter circle. This knows the radius and the thickness, but no ordered dimension or correction.
+// quarter cut. This knows the radius and the thickness, but no ordered dimension or correction.
 fn bend_up(blank: Pattern, face: Size, start: [Int; 3]) -> [Int; 3] {
   var point = start, at = face
   while blank.faces[at].hinge is some(hinge) {
@@ -117,17 +117,30 @@ fn expect_bends_to_order(blank: Pattern) {
   }
 }
 
-// Once the blank is bent, a hole has to pass through the finished face at the ordered spot.
-fn expect_hole_as_ordered(blank: Pattern, index: Size, hole: Opening) {
+// Once the blank is bent, an opening has to pass through the finished face at the ordered spot.
+fn expect_opening_as_ordered(blank: Pattern, index: Size, opening: Opening) {
   var spots = List.filled(blank.faces.size, Shape { plate: [], bend: none })
-  spots[hole.face].plate.push(Rect.between(hole.center, hole.center))
+  spots[opening.face].plate.push(Rect.between(opening.center, opening.center))
   [ordered] = folded.fold(blank.faces, spots, blank.sheet) else panic("one spot makes one block")
 
-  circle = blank.cuts[index]
-  a = bend_up(blank, hole.face, [circle.center.x, circle.center.y, 0])
-  b = bend_up(blank, hole.face, [circle.center.x, circle.center.y, blank.sheet.thickness])
+  cut = blank.cuts[index]
+  a = bend_up(blank, opening.face, [cut.center.x, cut.center.y, 0])
+  b = bend_up(blank, opening.face, [cut.center.x, cut.center.y, blank.sheet.thickness])
   for axis in 0..3 { expect ordered.spans[axis] == Span.between(a[axis], b[axis]) }
-  expect circle.diameter == model.diameter_of(hole)
+
+  // Its width and height have to run the ordered ways too.
+  (_, width, height, diameter) = model.measure(opening)
+  spots[opening.face].plate = [
+    rect(opening.center.x, opening.center.y, opening.center.x + width, opening.center.y + height),
+  ]
+  [box] = folded.fold(blank.faces, spots, blank.sheet) else panic("one box makes one block")
+  corner = [cut.center.x + cut.width, cut.center.y + cut.height, blank.sheet.thickness]
+  far = bend_up(blank, opening.face, corner)
+  for axis in 0..3 {
+    expect box.spans[axis].length() == (far[axis] - a[axis]).abs()
+  }
+
+  expect cut.diameter == diameter
 }
 
 fn inspect(part: Part) {
@@ -137,13 +150,17 @@ fn inspect(part: Part) {
     == model.of(part).corners()
   for face in 1..blank.faces.size { expect_relieved(blank, strip_of(blank, face)) }
   expect_bends_to_order(blank)
-  for index, hole in part.openings { expect_hole_as_ordered(blank, index, hole) }
+  for index, opening in part.openings { expect_opening_as_ordered(blank, index, opening) }
 }
 
 test "any accepted blank is whole and relieved, and bends into the part that was ordered" (
   seed: u64,
 ) {
   inspect(random_parts.accepted(seed))
+}
+
+test "the same holds if it has slots and cutouts" (seed: u64) {
+  inspect(random_parts.accepted(seed, has_shapes: true))
 }
 
 test "the same holds for 500 fixed parts, with five or more flaps on average, and holes in them" {
