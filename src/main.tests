@@ -216,6 +216,100 @@ test "a formula that's far below 0 isn't said to be too large" with scenarios {
   })
 }
 
+const vented: List<Str> = [
+  "base width=W depth=60",
+  "flap wall on=base edge=left height=30",
+  "cutout on=wall x=30 y=16 width=50 height=20 radius=3",
+  "slot on=base x=20 y=25 width=6.5 height=30 to_x=W-20 max_pitch_x=25",
+  "hole on=base x=10 y=50 diameter=4 to_x=W-10 count_x=N",
+  "size short W=100 N=4 quantity=10",
+  "size long W=250 N=8",
+]
+
+test "rows grow with the size" with scenarios {
+  with_order("", () => {
+    expect outcome_of(vented)
+      == "p-short: cut 10, blank 128.20 x 60.00 mm\np-long: cut 1, blank 278.20 x 60.00 mm\n"
+    for (size, slots, holes) in [("short", 4, 4), ("long", 10, 8)] {
+      svg = read_file("cut/p-{size}.svg") else panic("each size has a cutting file")
+      expect svg.count("<path") == 1 + slots + 1 and svg.count("<circle") == holes
+    }
+  })
+}
+
+test "a slot has to keep clear of a bend, and a cutout can't surround a hole" with scenarios {
+  with_order("", () => {
+    expect outcome_of([
+      "base width=100 depth=60",
+      "flap wall on=base edge=back height=20",
+      "slot on=base x=50 y=46.01 width=6 height=20",
+      "size a",
+    ])
+      == "4: size a: the slot at x=50.00 y=46.01 on base is 1.99 from the bend of flap wall, and has to stay 2.00 clear"
+
+    expect outcome_of([
+      "base width=100 depth=60",
+      "hole on=base x=45 y=30 diameter=5",
+      "cutout on=base x=50 y=30 width=40 height=30",
+      "size a",
+    ]) == "4: size a: the cutout at x=50.00 y=30.00 on base runs into the hole on line 3"
+  })
+}
+
+test "exactly the least width is enough, from a rounded corner or a rounded center" with scenarios {
+  with_order("", () => {
+    expect outcome_of([
+      "base width=100 depth=60",
+      "cutout on=base x=30 y=30 width=20 height=20 radius=5",
+      "hole on=base x=41 y=43 diameter=8",
+      "size a",
+    ]) == "p-a: cut 1, blank 100.00 x 60.00 mm\n"
+
+    expect outcome_of([
+      "base width=100 depth=40",
+      "hole on=base x=10 y=20 diameter=6 to_x=90.02 count_x=5",
+      "hole on=base x=37 y=20 diameter=6",
+      "hole on=base x=63.02 y=20 diameter=6",
+      "size a",
+    ]) == "p-a: cut 1, blank 100.00 x 40.00 mm\n"
+  })
+}
+
+test "a refusal names the very opening of a row that's at fault" with scenarios {
+  with_order("", () => {
+    expect outcome_of([
+      "base width=120 depth=60",
+      "flap wall on=base edge=back height=20 from=70 to=100",
+      "slot on=base x=10 y=54 width=10 height=6 to_x=110 max_pitch_x=30",
+      "size a",
+    ])
+      == "4: size a: the slot at x=85.00 y=54.00 on base is 1.00 from the bend of flap wall, and has to stay 2.00 clear"
+
+    expect outcome_of([
+      "base width=103.5 depth=50",
+      "cutout on=base x=10 y=10 width=8 height=8 to_x=103 pitch_x=15 to_y=40 count_y=3",
+      "size a",
+    ]) == "3: size a: the cutout at x=100.00 y=10.00 on base breaks through an edge or a relief"
+
+    expect outcome_of([
+      "base width=50 depth=50",
+      "hole on=base x=10 y=10 diameter=6 to_x=10 count_x=2",
+      "size a",
+    ]) == "3: size a: the hole at x=10.00 y=10.00 on base runs into the hole on line 3"
+  })
+}
+
+test "too many openings are refused before any is checked" with scenarios {
+  with_order("", () => {
+    base = "base width=1000 depth=1000"
+    grid = "hole on=base x=10 y=10 diameter=5 to_x=990 pitch_x=0.01 to_y=990 pitch_y=0.01"
+    reason = "this line brings the rows and grids to 9604196001 openings, and the limit is 100000"
+    expect outcome_of([base, grid, "size a"]) == "3: size a: {reason}"
+    expect outcome_of([base, "hole on=base x=-5 y=0 diameter=0", grid, "size a"])
+      == "4: size a: {reason}"
+  })
+}
+
 test "a file that can't be read or written has its own exit code" with scenarios {
   with_order(angle, () => {
     expect run_command("x.part -t bends.csv -o cut")

@@ -2,11 +2,14 @@
 import ./bend_table { Sheet, SheetChoice }
 import ./edges { Edge }
 import ./formula { Formula }
-import ./geometry { Point }
-import ./length { Length }
+import ./length { Length, mm }
 import ./part { Direction, Flap, Form, Hinge, Opening, Part }
 import ./refusal { Refusal }
+import ./rows { Row }
 import ./statement { Statement }
+
+// The most that the rows and grids of one size may make, in all.
+const most_in_rows = 100_000
 
 pub type Order {
   pub readonly name: Text,
@@ -21,7 +24,21 @@ pub data OrderedSize { name: Text, line: Int, quantity: Int, dimensions: Map<Tex
 
 data BaseLine { line: Int, width: Formula, depth: Formula }
 data FlapLine { name: Text, line: Int, hinge: Hinge, height: Formula, from: Formula?, to: Formula? }
-data OpeningLine { line: Int, face: Size, x: Formula, y: Formula, form: WrittenForm }
+
+data OpeningLine {
+  line: Int,
+  face: Size,
+  x: Formula,
+  y: Formula,
+  form: WrittenForm,
+  along_x: Repeat?,
+  along_y: Repeat?,
+}
+
+// The settings that make a row along one axis. `amount` is a count or a pitch.
+data Repeat { axis: Text, to: Formula, spacing: Spacing, amount: Formula }
+
+type Spacing = count | max_pitch | pitch
 
 type WrittenForm =
   | hole(diameter: Formula)
@@ -136,6 +153,8 @@ fn Order.read_opening(self, edit source: Statement) -> OpeningLine {
     x: source.formula("x"),
     y: source.formula("y"),
     form: read_form(edit source),
+    along_x: read_repeat(edit source, "x"),
+    along_y: read_repeat(edit source, "y"),
   }
 }
 
@@ -145,6 +164,38 @@ fn read_form(edit source: Statement) -> WrittenForm {
   (width, height) = (source.formula("width"), source.formula("height"))
   if source.keyword == "slot" { return :slot(width, height) }
   :cutout(width, height, if source.has("radius") { source.formula("radius") } else { none })
+}
+
+fn read_repeat(edit source: Statement, axis: Str) -> Repeat? {
+  given = Spacing.all.filter(spacing => source.has("{spacing.name}_{axis}"))
+  spacing = given.first() else {
+    if not source.has("to_{axis}") { return none }
+    fail source.refusal(
+      "to_{axis}= needs one of count_{axis}=, max_pitch_{axis}= and pitch_{axis}="
+    )
+  }
+
+  key = "{spacing.name}_{axis}"
+  if given.size > 1 {
+    keys = given.map(each_one => "{each_one.name}_{axis}=").join(" and ")
+    fail source.refusal("{keys} can't be given together")
+  }
+
+  if not source.has("to_{axis}") { fail source.refusal("{key}= needs to_{axis}=") }
+
+  to = source.formula("to_{axis}")
+  if spacing != :count {
+    return Repeat { axis, to, spacing, amount: source.formula(key) }
+  }
+
+  text = source.text(key)
+  amount = formula.parse(text) else fail source.refusal(bad_count(key, text))
+  Repeat { axis, to, spacing, amount }
+}
+
+// This is also what's said of a count that's too large to be read, so it gives the limit.
+fn bad_count(key: Str, written: Str) -> Text {
+  "{key}={written} should come to a whole number, from 2 up to the limit of {most_in_rows} openings"
 }
 
 fn WrittenForm.names(self) -> List<Text> {
@@ -185,6 +236,8 @@ fn Order.check_dimensions(self) {
 
   for opening in @openings {
     used.extend(opening.x.names() + opening.y.names() + opening.form.names())
+    if opening.along_x is some(row) { used.extend(row.to.names() + row.amount.names()) }
+    if opening.along_y is some(row) { used.extend(row.to.names() + row.amount.names()) }
   }
 
   for size in @sizes {
@@ -212,16 +265,71 @@ pub fn Order.part(self, size: OrderedSize, sheet: Sheet) -> Part {
       from: flap.from.map(from => value(from, flap.line, dimensions)),
       to: flap.to.map(to => value(to, flap.line, dimensions)),
     }),
-    openings: @openings.map(opening => Opening {
-      line: opening.line,
-      face: opening.face,
-      center: Point {
-        x: value(opening.x, opening.line, dimensions),
-        y: value(opening.y, opening.line, dimensions),
-      },
-      form: opening.form.at(opening.line, dimensions),
-    }),
+    openings: openings_at(@openings, dimensions),
   }
+}
+
+// Every opening that the lines make, in the order that they're checked.
+fn openings_at(lines: [OpeningLine], dimensions: Map<Text, Length>) -> List<Opening> {
+  var openings = List<Opening>(), in_rows = 0
+  for written in lines {
+    line = written.line
+    (x, y) = (value(written.x, line, dimensions), value(written.y, line, dimensions))
+    form = written.form.at(line, dimensions)
+    along_x = row_from(x, written.along_x, line, dimensions)
+    along_y = row_from(y, written.along_y, line, dimensions)
+
+    is_in_row = written.along_x is not none or written.along_y is not none
+    if is_in_row { in_rows += along_x.count * along_y.count }
+    if in_rows > most_in_rows {
+      reason =
+        "this line brings the rows and grids to {in_rows} openings, and the limit is {most_in_rows}"
+      fail Refusal { line, reason }
+    }
+
+    for center in rows.grid(along_x, along_y) {
+      openings.push(Opening { line, face: written.face, center, form, is_in_row })
+    }
+  }
+
+  openings
+}
+
+// An opening that isn't repeated along an axis is a row of one.
+fn row_from(first: Length, written: Repeat?, line: Int, dimensions: Map<Text, Length>) -> Row {
+  repeat = written else return Row { first, last: first, count: 1 }
+  axis = repeat.axis
+  to = setting("to_{axis}", repeat.to, line, dimensions)
+  if to < first {
+    fail Refusal { line, reason: "to_{axis}={mm(to)} can't be less than {axis}={mm(first)}" }
+  }
+
+  key = "{repeat.spacing.name}_{axis}"
+  match repeat.spacing {
+    :count => Row { first, last: to, count: count_of(key, repeat.amount, line, dimensions) }
+    :max_pitch => rows.with_max_pitch(first, to, pitch_of(key, repeat.amount, line, dimensions))
+    :pitch => rows.with_pitch(first, to, pitch_of(key, repeat.amount, line, dimensions))
+  }
+}
+
+// A formula works in hundredths, so a count of 4 comes to 400.
+fn count_of(key: Str, written: Formula, line: Int, dimensions: Map<Text, Length>) -> Size {
+  refusal = Refusal { line, reason: bad_count(key, written.text) }
+  hundredths = written.evaluate(dimensions) catch fault {
+    fail if fault is :missing(_) { setting_refusal(key, written, line, fault) } else { refusal }
+  }
+
+  if hundredths < 200 or hundredths % 100 != 0 { fail refusal }
+  hundredths / 100
+}
+
+fn pitch_of(key: Str, written: Formula, line: Int, dimensions: Map<Text, Length>) -> Length {
+  pitch = setting(key, written, line, dimensions)
+  if pitch <= 0 {
+    fail Refusal { line, reason: "{key}={written.text} must be more than 0" }
+  }
+
+  pitch
 }
 
 fn WrittenForm.at(self, line: Int, dimensions: Map<Text, Length>) -> Form {
@@ -245,12 +353,11 @@ fn value(written: Formula, line: Int, dimensions: Map<Text, Length>) -> Length {
 
 // The same, with a refusal that names the setting.
 fn setting(key: Str, written: Formula, line: Int, dimensions: Map<Text, Length>) -> Length {
-  written.evaluate(dimensions) catch fault {
-    named = "{key}={written.text}"
-    reason = fault.reason(named)
-    fail Refusal {
-      line,
-      reason: if fault is :missing(_) { "{reason}, for {named}" } else { reason },
-    }
-  }
+  written.evaluate(dimensions) catch fault { fail setting_refusal(key, written, line, fault) }
+}
+
+fn setting_refusal(key: Str, written: Formula, line: Int, fault: formula.Fault) -> Refusal {
+  named = "{key}={written.text}"
+  reason = fault.reason(named)
+  Refusal { line, reason: if fault is :missing(_) { "{reason}, for {named}" } else { reason } }
 }

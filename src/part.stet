@@ -37,8 +37,8 @@ pub fn Form.kind(self) -> Str {
   }
 }
 
-// An opening, in the coordinates of its face.
-pub data Opening { line: Int, face: Size, center: Point, form: Form }
+// An opening, in the coordinates of its face. All those of a row or a grid have the same line.
+pub data Opening { line: Int, face: Size, center: Point, form: Form, is_in_row: Bool = false }
 
 pub data Part {
   sheet: Sheet,
