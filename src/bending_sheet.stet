@@ -4,6 +4,7 @@ import ./bends { Bend }
 import ./drawing
 import ./geometry { Point, Rect }
 import ./length { mm }
+import ./part { Form }
 import ./pattern { Pattern }
 
 const style: Html = embed "style.html"
@@ -33,7 +34,7 @@ pub fn page(title: Str, quantity: Int, pattern: Pattern) -> Text {
     <table>
     <tr><th class="word">Face</th><th class="word">Dimension</th><th>Flat</th><th>+ Correction</th><th>= Finished</th></tr>
     {dimension_rows(pattern)}</table>
-    </html>
+    {opening_table(pattern)}</html>
 
     """
   html.into_text()
@@ -76,6 +77,39 @@ fn dimension_rows(pattern: Pattern) -> List<Html> {
 
   rows
 }
+
+// A row for each of the order's lines that makes openings. It's left out if there are none.
+fn opening_table(pattern: Pattern) -> Html {
+  if pattern.ordered.is_empty() { return "" }
+
+  var rows = List<Html>()
+  for openings in pattern.ordered.chunks_by(opening => opening.line) {
+    (first, last) = (openings[0], openings[openings.size - 1])
+    rows.push("""
+      <tr><td class="word">{pattern.faces[first.face].name}</td><td class="word">{first.form.kind()}</td><td class="word">{dimensions_of(first.form)}</td><td>{openings.size}</td><td>{position(first.center)}</td><td>{position(last.center)}</td></tr>
+
+      """)
+  }
+
+  """
+    <h2>Openings</h2>
+    <p>These are as ordered, on each face: the width along its x, by the height along its y. Centers are measured to the outside of the bends.</p>
+    <table>
+    <tr><th class="word">Face</th><th class="word">Kind</th><th class="word">Dimensions</th><th>How many</th><th>First center</th><th>Last center</th></tr>
+    {rows}</table>
+
+    """
+}
+
+fn dimensions_of(form: Form) -> Text {
+  match form {
+    :hole(diameter) => "diameter {mm(diameter)}"
+    :slot(width, height) | :cutout(width, height, 0) => "{mm(width)} by {mm(height)}"
+    :cutout(width, height, radius) => "{mm(width)} by {mm(height)}, radius {mm(radius)}"
+  }
+}
+
+fn position(center: Point) -> Text { "x={mm(center.x)} y={mm(center.y)}" }
 
 // The blank with its bends numbered. It's scaled to fit the page, so lines and labels are sized in
 // units that grow with the blank.

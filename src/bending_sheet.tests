@@ -1,4 +1,5 @@
 import ./bend_table { Sheet }
+import ./order
 import ./part { Part }
 import ./samples { base_with, flap, steel }
 
@@ -46,4 +47,25 @@ test "the sketch shows which way each bend goes" {
 test "a material's name can't add markup" {
   part = Part { ..z_bracket(), sheet: Sheet { ..steel, material: "<i>" } }
   expect page("z", 1, pattern.unfold(part)).contains("from &lt;i&gt;,")
+}
+
+test "the sheet has a row for each line of openings, as it was ordered on its face" {
+  wanted = order.parse("""
+    part p material=steel thickness=1
+    base width=100 depth=60
+    flap wall on=base edge=left height=30
+    cutout on=wall x=30 y=16 width=50 height=20 radius=3
+    slot on=base x=20 y=25 width=6.5 height=30 to_x=90 pitch_x=25
+    hole on=base x=10 y=45 diameter=4 to_x=90 count_x=4 to_y=55 count_y=2
+    cutout on=base x=90 y=10 width=5 height=4
+    size a
+    """)
+  html = page("p", 1, pattern.unfold(wanted.part(wanted.sizes[0], steel)))
+  expect table_rows(html)[5..] == [
+    "wall cutout 50.00 by 20.00, radius 3.00 1 x=30.00 y=16.00 x=30.00 y=16.00",
+    "base slot 6.50 by 30.00 3 x=20.00 y=25.00 x=70.00 y=25.00",
+    "base hole diameter 4.00 8 x=10.00 y=45.00 x=90.00 y=55.00",
+    "base cutout 5.00 by 4.00 1 x=90.00 y=10.00 x=90.00 y=10.00",
+  ]
+  expect not page("z", 1, pattern.unfold(z_bracket())).contains("Openings")
 }

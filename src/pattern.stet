@@ -15,8 +15,8 @@ import ./refusal { Refusal }
 import ./relief { Shape }
 import ./widths { Neck }
 
-// `faces`, `shapes` and `frames` have an item for each face. The rest is in the
-// sheet's coordinates.
+// `faces`, `shapes` and `frames` have an item for each face, and `cuts` for each of the `ordered`
+// openings. The pieces, the outline and the cuts are in the sheet's coordinates.
 pub type Pattern {
   pub readonly sheet: Sheet,
   pub readonly faces: List<Face>,
@@ -24,6 +24,7 @@ pub type Pattern {
   pub readonly frames: List<Frame>,
   pub readonly pieces: List<Piece>,
   pub readonly outline: Outline,
+  pub readonly ordered: List<Opening>,
   pub readonly cuts: List<Cut>,
 }
   claim every face in @faces { face.area.y.low == 0 }
@@ -63,9 +64,11 @@ spec fn has_form(cut: Cut, form: Form, is_turned: Bool) -> Bool {
 pub fn unfold(part: Part) -> Pattern {
   claim if succeeds { result.sheet == part.sheet and part.has_faces(result.faces) }
   claim if succeeds {
-    result.cuts.size == part.openings.size and every i, opening in part.openings {
-      is_cut_as_ordered(opening, result.cuts[i], result.frames)
-    }
+    result.ordered == part.openings
+      and result.cuts.size == part.openings.size
+      and every i, opening in part.openings {
+        is_cut_as_ordered(opening, result.cuts[i], result.frames)
+      }
   }
 
   claim if succeeds {
@@ -103,15 +106,23 @@ pub fn unfold(part: Part) -> Pattern {
 
   traced = outline.trace(pieces.map(piece => piece.rect))
     else panic("faces that are whole and don't clash make one piece")
-  var pattern = Pattern { sheet, faces, shapes, frames, pieces, outline: traced, cuts: [] }
-  sides = traced.sides()
-  for opening in part.openings {
-    pattern.cuts.push(pattern.place_opening(opening, part.openings, sides))
+  var pattern = Pattern {
+    sheet,
+    faces,
+    shapes,
+    frames,
+    pieces,
+    outline: traced,
+    ordered: part.openings,
+    cuts: [],
   }
+
+  sides = traced.sides()
+  for opening in part.openings { pattern.cuts.push(pattern.place_opening(opening, sides)) }
 
   legs.check(faces, sheet.least_leg)
   if widths.thinnest(pattern.outline, pattern.cuts, sheet.least_width) is some(neck) {
-    fail pattern.thin_refusal(neck, part.openings)
+    fail pattern.thin_refusal(neck)
   }
 
   pattern
@@ -124,7 +135,7 @@ spec fn Pattern.has_room_for(self, cut: Cut) -> Bool {
 }
 
 // Puts the next of a part's openings on the sheet. `sides` are those of the outline.
-fn Pattern.place_opening(self, opening: Opening, ordered: [Opening], sides: [Rect]) -> Cut {
+fn Pattern.place_opening(self, opening: Opening, sides: [Rect]) -> Cut {
   proved require @outline.has_sides(sides)
   claim if succeeds {
     is_cut_as_ordered(opening, result, @frames) and @has_room_for(result)
@@ -162,7 +173,7 @@ fn Pattern.place_opening(self, opening: Opening, ordered: [Opening], sides: [Rec
   }
 
   if @cuts.find_where(other => other.touches(cut)) is some(index) {
-    fail opening_refusal(opening, face, "runs into {opening_line(ordered[index])}")
+    fail opening_refusal(opening, face, "runs into {opening_line(@ordered[index])}")
   }
 
   cut
@@ -211,7 +222,7 @@ fn opening_refusal(opening: Opening, face: Face, fault: Str) -> Refusal {
   }
 }
 
-fn Pattern.thin_refusal(self, neck: Neck, ordered: [Opening]) -> Refusal {
+fn Pattern.thin_refusal(self, neck: Neck) -> Refusal {
   width = mm(neck.width)
   limit = "and the least width is {mm(@sheet.least_width)}"
   match neck.place {
@@ -220,11 +231,11 @@ fn Pattern.thin_refusal(self, neck: Neck, ordered: [Opening]) -> Refusal {
       Refusal { line: face.line, reason: "{face.name} has metal only {width} wide, {limit}" }
     }
     :beside_opening(index) => {
-      opening = ordered[index]
+      opening = @ordered[index]
       opening_refusal(opening, @faces[opening.face], "is {width} from an edge or a relief, {limit}")
     }
     :between_openings(earlier, later) => {
-      (other, opening) = (ordered[earlier], ordered[later])
+      (other, opening) = (@ordered[earlier], @ordered[later])
       neighbor = "{opening_line(other)}, at {opening_place(other, @faces[other.face])}"
       opening_refusal(opening, @faces[opening.face], "is {width} from {neighbor}, {limit}")
     }

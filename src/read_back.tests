@@ -318,13 +318,43 @@ fn expect_sketch(blank: Blank, bends: [Listed], page: Str) {
   }
 }
 
+// A table with a row for each line that has openings, or no table at all.
+fn opening_tables(blank: Blank) -> List<List<List<Text>>> {
+  var rows = Map<Int, List<Text>>()
+  for opening in blank.plain.part.openings {
+    (kind, width, height, diameter) = model.measure(opening)
+    corners = if kind == "cutout" and diameter > 0 { ", radius {mm(diameter / 2)}" } else { "" }
+    size = if kind == "hole" {
+      "diameter {mm(width)}"
+    } else {
+      "{mm(width)} by {mm(height)}{corners}"
+    }
+
+    center = "x={mm(opening.center.x)} y={mm(opening.center.y)}"
+    count = blank.plain.part.openings.count(other => other.line == opening.line)
+    first = rows.get(opening.line)?.get(4) else center
+    rows[opening.line] = [
+      blank.plain.panels[opening.face].name,
+      kind,
+      size,
+      "{count}",
+      first,
+      center,
+    ]
+  }
+
+  if rows.is_empty() { [] } else { [rows.values()] }
+}
+
 fn expect_bending_sheet(blank: Blank, quantity: Int, page: Str) {
   sheet = blank.plain.part.sheet
   expect page.contains("Make {quantity}</b> from {sheet.material}, {mm(sheet.thickness)} thick.")
   expect page.contains("The blank is {mm(blank.extent(0))} by {mm(blank.extent(1))}.")
   expect page.contains("radius of {mm(sheet.radius)} and a correction of {mm(sheet.correction)}.")
 
-  [bend_rows, dimension_rows] = tables_of(page) else panic("the page has two tables")
+  tables = tables_of(page)
+  [bend_rows, dimension_rows, ..] = tables else panic("the page has two tables at least")
+  expect tables[2..] == opening_tables(blank)
   bends = List.filled_by(bend_rows.size, i => read_bend(blank, i, bend_rows[i]))
   expect bends.map(bend => bend.flap).sorted()
     == List.filled_by(blank.plain.part.flaps.size, i => i + 1)
