@@ -299,6 +299,30 @@ test "a refusal names the very opening of a row that's at fault" with scenarios 
   })
 }
 
+test "of neighbors that are equally close, the first to be checked is named" with scenarios {
+  with_order("", () => {
+    // A front wall's y runs down the sheet.
+    lines = ["base width=50 depth=60", "flap wall on=base edge=front height=40", "size a"]
+    column = "hole on=wall x=10 y=10 diameter=6 to_y=30 pitch_y=6.99"
+    expect outcome_of(lines + [column])
+      == "5: size a: the hole at x=10.00 y=16.99 on wall is 0.99 from the hole on line 5, at x=10.00 y=10.00 on wall, and the least width is 1.00"
+    expect outcome_of(lines + ["{column} to_x=40 pitch_x=6.99"])
+      .starts_with("5: size a: the hole at x=16.99 y=10.00 on wall is 0.99 from")
+  })
+}
+
+test "of single holes that are equally near an edge, the first along the blank is still named"
+    with scenarios {
+  with_order("", () => {
+    expect outcome_of([
+      "base width=60 depth=50",
+      "hole on=base x=56.5 y=20 diameter=6",
+      "hole on=base x=3.5 y=20 diameter=6",
+      "size a",
+    ]).starts_with("4: size a: the hole at x=3.50 y=20.00 on base is 0.50 from an edge")
+  })
+}
+
 test "too many openings are refused before any is checked" with scenarios {
   with_order("", () => {
     base = "base width=1000 depth=1000"
@@ -448,7 +472,8 @@ fn order_for(sizes: [Part]) -> Text {
     text.add("\n")
   }
 
-  for opening in part.openings {
+  for row in part.openings.chunks_by(opening => opening.line) {
+    (opening, last) = (row[0], row[row.size - 1].center)
     form = match opening.form {
       :hole(diameter) => "hole diameter={mm(diameter)}"
       :slot(width, height) => "slot width={mm(width)} height={mm(height)}"
@@ -456,7 +481,11 @@ fn order_for(sizes: [Part]) -> Text {
         "cutout width={mm(width)} height={mm(height)} radius={mm(radius)}"
     }
 
-    text.add("{form} on={names[opening.face]} x={mm(opening.center.x)} y={mm(opening.center.y)}\n")
+    text.add("{form} on={names[opening.face]} x={mm(opening.center.x)} y={mm(opening.center.y)}")
+    columns = row.count(other => other.center.y == last.y)
+    if columns > 1 { text.add(" to_x={mm(last.x)} count_x={columns}") }
+    if row.size > columns { text.add(" to_y={mm(last.y)} count_y={row.size / columns}") }
+    text.add("\n")
   }
 
   for i, size in sizes {
@@ -522,7 +551,7 @@ test "the same holds if the table sets a least leg and a least width" (seed: u64
   with_order("", () => { _ = run_random_order(seed, has_limits: true) })
 }
 
-test "the same holds with slots and cutouts" (seed: u64) with scenarios {
+test "the same holds with slots, cutouts and rows" (seed: u64) with scenarios {
   with_order("", () => {
     _ = run_random_order(seed, has_limits: seed % 2 == 0, has_shapes: true)
   })

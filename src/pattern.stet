@@ -13,7 +13,7 @@ import ./part { Face, Form, Opening, Part }
 import ./placement
 import ./refusal { Refusal }
 import ./relief { Shape }
-import ./widths { Neck }
+import ./widths { Neck, Ties }
 
 // `faces`, `shapes` and `frames` have an item for each face, and `cuts` for each of the `ordered`
 // openings. The pieces, the outline and the cuts are in the sheet's coordinates.
@@ -121,7 +121,12 @@ pub fn unfold(part: Part) -> Pattern {
   for opening in part.openings { pattern.cuts.push(pattern.place_opening(opening, sides)) }
 
   legs.check(faces, sheet.least_leg)
-  if widths.thinnest(pattern.outline, pattern.cuts, sheet.least_width) is some(neck) {
+
+  // An order that could be written before there were slots, cutouts and rows keeps its refusal.
+  has_only_single_holes =
+    part.openings.all(opening => opening.form is :hole(_) and not opening.is_in_row)
+  ties: Ties = if has_only_single_holes { :first_along_blank } else { :first_checked }
+  if widths.thinnest(pattern.outline, pattern.cuts, sheet.least_width, ties) is some(neck) {
     fail pattern.thin_refusal(neck)
   }
 

@@ -3,6 +3,7 @@ import random
 import ./bend_table { Sheet }
 import ./edges { Edge }
 import ./geometry { Point, Span }
+import ./model
 import ./part { Face, Flap, Form, Hinge, Opening, Part }
 import ./pattern
 
@@ -27,7 +28,7 @@ fn with_limits(edit rng: random.Rng, sheet: Sheet) -> Sheet {
 }
 
 // The line of an order that would have the part's next flap or opening.
-fn next_line(part: Part) -> Int { 3 + part.flaps.size + part.openings.size }
+fn next_line(part: Part) -> Int { (part.openings.last()?.line else (2 + part.flaps.size)) + 1 }
 
 // The part's next flap, on one of these faces.
 fn random_flap(edit rng: random.Rng, part: Part, faces: [Face]) -> Flap {
@@ -77,6 +78,18 @@ fn random_form(edit rng: random.Rng, size: Int, has_shapes: Bool) -> Form {
   }
 }
 
+// Two to six of an opening, which are often a little too close.
+fn random_grid(edit rng: random.Rng, first: Opening) -> List<Opening> {
+  (_, width, height, _) = model.measure(first)
+  (columns, rows) = [(2, 1), (3, 1), (1, 2), (1, 3), (2, 2), (3, 2)][rng.below(6)]
+  gap = 1 + rng.below(6)
+  List.filled_by(columns * rows, i => {
+    x = first.center.x + (i % columns) * (width + gap)
+    y = first.center.y + (i / columns) * (height + gap)
+    Opening { ..first, center: Point { x, y }, is_in_row: true }
+  })
+}
+
 fn random_mark(edit rng: random.Rng, span: Span) -> Int {
   span.low - 1 + rng.below(span.length() + 3)
 }
@@ -95,7 +108,9 @@ fn with_more(
     if adds_flaps {
       larger.flaps.push(random_flap(edit rng, larger, faces))
     } else {
-      larger.openings.push(random_opening(edit rng, larger, faces, has_shapes))
+      first = random_opening(edit rng, larger, faces, has_shapes)
+      is_grid = has_shapes and rng.below(4) == 0
+      larger.openings.append(if is_grid { random_grid(edit rng, first) } else { [first] })
     }
   }
 
@@ -104,7 +119,7 @@ fn with_more(
 
 // Tries many flaps and then many openings, and keeps each attempt that's accepted. None of them may
 // cause a panic. Some attempts add three at once, so that a fault isn't always in the last. Without
-// `has_shapes`, the openings are all holes.
+// `has_shapes`, the openings are all single holes.
 fn grow(seed: u64, has_limits: Bool, has_shapes: Bool, on_attempt: fn(Part)) -> Part {
   var rng = random.new(seed)
   sheet = random_sheet(edit rng)

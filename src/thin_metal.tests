@@ -4,10 +4,12 @@ import ./part { Opening }
 
 type Square = (Int, Int)
 
-// A width that's under the least, and one right way to refuse the part for it.
-data Finding { width: Int, message: Text }
+// A width that's under the least, and one right way to refuse the part for it. `turn` counts the
+// measurements of openings, in the order that they're checked.
+data Finding { width: Int, message: Text, turn: Int = 0 }
 
-// Each way of refusing the part that would be right: any that names its thinnest metal.
+// Each way of refusing the part that would be right: any that names its thinnest metal. With a
+// slot, a cutout or a row, it has to be the first of those.
 pub fn faults(plain: Model) -> List<Text> {
   if plain.part.sheet.least_width == 0 { return [] }
 
@@ -15,7 +17,12 @@ pub fn faults(plain: Model) -> List<Text> {
   findings =
     between_sides(plain, metal) + between_corners(plain, metal) + beside_openings(plain, metal)
   thinnest = findings.map(finding => finding.width).min()
-  findings.filter(finding => finding.width == thinnest).map(finding => finding.message)
+  tied = findings.filter(finding => finding.width == thinnest)
+  is_in_order =
+    plain.part.openings.any(opening => opening.is_in_row or model.kind_of(opening) != "hole")
+  tied
+    .filter(finding => not is_in_order or finding.turn == tied[0].turn)
+    .map(finding => finding.message)
 }
 
 // Each square of the blank, and the face that has it.
@@ -151,7 +158,7 @@ fn beside_openings(plain: Model, metal: Map<Square, Size>) -> List<Finding> {
       if width >= least { continue }
 
       fault = "is {mm(width)} from {what}, and the least width is {mm(least)}"
-      findings.push(Finding { width, message: "{start} {fault}" })
+      findings.push(Finding { width, message: "{start} {fault}", turn: findings.size + 1 })
     }
   }
 

@@ -25,8 +25,11 @@ data Feature { extent: Span, kind: Kind }
 
 type Kind = border(Border) | opening(index: Size, cut: Cut)
 
+// Which of several equally thin places is reported.
+pub type Ties = first_along_blank | first_checked
+
 // Returns the thinnest metal, if it's under the least width.
-pub fn thinnest(outline: Outline, cuts: [Cut], least: Int) -> Neck? {
+pub fn thinnest(outline: Outline, cuts: [Cut], least: Int, ties: Ties) -> Neck? {
   require least >= 0
   claim (result is none) == is_wide_enough(outline, cuts, least)
 
@@ -35,11 +38,11 @@ pub fn thinnest(outline: Outline, cuts: [Cut], least: Int) -> Neck? {
   features = features_of(outline, cuts, is_tall).sorted_by(feature => feature.extent.low)
   proof features_settle_the_width(features, outline, cuts, least)
   proof far_features_are_clear(features, is_tall, least)
-  thinnest_among(features, least)
+  thinnest_among(features, least, ties)
 }
 
 // The features are in order along the blank, so each is compared only with the few that follow it.
-fn thinnest_among(features: [Feature], least: Int) -> Neck? {
+fn thinnest_among(features: [Feature], least: Int, ties: Ties) -> Neck? {
   proved require every j in 0..features.size {
     every i in 0..j { features[i].extent.low <= features[j].extent.low }
   }
@@ -60,14 +63,25 @@ fn thinnest_among(features: [Feature], least: Int) -> Neck? {
       other = features[j]
       if other.extent.low - feature.extent.high >= under { break }
 
-      if neck_between(feature.kind, other.kind, under) is some(neck) {
+      if neck_between(feature.kind, other.kind, under) is some(neck)
+          and (found is not some(best) or neck.rank() < best.rank()) {
         found = neck
-        under = neck.width
+        under = if ties == :first_checked { neck.width + 1 } else { neck.width }
       }
     }
   }
 
   found
+}
+
+// The thinnest comes first. Then it's the outline, and each opening in turn, which is measured to
+// the outline and then to each earlier opening.
+fn Neck.rank(self) -> (Int, Int, Int) {
+  match @place {
+    :within_outline(_) => (@width, -1, -1)
+    :beside_opening(index) => (@width, index, -1)
+    :between_openings(earlier, later) => (@width, later, earlier)
+  }
 }
 
 fn features_of(outline: Outline, cuts: [Cut], is_tall: Bool) -> List<Feature> {

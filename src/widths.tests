@@ -3,7 +3,7 @@ import ./samples { rect }
 // The thinnest metal under 1.00 in a blank that's made of these, as its width and its middle.
 fn neck_in(pieces: [Rect]) -> (Int, Int, Int)? {
   traced = outline.trace(pieces) else panic("the pieces are joined")
-  neck = try thinnest(traced, [], 100)
+  neck = try thinnest(traced, [], 100, :first_along_blank)
   :within_outline(middle) = neck.place else panic("there are no holes")
   (neck.width, middle.x, middle.y)
 }
