@@ -1,5 +1,6 @@
 // Checks where openings are on the flat sheet. Distances are doubled wherever they're compared with
 // an opening's size, so that an odd one needs no rounding.
+import ./boxes { Boxes }
 import ./geometry { Point, Rect, Span, square }
 import ./outline { Outline }
 import ./overlap { Piece }
@@ -82,8 +83,34 @@ pub spec fn keep_apart(a: Cut, b: Cut, distance: Int) -> Bool {
   between_cores(a, b) >= reach * reach
 }
 
+pub spec fn Cut.is_within(self, rect: Rect) -> Bool {
+  2 * rect.x.low <= 2 * @center.x - @width
+    and 2 * @center.x + @width <= 2 * rect.x.high
+    and 2 * rect.y.low <= 2 * @center.y - @height
+    and 2 * @center.y + @height <= 2 * rect.y.high
+}
+
+// Whether there's a box around each of the cuts.
+pub spec fn are_boxed(cuts: [Cut], around: Boxes) -> Bool {
+  around.rects.size == cuts.size and every i, cut in cuts { cut.is_within(around.rects[i]) }
+}
+
+pub proof fn far_rect_is_clear(cut: Cut, bounds: Rect, rect: Rect, distance: Int) {
+  require distance >= 0, cut.is_within(bounds), boxes.are_far(bounds, rect, distance)
+  claim keeps_clear(cut, rect, distance)
+}
+
+pub proof fn far_cuts_are_apart(a: Cut, a_bounds: Rect, b: Cut, b_bounds: Rect, distance: Int) {
+  require a.is_within(a_bounds), b.is_within(b_bounds)
+  require distance >= 0, boxes.are_far(a_bounds, b_bounds, distance)
+  claim keep_apart(a, b, distance)
+  claim if distance > 0 { are_apart(a, b) }
+}
+
 // The least rectangle of whole hundredths that has all of the opening.
 pub fn Cut.bounds(self) -> Rect {
+  claim @is_within(result)
+
   (x, y) = (@width.ceil_div(2), @height.ceil_div(2))
   Rect {
     x: Span { low: @center.x - x, high: @center.x + x },
@@ -129,9 +156,12 @@ pub fn Cut.find_near_bend(self, pieces: [Piece], clearance: Int) -> Piece? {
     pieces.has(strip) and is_bend_of(strip, @face) and not keeps_clear(self, strip.rect, clearance)
   }
 
+  bounds = @bounds()
   for piece in pieces {
     parent = piece.joins else continue
-    if (@face == parent or @face == piece.face) and @is_too_near(piece.rect, clearance) {
+    if (@face == parent or @face == piece.face)
+        and boxes.is_near(bounds, piece.rect, clearance)
+        and @is_too_near(piece.rect, clearance) {
       return piece
     }
   }
@@ -152,9 +182,9 @@ pub fn Cut.is_enclosed(self, pieces: [Piece], sides: [Rect]) -> Bool {
     if outline.has_sides(sides) { result == has_metal_around(self, pieces, outline) }
   }
 
-  spot = Rect.between(@center, @center)
+  (spot, bounds) = (Rect.between(@center, @center), @bounds())
   pieces.any(piece => piece.face == @face and piece.rect.touches(spot))
-    and not sides.any(side => @meets(side))
+    and not sides.any(side => boxes.is_near(bounds, side, 1) and @meets(side))
 }
 
 fn Cut.meets(self, side: Rect) -> Bool {
@@ -165,10 +195,26 @@ fn Cut.meets(self, side: Rect) -> Bool {
 }
 
 // Whether the two have a point in common, as they do if one is inside the other.
-pub fn Cut.touches(self, other: Cut) -> Bool {
+fn Cut.touches(self, other: Cut) -> Bool {
   claim result == not are_apart(self, other)
 
   @distance_to_core(other) <= square(@diameter + other.diameter)
+}
+
+// Returns the position of the first of the others that this one touches.
+pub fn Cut.find_touching(self, others: [Cut], around: Boxes) -> Size? {
+  proved require are_boxed(others, around)
+  claim (result is none) == every other in others { are_apart(other, self) }
+  claim if result is some(index) { index < others.size and not are_apart(others[index], self) }
+
+  bounds = @bounds()
+  var from: Size = 0
+  while around.next_near(bounds, 1, from) is some(index) {
+    if others[index].touches(self) { return index }
+    from = index + 1
+  }
+
+  none
 }
 
 pub fn Cut.is_too_near_opening(self, other: Cut, distance: Int) -> Bool {

@@ -1,5 +1,6 @@
 // Unfolds a part into its flat pattern, or refuses it.
 import ./bend_table { Sheet }
+import ./boxes { Boxes }
 import ./folded
 import ./frame { Frame }
 import ./geometry { Point, Rect }
@@ -118,7 +119,12 @@ pub fn unfold(part: Part) -> Pattern {
   }
 
   sides = traced.sides()
-  for opening in part.openings { pattern.cuts.push(pattern.place_opening(opening, sides)) }
+  var around = Boxes()
+  for opening in part.openings {
+    cut = pattern.place_opening(opening, sides, around)
+    pattern.cuts.push(cut)
+    around.push(cut.bounds())
+  }
 
   legs.check(faces, sheet.least_leg)
 
@@ -139,9 +145,10 @@ spec fn Pattern.has_room_for(self, cut: Cut) -> Bool {
     and every other in @cuts { openings.are_apart(other, cut) }
 }
 
-// Puts the next of a part's openings on the sheet. `sides` are those of the outline.
-fn Pattern.place_opening(self, opening: Opening, sides: [Rect]) -> Cut {
-  proved require @outline.has_sides(sides)
+// Puts the next of a part's openings on the sheet. `sides` are those of the outline, and `around`
+// has the bounds of the cuts so far.
+fn Pattern.place_opening(self, opening: Opening, sides: [Rect], around: Boxes) -> Cut {
+  proved require @outline.has_sides(sides) and openings.are_boxed(@cuts, around)
   claim if succeeds {
     is_cut_as_ordered(opening, result, @frames) and @has_room_for(result)
   }
@@ -177,7 +184,7 @@ fn Pattern.place_opening(self, opening: Opening, sides: [Rect]) -> Cut {
     fail opening_refusal(opening, face, "breaks through an edge or a relief")
   }
 
-  if @cuts.find_where(other => other.touches(cut)) is some(index) {
+  if cut.find_touching(@cuts, around) is some(index) {
     fail opening_refusal(opening, face, "runs into {opening_line(@ordered[index])}")
   }
 

@@ -4,6 +4,7 @@
 // line from its end to that gap, so it's never the thinnest.
 part widths_rules
 
+import ./boxes { Boxes }
 import ./geometry { Point, Rect, Span, square }
 import ./openings { Cut }
 import ./outline { Outline }
@@ -20,8 +21,8 @@ pub type Place =
 // A side of the outline or one of its inside corners, and the way from there into the metal.
 data Border { rect: Rect, inward: Point } where -1 <= inward.x <= 1, -1 <= inward.y <= 1
 
-// Somewhere that the metal ends, and where that lies along the length of the blank.
-data Feature { extent: Span, kind: Kind }
+// Somewhere that the metal ends, and a rectangle around it.
+data Feature { bounds: Rect, kind: Kind }
 
 type Kind = border(Border) | opening(index: Size, cut: Cut)
 
@@ -35,35 +36,35 @@ pub fn thinnest(outline: Outline, cuts: [Cut], least: Int, ties: Ties) -> Neck? 
 
   bounds = outline.bounds()
   is_tall = bounds.y.length() > bounds.x.length()
-  features = features_of(outline, cuts, is_tall).sorted_by(feature => feature.extent.low)
+  features = features_of(outline, cuts)
+    .sorted_by(feature => if is_tall { feature.bounds.y.low } else { feature.bounds.x.low })
   proof features_settle_the_width(features, outline, cuts, least)
-  proof far_features_are_clear(features, is_tall, least)
+  proof far_features_are_clear(features, least)
   thinnest_among(features, least, ties)
 }
 
-// The features are in order along the blank, so each is compared only with the few that follow it.
+// Each feature is compared only with those near it. They're quick to find, since the features are
+// in order along the blank.
 fn thinnest_among(features: [Feature], least: Int, ties: Ties) -> Neck? {
-  proved require every j in 0..features.size {
-    every i in 0..j { features[i].extent.low <= features[j].extent.low }
-  }
-
   proved require are_clear_if_far(features, least)
   claim (result is none) == are_all_clear(features, least)
+
+  var all = Boxes()
+  for feature in features { all.push(feature.bounds) }
 
   var found: Neck? = none, under = least
   for i, feature in features {
     invariant if found is none { under == least } else { not are_all_clear(features, least) }
 
-    for j in i + 1..features.size {
+    var from: Size = i + 1
+    while all.next_near(feature.bounds, under, from) is some(j) {
       invariant if found is none {
         are_first_clear(features, i, least)
-          and every b in i + 1..j { are_clear(feature.kind, features[b].kind, least) }
+          and every b in i + 1..from { are_clear(feature.kind, features[b].kind, least) }
       }
 
-      other = features[j]
-      if other.extent.low - feature.extent.high >= under { break }
-
-      if neck_between(feature.kind, other.kind, under) is some(neck)
+      from = j + 1
+      if neck_between(feature.kind, features[j].kind, under) is some(neck)
           and (found is not some(best) or neck.rank() < best.rank()) {
         found = neck
         under = if ties == :first_checked { neck.width + 1 } else { neck.width }
@@ -84,23 +85,20 @@ fn Neck.rank(self) -> (Int, Int, Int) {
   }
 }
 
-fn features_of(outline: Outline, cuts: [Cut], is_tall: Bool) -> List<Feature> {
+fn features_of(outline: Outline, cuts: [Cut]) -> List<Feature> {
   claim are_features_of(result, outline.corners, cuts)
   claim has_no_opening_twice(result)
-  claim every feature in result { feature.is_within_extent(is_tall) }
+  claim every feature in result { feature.is_within_bounds() }
 
-  sides(outline).map(border => border.feature(is_tall))
-    + inside_corners(outline).map(border => border.feature(is_tall))
-    + List.filled_by(cuts.size, index => opening_feature(index, cuts[index], is_tall))
+  sides(outline).map(border => border.feature())
+    + inside_corners(outline).map(border => border.feature())
+    + List.filled_by(cuts.size, index => opening_feature(index, cuts[index]))
 }
 
-fn Border.feature(self, is_tall: Bool) -> Feature {
-  Feature { extent: if is_tall { @rect.y } else { @rect.x }, kind: :border(self) }
-}
+fn Border.feature(self) -> Feature { Feature { bounds: @rect, kind: :border(self) } }
 
-fn opening_feature(index: Size, cut: Cut, is_tall: Bool) -> Feature {
-  bounds = cut.bounds()
-  Feature { extent: if is_tall { bounds.y } else { bounds.x }, kind: :opening(index, cut) }
+fn opening_feature(index: Size, cut: Cut) -> Feature {
+  Feature { bounds: cut.bounds(), kind: :opening(index, cut) }
 }
 
 // The metal between the two, if it's under this width.

@@ -114,14 +114,10 @@ spec fn has_no_opening_twice(features: [Feature]) -> Bool {
   }
 }
 
-// Whether its extent has all of the feature, on y or else on x.
-spec fn Feature.is_within_extent(self, is_y: Bool) -> Bool {
+spec fn Feature.is_within_bounds(self) -> Bool {
   match @kind {
-    :border(border) => @extent == (if is_y { border.rect.y } else { border.rect.x })
-    :opening(_, cut) => {
-      (center, size) = if is_y { (cut.center.y, cut.height) } else { (cut.center.x, cut.width) }
-      2 * @extent.low <= 2 * center - size and 2 * center + size <= 2 * @extent.high
-    }
+    :border(border) => @bounds == border.rect
+    :opening(_, cut) => cut.is_within(@bounds)
   }
 }
 
@@ -171,50 +167,38 @@ spec fn are_all_clear(features: [Feature], least: Int) -> Bool {
 spec fn are_clear_if_far(features: [Feature], least: Int) -> Bool {
   every a in features {
     every b in features {
-      if b.extent.low - a.extent.high >= least { are_clear(a.kind, b.kind, least) }
+      if boxes.are_far(a.bounds, b.bounds, least) { are_clear(a.kind, b.kind, least) }
     }
   }
 }
 
-proof fn far_features_are_clear(features: [Feature], is_y: Bool, least: Int) {
-  require least >= 0, every feature in features { feature.is_within_extent(is_y) }
+proof fn far_features_are_clear(features: [Feature], least: Int) {
+  require least >= 0, every feature in features { feature.is_within_bounds() }
   claim are_clear_if_far(features, least)
 
   prove every a in features {
     every b in features {
-      if b.extent.low - a.extent.high >= least { are_clear(a.kind, b.kind, least) }
+      if boxes.are_far(a.bounds, b.bounds, least) { are_clear(a.kind, b.kind, least) }
     }
   } by {
-    far_pair_is_clear(a, b, is_y, least)
+    far_pair_is_clear(a, b, least)
   }
 }
 
-proof fn far_pair_is_clear(a: Feature, b: Feature, is_y: Bool, least: Int) {
-  require a.is_within_extent(is_y), b.is_within_extent(is_y)
-  require 0 <= least <= b.extent.low - a.extent.high
+proof fn far_pair_is_clear(a: Feature, b: Feature, least: Int) {
+  require a.is_within_bounds(), b.is_within_bounds()
+  require least >= 0, boxes.are_far(a.bounds, b.bounds, least)
   claim are_clear(a.kind, b.kind, least)
 
   match (a.kind, b.kind) {
     (:border(_), :border(_)) => {}
-    (:opening(_, cut), :border(border)) | (:border(border), :opening(_, cut)) => {
-      reach = cut.diameter + 2 * least
-      prove every point: Point {
-        if border.rect.holds(point) {
-          4 * openings.squared_distance(cut.center, point) >= reach * reach
-        }
-      } by {
-        if border.rect.holds(point) { one_axis_is_enough(cut.center, point, reach) }
-      }
-    }
-    (:opening(_, cut), :opening(_, other)) => {
-      one_axis_is_enough(cut.center, other.center, cut.diameter + other.diameter + 2 * least)
-    }
+    (:opening(_, cut), :border(border)) =>
+      openings.far_rect_is_clear(cut, a.bounds, border.rect, least)
+    (:border(border), :opening(_, cut)) =>
+      openings.far_rect_is_clear(cut, b.bounds, border.rect, least)
+    (:opening(_, cut), :opening(_, other)) =>
+      openings.far_cuts_are_apart(cut, a.bounds, other, b.bounds, least)
   }
-}
-
-proof fn one_axis_is_enough(a: Point, b: Point, reach: Int) {
-  require 0 <= reach <= 2 * max((a.x - b.x).abs(), (a.y - b.y).abs())
-  claim 4 * openings.squared_distance(a, b) >= reach * reach
 }
 
 proof fn features_settle_the_width(features: [Feature], path: Outline, cuts: [Cut], least: Int) {

@@ -49,3 +49,34 @@ awk 'BEGIN {
 "$PROGRAM" channel.part --table bends.csv --out channels > out
 [ "$(ls channels | wc -l)" -eq 402 ]
 [ "$(tail -n 1 out)" = "channel-largest: cut 1, blank 2999996.50 x 1000000.00 mm" ]
+
+# The most openings that rows may make: as a grid, as one column, and as vents across a whole plate.
+# Comparing each with all the others took from 20 to 50 seconds.
+rows() {
+  printf 'part rows material=steel thickness=1\nbase width=1000000 depth=1000000\n' > rows.part
+  printf '%s\n' "$@" "size one" >> rows.part
+  timeout 15 "$PROGRAM" rows.part --table bends.csv --out rows > out 2> err
+}
+
+grid="slot on=base x=10 y=10 width=7 height=4 to_x=4000 count_x=400 to_y=2500 count_y=250"
+for line in "$grid" \
+  "slot on=base x=10 y=10 width=7 height=4 to_y=500005 pitch_y=5" \
+  "cutout on=base x=500000 y=10 width=900000 height=4 radius=1 to_y=900000 count_y=100000"
+do
+  rows "$line"
+  [ "$(grep -c '<path' rows/rows-one.svg)" = 100001 ]
+  [ "$(grep -c '<path' rows/rows-one.html)" = 100001 ]
+  grep -q '<td>100000</td>' rows/rows-one.html
+done
+
+# The one opening among them that a hole touches, or is too near, is found.
+refused() {
+  code=0
+  rows "$grid" "$1" || code=$?
+  [ "$code" = 1 ]
+  grep -q "rows.part:4: size one: $2" err
+}
+
+refused "hole on=base x=2000 y=1503 diameter=2" "the hole .* runs into the slot on line 3"
+refused "hole on=base x=2000 y=1503.99 diameter=2" ".* is 0.99 from the slot on line 3, at x=2000.00 y=1500.00"
+refused "hole on=base x=9000 y=10 diameter=2 to_x=9000 pitch_x=1" ".* the limit is 100000"
