@@ -48,6 +48,8 @@ pub fn Boxes.next_near(self, rect: Rect, distance: Int, from: Size) -> Size? {
   claim every i in from..(result else @rects.size) { are_far(rect, @rects[i], distance) }
 
   for index in from / run..@hulls.size {
+    invariant every i in from..min(index * run, @rects.size) { are_far(rect, @rects[i], distance) }
+
     if not is_near(rect, @hulls[index], distance) { continue }
 
     for i in max(from, index * run)..min((index + 1) * run, @rects.size) {

@@ -98,6 +98,15 @@ pub spec fn are_boxed(cuts: [Cut], around: Boxes) -> Bool {
 pub proof fn far_rect_is_clear(cut: Cut, bounds: Rect, rect: Rect, distance: Int) {
   require distance >= 0, cut.is_within(bounds), boxes.are_far(bounds, rect, distance)
   claim keeps_clear(cut, rect, distance)
+
+  reach = cut.diameter + 2 * distance
+  prove every point: Point {
+    if rect.holds(point) { cut.core_to(point) >= reach * reach }
+  } by {
+    x = doubled_gap(cut.center.x, point.x, cut.width - cut.diameter)
+    y = doubled_gap(cut.center.y, point.y, cut.height - cut.diameter)
+    if rect.holds(point) { one_axis_is_enough(x, y, reach) }
+  }
 }
 
 pub proof fn far_cuts_are_apart(a: Cut, a_bounds: Rect, b: Cut, b_bounds: Rect, distance: Int) {
@@ -105,6 +114,15 @@ pub proof fn far_cuts_are_apart(a: Cut, a_bounds: Rect, b: Cut, b_bounds: Rect, 
   require distance >= 0, boxes.are_far(a_bounds, b_bounds, distance)
   claim keep_apart(a, b, distance)
   claim if distance > 0 { are_apart(a, b) }
+
+  x = doubled_gap(a.center.x, b.center.x, a.width - a.diameter + b.width - b.diameter)
+  y = doubled_gap(a.center.y, b.center.y, a.height - a.diameter + b.height - b.diameter)
+  one_axis_is_enough(x, y, a.diameter + b.diameter + 2 * distance)
+}
+
+proof fn one_axis_is_enough(x: Int, y: Int, reach: Int) {
+  require 0 <= reach <= max(x, y)
+  claim x * x + y * y >= reach * reach
 }
 
 // The least rectangle of whole hundredths that has all of the opening.
@@ -151,6 +169,7 @@ pub fn Cut.is_too_near(self, strip: Rect, clearance: Int) -> Bool {
 
 // Returns the first of its face's bends that the opening is too near.
 pub fn Cut.find_near_bend(self, pieces: [Piece], clearance: Int) -> Piece? {
+  proved require clearance >= 0
   claim (result is none) == clears_its_bends(self, pieces, clearance)
   claim if result is some(strip) {
     pieces.has(strip) and is_bend_of(strip, @face) and not keeps_clear(self, strip.rect, clearance)
@@ -159,6 +178,12 @@ pub fn Cut.find_near_bend(self, pieces: [Piece], clearance: Int) -> Piece? {
   bounds = @bounds()
   for piece in pieces {
     parent = piece.joins else continue
+    prove if boxes.are_far(bounds, piece.rect, clearance) {
+      keeps_clear(self, piece.rect, clearance)
+    } by {
+      far_rect_is_clear(self, bounds, piece.rect, clearance)
+    }
+
     if (@face == parent or @face == piece.face)
         and boxes.is_near(bounds, piece.rect, clearance)
         and @is_too_near(piece.rect, clearance) {
@@ -208,8 +233,18 @@ pub fn Cut.find_touching(self, others: [Cut], around: Boxes) -> Size? {
   claim if result is some(index) { index < others.size and not are_apart(others[index], self) }
 
   bounds = @bounds()
+  prove every i, other in others {
+    if boxes.are_far(bounds, around.rects[i], 1) { are_apart(other, self) }
+  } by {
+    if boxes.are_far(bounds, around.rects[i], 1) {
+      far_cuts_are_apart(other, around.rects[i], self, bounds, 1)
+    }
+  }
+
   var from: Size = 0
   while around.next_near(bounds, 1, from) is some(index) {
+    invariant from <= others.size and every i in 0..from { are_apart(others[i], self) }
+
     if others[index].touches(self) { return index }
     from = index + 1
   }

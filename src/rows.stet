@@ -48,7 +48,32 @@ pub fn with_max_pitch(first: Length, last: Length, pitch: Length) -> Row {
   // With one fewer, even gaps of the whole pitch wouldn't reach.
   claim (result.count - 2) * pitch < last - first
 
-  Row { first, last, count: (last - first).ceil_div(pitch) + 1 }
+  row = Row { first, last, count: (last - first).ceil_div(pitch) + 1 }
+  prove every i in 1..row.count {
+    every a: Int, b: Int {
+      if row.puts(i - 1, a) and row.puts(i, b) { b - a <= pitch }
+    }
+  } by {
+    if row.puts(i - 1, a) and row.puts(i, b) { rounding_keeps_pitch(row, pitch, i, a, b) }
+  }
+
+  row
+}
+
+// If even gaps are within a pitch of whole hundredths, so are the gaps between rounded centers.
+proof fn rounding_keeps_pitch(row: Row, pitch: Int, index: Int, a: Int, b: Int) {
+  require 1 <= index < row.count, row.puts(index - 1, a), row.puts(index, b)
+  require row.last - row.first <= pitch * (row.count - 1)
+  claim b - a <= pitch
+
+  (gaps, length) = (row.count - 1, row.last - row.first)
+  prove (b - a) * gaps <= length + gaps
+  if length == pitch * gaps {
+    prove a - row.first == (index - 1) * pitch
+    prove b - row.first == index * pitch
+  } else {
+    prove (b - a - 1 - pitch) * gaps < 0
+  }
 }
 
 // Centers exactly `pitch` apart, as many as don't pass `limit`.

@@ -50,25 +50,37 @@ fn thinnest_among(features: [Feature], least: Int, ties: Ties) -> Neck? {
   claim (result is none) == are_all_clear(features, least)
 
   var all = Boxes()
-  for feature in features { all.push(feature.bounds) }
+  for done, feature in features {
+    invariant all.rects.size == done and every i in 0..done { all.rects[i] == features[i].bounds }
+
+    all.push(feature.bounds)
+  }
 
   var found: Neck? = none, under = least
   for i, feature in features {
-    invariant if found is none { under == least } else { not are_all_clear(features, least) }
+    invariant if found is none {
+      under == least and are_first_clear(features, i, least)
+    } else {
+      not are_all_clear(features, least)
+    }
 
     var from: Size = i + 1
     while all.next_near(feature.bounds, under, from) is some(j) {
+      invariant i < from <= features.size
       invariant if found is none {
-        are_first_clear(features, i, least)
+        under == least
+          and are_first_clear(features, i, least)
           and every b in i + 1..from { are_clear(feature.kind, features[b].kind, least) }
+      } else {
+        not are_all_clear(features, least)
       }
 
       from = j + 1
-      if neck_between(feature.kind, features[j].kind, under) is some(neck)
-          and (found is not some(best) or neck.rank() < best.rank()) {
-        found = neck
-        under = if ties == :first_checked { neck.width + 1 } else { neck.width }
-      }
+      neck = neck_between(feature.kind, features[j].kind, under) else continue
+      if found is some(best) and best.rank() <= neck.rank() { continue }
+
+      found = neck
+      under = if ties == :first_checked { neck.width + 1 } else { neck.width }
     }
   }
 
