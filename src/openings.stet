@@ -1,5 +1,7 @@
 // Checks where openings are on the flat sheet. Distances are doubled wherever they're compared with
 // an opening's size, so that an odd one needs no rounding.
+part openings_rules
+
 import ./boxes { Boxes }
 import ./geometry { Point, Rect, Span, square }
 import ./outline { Outline }
