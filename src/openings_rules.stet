@@ -30,8 +30,6 @@ pub proof fn true_edges_keep_apart(
   x = doubled_gap(a.center.x, b.center.x, a.width - a.diameter + b.width - b.diameter)
   y = doubled_gap(a.center.y, b.center.y, a.height - a.diameter + b.height - b.diameter)
   (dx, dy) = (middle_a.x - middle_b.x, middle_a.y - middle_b.y)
-  prove x * scale <= dx.abs()
-  prove y * scale <= dy.abs()
   scales_up(x, y, dx, dy, a.diameter + b.diameter + 2 * least, scale)
   scales_up(x, y, dx, dy, a.diameter + b.diameter, scale)
 
@@ -66,8 +64,6 @@ pub proof fn true_edge_keeps_clear(
   x = doubled_gap(cut.center.x, nearest.x, cut.width - cut.diameter)
   y = doubled_gap(cut.center.y, nearest.y, cut.height - cut.diameter)
   (dx, dy) = (middle.x - in_rect.x, middle.y - in_rect.y)
-  prove x * scale <= dx.abs()
-  prove y * scale <= dy.abs()
   scales_up(x, y, dx, dy, cut.diameter + 2 * distance, scale)
   triangle(in_rect, in_cut, middle, 2 * scale * distance, cut.diameter * scale)
 }

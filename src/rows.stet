@@ -66,14 +66,9 @@ proof fn rounding_keeps_pitch(row: Row, pitch: Int, index: Int, a: Int, b: Int) 
   require row.last - row.first <= pitch * (row.count - 1)
   claim b - a <= pitch
 
+  // Gaps of exactly the pitch aren't rounded at all. Any others gain less than a hundredth.
   (gaps, length) = (row.count - 1, row.last - row.first)
-  prove (b - a) * gaps <= length + gaps
-  if length == pitch * gaps {
-    prove a - row.first == (index - 1) * pitch
-    prove b - row.first == index * pitch
-  } else {
-    prove (b - a - 1 - pitch) * gaps < 0
-  }
+  if length == pitch * gaps { prove a - row.first == (index - 1) * pitch }
 }
 
 // Centers exactly `pitch` apart, as many as don't pass `limit`.

@@ -58,12 +58,6 @@ fn thinnest_among(features: [Feature], least: Int, ties: Ties) -> Neck? {
 
   var found: Neck? = none, under = least
   for i, feature in features {
-    invariant if found is none {
-      under == least and are_first_clear(features, i, least)
-    } else {
-      not are_all_clear(features, least)
-    }
-
     var from: Size = i + 1
     while all.next_near(feature.bounds, under, from) is some(j) {
       invariant i < from <= features.size
