@@ -23,7 +23,8 @@ a wrong option or a file that it can't read, and with 3 if it can't write.
 
 ## An order
 
-This is examples/bracket.part, and examples/tray.part has a tray with tabs and flanges.
+This is examples/bracket.part. examples/tray.part has a tray with tabs and flanges, and
+examples/vented.part has slots, cutouts and rows.
 
     part bracket material=steel thickness=2 radius=2
     base width=W depth=40
@@ -44,6 +45,8 @@ quotes.
 | `base`, second | `width` (x, left to right) and `depth` (y, front to back) |
 | `flap NAME` | `on` the base or an earlier flap, `edge` and `height`. Optionally `bend`, and `from` and `to` along the edge |
 | `hole` | `on`, the `x` and `y` of its center, and `diameter` |
+| `slot` | `on`, the `x` and `y` of its center, `width` along the face's x and `height` along its y. Its ends are half circles, as wide as its smaller dimension |
+| `cutout` | The same, for a rectangle. Optionally a corner `radius`, from 0 to half its smaller dimension |
 | `size NAME` | A value for each name that the part uses, and optionally `quantity` |
 
 - The base's edges are `front`, `back`, `left` and `right`. A flap's are `tip`, and its sides `start`
@@ -55,8 +58,33 @@ quotes.
   that goes up, `up` makes an inward lip and `down` an outward flange.
 - Without `from` and `to`, a flap runs the length of its edge. It stops one thickness short of a
   corner that it shares with another flap, and on the side of a flap it starts above the bend.
-- The lengths of a base, flap or hole can be formulas, with no spaces or parentheses, such as
+- Holes, slots and cutouts are all *openings*, and keep the same rules. Distances are from the true
+  edge, rounded corners included.
+- The numbers of a base, flap or opening can be formulas, with no spaces or parentheses, such as
   `3*W/4-10` or `H-thickness`. One whose total would need rounding is refused.
+
+## Rows and grids
+
+    slot on=base x=20 y=20 width=6.5 height=24 to_x=W-20 max_pitch_x=25
+    hole on=base x=10 y=70 diameter=4          to_x=W-10 count_x=N
+
+Any opening's line may repeat it along x, by a `to_x` that's no less than `x`, and one of these:
+
+| Setting | Makes |
+|-|-|
+| `count_x` | That many, a whole number from 2 up, spread evenly from `x` to `to_x` |
+| `max_pitch_x` | The fewest, spread the same way, that leave no two neighboring centers farther apart than this |
+| `pitch_x` | Centers exactly this far apart, from `x`, as many as don't pass `to_x` |
+
+- The same settings ending in `_y` repeat along y, and both together make a grid.
+- A pitch is more than 0. If `to_x` equals `x`, either kind of pitch gives one opening.
+- A spread center is rounded to the nearest hundredth. A tie goes toward the nearer end of the row, or
+  down in the very middle.
+- The rows and grids of one size may make 100000 openings in all.
+- Openings are checked in the order of their lines, and within a line by y and then x. A refusal gives
+  the center of the one at fault.
+- The bending sheet has a row for each line of openings, with how many it makes and their first and
+  last centers, as ordered on their face.
 
 ## The bend table
 
@@ -66,14 +94,14 @@ A CSV file like examples/bends.csv, whose figures are only samples.
 |-|-|
 | `material`, `thickness`, `radius` | Which sheet the row is for. The radius is on the inside of the bend |
 | `correction` | The deduction for one 90° bend: legs of 40 and 30 with a correction of 1.80 are cut 68.20 long |
-| `hole_clearance` | Optional. The least distance from a hole's rim to the curve of a bend. If it's blank, twice the thickness |
+| `hole_clearance` | Optional. The least distance from an opening's rim to the curve of a bend. If it's blank, twice the thickness |
 | `least_leg` | Optional. The least that either face at a bend may measure. If it's blank, the radius plus three thicknesses |
 | `least_width` | Optional. The narrowest that the metal may be. If it's blank, one thickness |
 
 A leg is measured square to its bend, as ordered: the flap's height, and the whole dimension of the
 face that it's on. Width is measured on the flat blank, bends included, by the shortest straight line
 through the metal:
-- between two holes, or a hole and the outline
+- between two openings, or an opening and the outline
 - between two sides of the outline that face each other
 - between two inside corners that face each other diagonally
 
@@ -106,17 +134,24 @@ Proved, for every accepted part:
   are a relief's width, a bend's length, and that the strip is joined to metal all along it.
 - **Overlaps.** No two pieces of the blank use the same metal, and no two fill the same space once it's
   folded. Working out where they are once it's folded is only tested.
-- **Holes.** Each is cut in its own face, at the ordered center and diameter. It's at least the
-  clearance from every bend of that face, and touches neither the outline nor another hole.
+- **Openings.** Each is cut in its own face, at its center, with the ordered size and corners, and the
+  right way round. It's at least the clearance from every bend of that face, and doesn't touch the
+  outline. No two have a point in common, so neither is inside the other.
+- **Rows.** A spread row's ends are exact, and its other centers are within half a hundredth of even
+  spacing, with ties as above. A greatest pitch is kept even after rounding, by the fewest openings
+  that could. A pitch is exact, and stops only where the next would pass its end. A grid has each of
+  its centers, in order, and no others. That a line's settings ask for the right row, that each center
+  becomes an opening, and the limit of 100000 are only tested.
 - **Legs.** Both faces at each bend measure at least the least leg.
-- **Width.** Each hole is at least the least width from the outline and from every other hole. So are
-  any two sides, or inside corners, that face each other. This takes the metal to be on the left of
-  the outline, and that the outline is traced that way round is only tested.
+- **Width.** Each opening's true edge is at least the least width from the outline and from every other
+  opening. So are any two sides, or inside corners, that face each other. This takes the metal to be on
+  the left of the outline, and that the outline is traced that way round is only tested.
 
 Proved of refusals:
-- A hole that's on its face and keeps the rules under Holes is refused for nothing but the least width.
-  The bend that's found to be too near is too near, and two faces that are found to clash do meet.
-  Once folded, a bend counts as the whole square around its curve, so their metal may not.
+- An opening that's on its face, has dimensions that make its shape, and keeps the rules under Openings
+  is refused for nothing but the least width. The bend that's found to be too near is too near, and
+  two faces that are found to clash do meet. Once folded, a bend counts as the whole square around its
+  curve, so their metal may not.
 - A part is refused for a short leg or thin metal only if it breaks a rule under Legs or Width. That
   the place named is the thinnest, and is never measured across a gap, is only tested.
 - Nothing is written, not even the folder, until every size has been accepted. Each size's files are
@@ -127,11 +162,11 @@ is proved to let no other path through, and the program would stop before writin
 has to stop is only tested.
 
 Also only tested: where a flap ends if it has no `from` or `to`, that nothing is mirrored, that any
-other part which keeps the rules is accepted, the sequence of flaps that are equally far out, and each
-refusal's line and words. So is that a run never replaces its own inputs, and that a kill, a disk fault
-or a second run can't leave a bending sheet beside the wrong outline. Besides fixed cases, the tests
-make small random parts with holes, and:
-- bend each blank, and compare it and its holes with what was ordered (src/workshop.tests)
+other part which keeps the rules is accepted, the sequence of flaps that are equally far out, the sheet's
+table of openings, and each refusal's line and words. So is that a run never replaces its own inputs,
+and that a kill, a disk fault or a second run can't leave a bending sheet beside the wrong outline.
+Besides fixed cases, the tests make small random parts with openings and grids of them, and:
+- bend each blank, and compare it and its openings with what was ordered (src/workshop.tests)
 - compare each verdict, word for word, with the faults that a plain model finds (src/verdicts.tests)
 - try every short cut across a blank, which has to be refused just when one would take a piece off, and
   check that the two limits don't change a cutting file (src/limits.tests)

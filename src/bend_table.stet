@@ -9,7 +9,7 @@ pub data Sheet {
   thickness: Int,
   radius: Int,          // on the inside of the bend
   correction: Int,      // how much longer two outside dimensions are than their blank
-  hole_clearance: Int,  // the least distance from a hole's rim to the curve of a bend
+  hole_clearance: Int,  // the least distance from an opening's rim to the curve of a bend
   least_leg: Int,       // the least that either face at a bend may measure, square to the bend
   least_width: Int,     // the narrowest that the metal of a blank may be
 }
