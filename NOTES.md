@@ -1,13 +1,13 @@
 # Notes
 
 ## Open questions
-- Openings are checked in order, but of several thin places it's still the thinnest that's reported,
-  as it is for holes, and the order only settles a tie. Should it be the first one instead?
-- The sheet's table gives each center as it was ordered, on its face. Would whoever checks the flat
-  blank rather have it from the blank's left and bottom, as the bend lines are?
+- Where a relief or another gap in the outline is no wider than the kerf, moving its sides as the ticket
+  says would make the path cross or touch itself, against rule 1. So the part is refused. Would the shop
+  rather have such a relief widened, or a gap of exactly the kerf cut in one pass?
 
 ## What must always hold
-1. The outer outline is one closed path that never crosses or touches itself.
+1. The outer outline is one closed path that never crosses or touches itself, both on the blank and
+   in the cutting file.
 2. Flat lengths plus bend corrections equal the ordered dimensions, to the hundredth of a millimeter.
 3. A part whose flaps overlap, flat or folded, is refused, and the flaps are named.
 4. No accepted opening, of any shape, is too near a bend or touches anything. One that's too near a
@@ -21,8 +21,11 @@
     without them, and no outline is altered to pass.
 11. A row has just the openings ordered. A spread row's ends are exact, and its other centers are
     within half a hundredth of even spacing.
-12. An order with no slot, cutout or row gets the verdict and cutting files that it got before there
-    were any.
+12. With no kerf, an order with no slot, cutout or row gets the verdict and cutting files that it got
+    before there were any.
+13. A beam as wide as the kerf, following the cutting file, leaves the blank and its openings at their
+    ordered sizes, apart from its rounding of inside corners.
+14. With no kerf, or 0, every verdict and file is as it was before there was one.
 
 ## Other rules
 - A correction is the bend deduction, on outside dimensions. A table of bend allowances, or of inside
@@ -40,9 +43,15 @@
   or that ends less than a thickness from it.
 - The part of an edge that has no flap keeps its full dimension, level with the outside of the flap.
 - A face has to be longer than the bends and reliefs at its opposite edges put together.
-- On the sheet, flaps may not even touch, but any gap between them is enough. Once folded, they may
-  rest against each other. A bend fills the whole square around its curve, so a flap that only reaches
-  into its hollow is refused.
+- On the sheet, flaps may not even touch, but any gap that's wider than the kerf is enough. Once folded,
+  they may rest against each other. A bend fills the whole square around its curve, so a flap that only
+  reaches into its hollow is refused.
+- Of the gaps that are no wider than the kerf, the narrowest is reported, on the line of the later of its
+  two faces. The path's corners are square, so a diagonal gap counts as the larger of its x and y.
+- Only the cutting file allows for the kerf. Every other figure, and every limit, is of the metal as it
+  was ordered, without the beam's rounding of inside corners.
+- An opening's width and height have to be more than the kerf, and are checked before its radius.
+- A kerf has at most two decimals, like any other length.
 - An opening that touches an edge, a relief or another opening is refused, even if the least width is
   0. So is one that's inside another or around it, and the later of the two is blamed.
 - The hole clearance is two thicknesses unless the table says, and only the bends of an opening's own
@@ -51,8 +60,8 @@
 - Every line with a `to_x` or a `to_y` counts toward the limit of 100000 openings, even if it makes just
   one, and no other line does. A size's formulas, rows and that limit are checked line by line, before
   its faces or any opening.
-- Only the first fault of each size is reported. A short leg comes after every other kind but thin
-  metal, which is last.
+- Only the first fault of each size is reported. The last kinds to be looked for are a short leg, then
+  thin metal, and then a gap that's no wider than the kerf.
 - A short leg is blamed on the line of the first flap that has one. The flap's own height is looked at
   before the face that it's on.
 - Of all the thin metal in a part, the thinnest is reported, rounded down to a hundredth. Between two
