@@ -12,13 +12,15 @@ pub data Sheet {
   hole_clearance: Int,  // the least distance from an opening's rim to the curve of a bend
   least_leg: Int,       // the least that either face at a bend may measure, square to the bend
   least_width: Int,     // the narrowest that the metal of a blank may be
+  kerf: Int,            // the width of the laser's cut
 }
   where thickness > 0,
     radius >= 0,
     hole_clearance >= 0,
     correction >= 0,
     least_leg >= 0,
-    least_width >= 0
+    least_width >= 0,
+    kerf >= 0
 
 // The distance from the outside of a bend's corner back to where the metal is flat again.
 pub fn Sheet.setback(self) -> Int { @radius + @thickness }
@@ -41,7 +43,7 @@ pub fn Sheet.flap_share(self) -> Int {
 }
 
 const required_columns: List<Text> = ["material", "thickness", "radius", "correction"]
-const optional_columns: List<Text> = ["hole_clearance", "least_leg", "least_width"]
+const optional_columns: List<Text> = ["hole_clearance", "least_leg", "least_width", "kerf"]
 
 pub fn parse(text: Str) -> List<Sheet> {
   read_rows(text) catch csv.ParseError(e) {
@@ -104,6 +106,7 @@ fn read_row(reader: csv.Reader) -> Sheet {
     hole_clearance: optional_length_cell(reader, "hole_clearance") else (2 * thickness),
     least_leg: optional_length_cell(reader, "least_leg") else (radius + 3 * thickness),
     least_width: optional_length_cell(reader, "least_width") else thickness,
+    kerf: optional_length_cell(reader, "kerf") else 0,
   }
 
   if sheet.allowance() <= 0 {

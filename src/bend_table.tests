@@ -15,6 +15,7 @@ test "a row is read in hundredths, and its limits follow from its thickness and 
       hole_clearance: 300,
       least_leg: 550,
       least_width: 150,
+      kerf: 0,
     },
   ]
 }
@@ -34,8 +35,14 @@ test "the same goes for its least width" {
   expect parse(text).map(sheet => sheet.least_width) == [50, 0, 100]
 }
 
-test "a limit has to be a length of 0 or more" {
-  (column, text) = (each("hole_clearance", "least_leg", "least_width"), each("-0.01", "0.005", "x"))
+test "a blank kerf is 0" {
+  text = "material,thickness,radius,correction,Kerf\na,1,2,2,0.15\nb,1,2,2,0\nc,1,2,2,\n"
+  expect parse(text).map(sheet => sheet.kerf) == [15, 0, 0]
+}
+
+test "a limit or a kerf has to be a length of 0 or more" {
+  column = each("hole_clearance", "least_leg", "least_width", "kerf")
+  text = each("-0.01", "0.005", "x")
   expect refusal_of("material,thickness,radius,correction,{column}\nsteel,1,1,2,{text}")
     == "2: {column} must be 0 to 1000000 mm, with at most two decimals, but it's '{text}'"
 }

@@ -14,7 +14,7 @@ pub fn of(part: Part) -> List<Text> {
       place =
         "x={mm(opening.center.x)} y={mm(opening.center.y)} on {plain.panels[opening.face].name}"
       start = "{opening.line}: the {model.kind_of(opening)} at {place}"
-      model.refuse_if_any(form_faults(opening).map(reason => "{start} {reason}"))
+      model.refuse_if_any(form_faults(opening, part.sheet.kerf).map(reason => "{start} {reason}"))
 
       cleared = plain.mill(opening)
       reasons = place_faults(plain, opening, cleared, milled)
@@ -122,13 +122,14 @@ fn nearest(cleared: Milled, limit: Int, passes: fn(Int, Int) -> Bool) -> Int? {
   reaches.min()
 }
 
-fn form_faults(opening: Opening) -> List<Text> {
+fn form_faults(opening: Opening, kerf: Int) -> List<Text> {
   (kind, width, height, diameter) = model.measure(opening)
-  if width <= 0 {
-    return ["needs a {if kind == "hole" { "diameter" } else { "width" }} of more than 0"]
+  limit = if kerf > 0 { "{mm(kerf)}, which is the kerf" } else { "0" }
+  if width <= kerf {
+    return ["needs a {if kind == "hole" { "diameter" } else { "width" }} of more than {limit}"]
   }
 
-  if height <= 0 { return ["needs a height of more than 0"] }
+  if height <= kerf { return ["needs a height of more than {limit}"] }
   if diameter < 0 or diameter > width or diameter > height {
     return ["needs a radius from 0 to half its smaller dimension"]
   }

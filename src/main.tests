@@ -334,6 +334,58 @@ test "too many openings are refused before any is checked" with scenarios {
   })
 }
 
+fn kerf_table(kerf: Str) -> Text {
+  "material,thickness,radius,correction,kerf\nsteel,1,1,1.8,{kerf}\n"
+}
+
+test "an opening that's no wider than the kerf is refused" with scenarios {
+  with_order("", () => {
+    base = "base width=50 depth=40"
+    slot = "slot on=base x=25 y=20 width=10 height=0.20"
+    expect outcome_of([base, slot, "size a"], kerf_table("0.20"))
+      == "3: size a: the slot at x=25.00 y=20.00 on base needs a height of more than 0.20, which is the kerf"
+
+    hole = "hole on=base x=10 y=20 diameter=0.21"
+    cutout = "cutout on=base x=44 y=20 width=10 height=8 radius=0.05"
+    expect outcome_of([base, hole, cutout, "size a"], kerf_table("0.20"))
+      == "p-a: cut 1, blank 50.00 x 40.00 mm\n"
+  })
+}
+
+test "with a kerf, the least width and the clearance are still measured on the metal"
+    with scenarios {
+  with_order("", () => {
+    close = [
+      "base width=50 depth=40",
+      "hole on=base x=20 y=20 diameter=6",
+      "hole on=base x=26.99 y=20 diameter=6",
+      "size a",
+    ]
+    expect outcome_of(close, kerf_table("0.20"))
+      == "4: size a: the hole at x=26.99 y=20.00 on base is 0.99 from the hole on line 3, at x=20.00 y=20.00 on base, and the least width is 1.00"
+
+    near_bend = [
+      "base width=100 depth=60",
+      "flap wall on=base edge=back height=20",
+      "hole on=base x=50 y=53.01 diameter=6",
+      "size a",
+    ]
+    expect outcome_of(near_bend, kerf_table("0.20"))
+      == "4: size a: the hole at x=50.00 y=53.01 on base is 1.99 from the bend of flap wall, and has to stay 2.00 clear"
+  })
+}
+
+test "another row's kerf isn't used, but a bad one refuses the table" with scenarios {
+  with_order("", () => {
+    base = "base width=50 depth=40"
+    blank = "material,thickness,radius,correction,kerf\nsteel,2,2,3.6,0.3\nsteel,1,1,1.8,\n"
+    expect outcome_of([base, "hole on=base x=25 y=20 diameter=0.20", "size a"], blank)
+      == "p-a: cut 1, blank 50.00 x 40.00 mm\n"
+    expect outcome_of([base, "size a"], kerf_table("0.2") + "steel,2,2,3.6,-0.1\n")
+      == "flatpattern: bends.csv:3: kerf must be 0 to 1000000 mm, with at most two decimals, but it's '-0.1'"
+  })
+}
+
 test "a file that can't be read or written has its own exit code" with scenarios {
   with_order(angle, () => {
     expect run_command("x.part -t bends.csv -o cut")

@@ -13,6 +13,8 @@ import ./overlap { Piece }
 pub data Cut { face: Size, center: Point, width: Int, height: Int, diameter: Int }
   where width > 0, height > 0, 0 <= diameter <= width, diameter <= height
 
+pub spec fn Cut.is_wider_than(self, kerf: Int) -> Bool { min(@width, @height) > kerf }
+
 pub spec fn squared_distance(a: Point, b: Point) -> Int {
   (a.x - b.x) * (a.x - b.x) + (a.y - b.y) * (a.y - b.y)
 }

@@ -35,6 +35,7 @@ pub type Pattern {
   claim relief.are_relieved(@shapes, @faces, @sheet)
   claim placement.are_placed(@pieces, @faces, @shapes, @frames, @sheet)
   claim overlap.use_no_metal_twice(@pieces)
+  claim every cut in @cuts { cut.is_wider_than(@sheet.kerf) }
   claim every cut in @cuts {
     openings.clears_its_bends(cut, @pieces, @sheet.hole_clearance)
       and openings.has_metal_around(cut, @pieces, @outline)
@@ -150,19 +151,22 @@ spec fn Pattern.has_room_for(self, cut: Cut) -> Bool {
 fn Pattern.place_opening(self, opening: Opening, sides: [Rect], around: Boxes) -> Cut {
   proved require @outline.has_sides(sides) and openings.are_boxed(@cuts, around)
   claim if succeeds {
-    is_cut_as_ordered(opening, result, @frames) and @has_room_for(result)
+    is_cut_as_ordered(opening, result, @frames)
+      and result.is_wider_than(@sheet.kerf)
+      and @has_room_for(result)
   }
 
-  // An opening that's on its face, and that there's room for, is never refused.
+  // An opening that's on its face and wider than the kerf, and that there's room for, is never
+  // refused.
   claim every cut: Cut {
     if is_cut_as_ordered(opening, cut, @frames)
         and @faces[opening.face].area.holds(opening.center) {
-      succeeds == @has_room_for(cut)
+      succeeds == (cut.is_wider_than(@sheet.kerf) and @has_room_for(cut))
     }
   }
 
   face = @faces[opening.face]
-  cut = cut_for(opening, face, @frames[opening.face])
+  cut = cut_for(opening, face, @frames[opening.face], @sheet.kerf)
   if not face.area.touches(Rect.between(opening.center, opening.center)) {
     x = "{mm(face.area.x.low)} to {mm(face.area.x.high)}"
     y = "{mm(face.area.y.low)} to {mm(face.area.y.high)}"
@@ -191,12 +195,13 @@ fn Pattern.place_opening(self, opening: Opening, sides: [Rect], around: Boxes) -
   cut
 }
 
-// The opening as it lies on the sheet. Fails if its dimensions don't make a shape.
-fn cut_for(opening: Opening, face: Face, frame: Frame) -> Cut {
+// The opening as it lies on the sheet. Fails if its dimensions don't make a shape that the beam can
+// cut.
+fn cut_for(opening: Opening, face: Face, frame: Frame, kerf: Int) -> Cut {
   (width, height, diameter) = match opening.form {
     :hole(diameter) => {
-      if diameter <= 0 {
-        fail opening_refusal(opening, face, "needs a diameter of more than 0")
+      if diameter <= kerf {
+        fail opening_refusal(opening, face, too_small("diameter", kerf))
       }
 
       (diameter, diameter, diameter)
@@ -205,12 +210,12 @@ fn cut_for(opening: Opening, face: Face, frame: Frame) -> Cut {
     :cutout(width, height, radius) => (width, height, 2 * radius)
   }
 
-  if width <= 0 {
-    fail opening_refusal(opening, face, "needs a width of more than 0")
+  if width <= kerf {
+    fail opening_refusal(opening, face, too_small("width", kerf))
   }
 
-  if height <= 0 {
-    fail opening_refusal(opening, face, "needs a height of more than 0")
+  if height <= kerf {
+    fail opening_refusal(opening, face, too_small("height", kerf))
   }
 
   if not (0 <= diameter <= min(width, height)) {
@@ -219,6 +224,11 @@ fn cut_for(opening: Opening, face: Face, frame: Frame) -> Cut {
 
   (x, y) = if frame.is_turned { (height, width) } else { (width, height) }
   Cut { face: opening.face, center: frame.point(opening.center), width: x, height: y, diameter }
+}
+
+fn too_small(dimension: Str, kerf: Int) -> Text {
+  limit = if kerf == 0 { "0" } else { "{mm(kerf)}, which is the kerf" }
+  "needs a {dimension} of more than {limit}"
 }
 
 fn opening_line(opening: Opening) -> Text { "the {opening.form.kind()} on line {opening.line}" }

@@ -1,5 +1,5 @@
 import ./geometry { Point }
-import ./samples { base_with, flap, rect, tray_with }
+import ./samples { base_with, flap, rect, tray_with, with_kerf }
 
 fn verdict(part: Part) -> Text {
   _ = unfold(part) catch e { return e.reason }
@@ -212,4 +212,22 @@ test "the least width is measured from a rounded corner, and not from the box ar
   expect verdict(limited(ear_with([window, hole(0, 4100, 4300, diameter: 800)]))) == "accepted"
   expect verdict(limited(ear_with([window, hole(0, 4100, 4299, diameter: 800)])))
     == "the hole at x=41.00 y=42.99 on base is 0.99 from the cutout on line 13, at x=30.00 y=30.00 on base, and the least width is 1.00"
+}
+
+test "an opening has to be wider than the kerf, both ways" {
+  (narrow, enough, dimension) = each(
+    (Form.hole(20), Form.hole(21), "diameter"),
+    (Form.hole(0), Form.hole(21), "diameter"),
+    (Form.slot(20, 600), Form.slot(21, 600), "width"),
+    (Form.cutout(600, 19, 0), Form.cutout(600, 21, 0), "height"),
+  )
+  expect verdict(with_kerf(ear_with([on_base(2000, 3000, enough)]), 20)) == "accepted"
+  expect verdict(with_kerf(ear_with([on_base(2000, 3000, narrow)]), 20))
+    == "the {narrow.kind()} at x=20.00 y=30.00 on base needs a {dimension} of more than 0.20, which is the kerf"
+}
+
+test "that's checked before where the opening is, but after the openings before it" {
+  (tiny, broken) = (hole(0, -500, 0, diameter: 20), hole(0, 9000, 300))
+  expect verdict(with_kerf(ear_with([tiny, broken]), 20)).contains("kerf")
+  expect verdict(with_kerf(ear_with([broken, tiny]), 20)).contains("breaks through")
 }

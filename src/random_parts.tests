@@ -20,6 +20,7 @@ fn random_sheet(edit rng: random.Rng) -> Sheet {
     hole_clearance,
     least_leg: 0,
     least_width: 0,
+    kerf: 0,
   }
 }
 

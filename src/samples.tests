@@ -5,7 +5,7 @@ import ./geometry { Point, Rect }
 import ./part { Direction, Flap, Hinge, Part }
 
 // Its setback is 2.00, its bend allowance 2.25, and its reliefs are 1.00 wide and 2.50 deep.
-// Its shop sets no least leg or least width.
+// Its shop sets no least leg, least width or kerf.
 pub const steel = Sheet {
   material: "steel",
   thickness: 100,
@@ -14,6 +14,7 @@ pub const steel = Sheet {
   hole_clearance: 200,
   least_leg: 0,
   least_width: 0,
+  kerf: 0,
 }
 
 pub fn rect(x_low: Int, y_low: Int, x_high: Int, y_high: Int) -> Rect {
@@ -42,4 +43,8 @@ pub fn tray_with(flaps: [Flap]) -> Part {
   var part = base_with(Edge.all.map(edge => flap(edge.name, 0, edge, 2000)))
   part.flaps.extend(flaps)
   part
+}
+
+pub fn with_kerf(part: Part, kerf: Int) -> Part {
+  Part { ..part, sheet: Sheet { ..part.sheet, kerf } }
 }
