@@ -1,4 +1,4 @@
-// The path that the laser follows around the outside of a blank.
+// The path around the outside of a blank.
 import ./geometry { Point, Rect }
 
 // A closed path. A side runs from each corner to the next, and from the last back to the first.
@@ -41,7 +41,9 @@ pub spec fn is_simple_loop(corners: [Point]) -> Bool {
 }
 
 // Returns the outline with these corners, or none if such a path would cross or touch itself.
-fn Outline.of(take corners: List<Point>) -> Outline? {
+pub fn Outline.of(take corners: List<Point>) -> Outline? {
+  claim (result is not none) == is_simple_loop(old corners)
+
   count = corners.size
   if count < 4 { return none }
 

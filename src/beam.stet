@@ -1,0 +1,87 @@
+// Where the center of the laser's beam goes, so that it leaves the metal as it was ordered.
+import ./geometry { Point, Rect }
+import ./outline { Outline }
+
+// Whether side `index` of the path is that of the outline, moved half the kerf to its right, which
+// is away from the metal.
+spec fn is_moved_out(corners: [Point], path: [Point], index: Int, kerf: Int) -> Bool {
+  (from, to) = (corners[index], outline.after(corners, index))
+  (start, end) = (path[index], outline.after(path, index))
+  (if from.x < to.x { start.y == end.y and end.y == 2 * to.y - kerf })
+    and (if from.x > to.x { start.y == end.y and end.y == 2 * to.y + kerf })
+    and (if from.y < to.y { start.x == end.x and end.x == 2 * to.x + kerf })
+    and if from.y > to.y { start.x == end.x and end.x == 2 * to.x - kerf }
+}
+
+// The corners of the path around a blank. They're doubled, so that an odd kerf needs no rounding.
+pub fn path_around(blank: Outline, kerf: Int) -> List<Point> {
+  claim result.size == blank.corners.size
+  claim every i in 0..result.size { is_moved_out(blank.corners, result, i, kerf) }
+
+  List.filled_by(blank.corners.size, i => {
+    (corner, way) = (blank.corners[i], outward(blank.corners, i))
+    Point { x: 2 * corner.x + way.x * kerf, y: 2 * corner.y + way.y * kerf }
+  })
+}
+
+fn neighbors(corners: [Point], index: Size) -> (Point, Point) {
+  last = corners.size - 1
+  (
+    corners[if index == 0 { last } else { index - 1 }],
+    corners[if index == last { 0 } else { index + 1 }],
+  )
+}
+
+// The diagonal that leads away from the metal at a corner.
+fn outward(corners: [Point], index: Size) -> Point {
+  (from, to) = neighbors(corners, index)
+  Point { x: (to.y - from.y).sign(), y: (from.x - to.x).sign() }
+}
+
+// Two points of the outline that face each other across the air.
+pub data Gap { from: Point, to: Point }
+
+// The path's corners are square, so on a diagonal it's the larger of x and y that counts.
+pub fn Gap.width(self) -> Int { max((@to.x - @from.x).abs(), (@to.y - @from.y).abs()) }
+
+// Returns the blank's narrowest gap, if the path around it would cross or touch itself.
+pub fn find_narrow_gap(blank: Outline, kerf: Int) -> Gap? {
+  claim (result is none) == outline.is_simple_loop(path_around(blank, kerf))
+  claim if kerf == 0 { result is none }
+
+  if kerf == 0 or Outline.of(path_around(blank, kerf)) is not none { return none }
+
+  gaps_within(blank, kerf).min_by(gap => gap.width())
+    else panic("a path meets itself only in a gap")
+}
+
+// What's within the kerf of each outside corner, on the way out from it. A blank's narrowest gap
+// always has such a corner. The wider ones may be measured through metal.
+fn gaps_within(blank: Outline, kerf: Int) -> List<Gap> {
+  sides = blank.sides()
+  var gaps = List<Gap>()
+  for i, corner in blank.corners {
+    if not is_outside_corner(blank.corners, i) { continue }
+
+    way = outward(blank.corners, i)
+    reach = Rect.between(corner, Point { x: corner.x + way.x * kerf, y: corner.y + way.y * kerf })
+    for side in sides {
+      if not side.touches(reach) { continue }
+
+      nearest = Point {
+        x: corner.x.clamp(side.x.low, side.x.high),
+        y: corner.y.clamp(side.y.low, side.y.high),
+      }
+
+      if nearest != corner { gaps.push(Gap { from: corner, to: nearest }) }
+    }
+  }
+
+  gaps
+}
+
+// Whether the outline turns left here.
+fn is_outside_corner(corners: [Point], index: Size) -> Bool {
+  ((from, to), at) = (neighbors(corners, index), corners[index])
+  (at.x - from.x).sign() * (to.y - at.y).sign() > (at.y - from.y).sign() * (to.x - at.x).sign()
+}
