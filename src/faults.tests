@@ -1,5 +1,6 @@
 // Finds what's wrong with a part, by looking through the plain model one square or cube at a time.
 import ./model { Bounds, Milled, Model, Vector, mm }
+import ./narrow_gaps
 import ./part { Opening, Part }
 import ./thin_metal
 
@@ -24,6 +25,7 @@ pub fn of(part: Part) -> List<Text> {
 
     model.refuse_if_any(short_legs(plain).first_items(1))
     model.refuse_if_any(thin_metal.faults(plain))
+    model.refuse_if_any(narrow_gaps.faults(plain))
   } catch e {
     return e.messages
   }

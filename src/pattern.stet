@@ -1,4 +1,5 @@
 // Unfolds a part into its flat pattern, or refuses it.
+import ./beam { Gap }
 import ./bend_table { Sheet }
 import ./boxes { Boxes }
 import ./folded
@@ -82,6 +83,10 @@ pub fn unfold(part: Part) -> Pattern {
     widths.is_wide_enough(result.outline, result.cuts, part.sheet.least_width)
   }
 
+  claim if succeeds {
+    outline.is_simple_loop(beam.path_around(result.outline, part.sheet.kerf))
+  }
+
   // A part is refused only for a fault that one of these found.
   claim if fails {
     Part.faces failed
@@ -91,6 +96,7 @@ pub fn unfold(part: Part) -> Pattern {
       or Pattern.place_opening failed
       or legs.check failed
       or widths.thinnest returned some(_)
+      or beam.find_narrow_gap returned some(_)
   }
 
   sheet = part.sheet
@@ -135,6 +141,10 @@ pub fn unfold(part: Part) -> Pattern {
   ties: Ties = if has_only_single_holes { :first_along_blank } else { :first_checked }
   if widths.thinnest(pattern.outline, pattern.cuts, sheet.least_width, ties) is some(neck) {
     fail pattern.thin_refusal(neck)
+  }
+
+  if beam.find_narrow_gap(pattern.outline, sheet.kerf) is some(gap) {
+    fail pattern.gap_refusal(gap)
   }
 
   pattern
@@ -269,6 +279,22 @@ fn Pattern.face_at(self, point: Point) -> Face {
   spot = Rect.between(point, Point { x: point.x + 1, y: point.y + 1 })
   piece = @pieces.first_where(piece => piece.rect.overlaps(spot)) else panic("it's in the metal")
   @faces[piece.face]
+}
+
+fn Pattern.gap_refusal(self, gap: Gap) -> Refusal {
+  clash = Clash.of(@face_beside(gap.from), @face_beside(gap.to))
+  (earlier, later) = (@faces[clash.earlier], @faces[clash.later])
+  place = "the gap between {later.name} and {earlier.name}"
+  Refusal {
+    line: later.line,
+    reason: "{place} is {mm(gap.width())}, and {too_small("width", @sheet.kerf)}",
+  }
+}
+
+// The first face that reaches a point of the outline.
+fn Pattern.face_beside(self, point: Point) -> Size {
+  spot = Rect.between(point, point)
+  @pieces.first_where(piece => piece.rect.touches(spot))?.face else panic("it's on the outline")
 }
 
 fn clash_refusal(faces: [Face], clash: Clash, verb: Str, place: Str) -> Refusal {

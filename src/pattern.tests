@@ -1,4 +1,5 @@
 import ./geometry { Point }
+import ./part { Flap }
 import ./samples { base_with, flap, rect, tray_with, with_kerf }
 
 fn verdict(part: Part) -> Text {
@@ -230,4 +231,35 @@ test "that's checked before where the opening is, but after the openings before 
   (tiny, broken) = (hole(0, -500, 0, diameter: 20), hole(0, 9000, 300))
   expect verdict(with_kerf(ear_with([tiny, broken]), 20)).contains("kerf")
   expect verdict(with_kerf(ear_with([broken, tiny]), 20)).contains("breaks through")
+}
+
+// Two flaps on the front edge, with this gap between them.
+fn ears_apart(gap: Int) -> Part {
+  second = flap("b", 0, :front, 900, from: 5000 + gap)
+  base_with([flap("a", 0, :front, 2000, to: 5000), Flap { ..second, line: 10 }])
+}
+
+test "a gap between flaps has to be wider than the kerf" {
+  expect verdict(with_kerf(ears_apart(21), 20)) == "accepted"
+  gap = each(1, 19, 20)
+  expect unfold(with_kerf(ears_apart(gap), 20)) fails Refusal { line: 10, .. }
+  expect verdict(with_kerf(ears_apart(gap), 20))
+    == "the gap between b and a is {mm(gap)}, and needs a width of more than 0.20, which is the kerf"
+}
+
+test "so does a relief" {
+  expect verdict(with_kerf(ear_with([]), 99)) == "accepted"
+  expect verdict(with_kerf(ear_with([]), each(100, 100_000_000)))
+    .starts_with("the gap between ear and base is 1.00,")
+}
+
+test "at a tray's corner, the path's square corners mustn't meet" {
+  expect verdict(with_kerf(tray_with([]), 124)) == "accepted"
+  expect verdict(with_kerf(tray_with([]), 125))
+    .starts_with("the gap between right and front is 1.25,")
+}
+
+test "a narrow gap comes after thin metal" {
+  part = Part { ..ears_apart(20), openings: [hole(0, 8000, 5699)] }
+  expect verdict(with_kerf(limited(part), 20)).contains("least width")
 }

@@ -2,7 +2,7 @@
 import ./model { Model, mm }
 import ./part { Opening }
 
-type Square = (Int, Int)
+pub type Square = (Int, Int)
 
 // A width that's under the least, and one right way to refuse the part for it. `turn` counts the
 // measurements of openings, in the order that they're checked.
@@ -26,7 +26,7 @@ pub fn faults(plain: Model) -> List<Text> {
 }
 
 // Each square of the blank, and the face that has it.
-fn squares_of(plain: Model) -> Map<Square, Size> {
+pub fn squares_of(plain: Model) -> Map<Square, Size> {
   var metal = Map<Square, Size>()
   for face in 0..plain.panels.size {
     box = plain.flat_bounds(face)

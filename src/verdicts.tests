@@ -4,6 +4,7 @@ import ./faults
 import ./part { Part }
 import ./pattern
 import ./random_parts
+import ./samples { with_kerf }
 
 fn checked_verdict(part: Part) -> Text {
   expected = faults.of(part)
@@ -102,4 +103,22 @@ test "the same holds for 600 fixed seeds, in which both break every rule for hol
     own = verdicts.filter(verdict => verdict.contains(kind))
     expect rules.filter(rule => own.count(verdict => verdict.contains(rule)) < 5) == []
   }
+}
+
+fn verdicts_with_kerf(seed: u64) -> List<Text> {
+  random_parts.attempts(seed, has_limits: seed % 2 == 0, has_shapes: true)
+    .map(part => checked_verdict(with_kerf(part, 1 + Int(seed % 5))))
+}
+
+test "with a kerf too, a part is refused just when it has a fault" (seed: u64) {
+  _ = verdicts_with_kerf(seed)
+}
+
+test "the same holds for 100 fixed seeds, in which the kerf is often too wide" {
+  set_time_limit(120s)
+  var verdicts = List<Text>()
+  for seed in 0..100 { verdicts.append(verdicts_with_kerf(u64(seed))) }
+
+  kinds = ["accepted", "needs a diameter", "needs a height", "and base is", "and f1 is"]
+  expect kinds.filter(kind => verdicts.count(verdict => verdict.contains(kind)) < 20) == []
 }
