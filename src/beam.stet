@@ -1,6 +1,24 @@
 // Where the center of the laser's beam goes, so that it leaves the metal as it was ordered.
 import ./geometry { Point, Rect }
+import ./openings { Cut }
 import ./outline { Outline }
+
+// The path inside an opening.
+pub fn path_within(cut: Cut, kerf: Int) -> Cut {
+  require 0 <= kerf < min(cut.width, cut.height)
+
+  // The beam adds its own width back, and leaves no corner that's sharper than it is.
+  claim result.center == cut.center
+  claim result.width + kerf == cut.width and result.height + kerf == cut.height
+  claim result.diameter + kerf == max(cut.diameter, kerf)
+
+  Cut {
+    ..cut,
+    width: cut.width - kerf,
+    height: cut.height - kerf,
+    diameter: max(cut.diameter - kerf, 0),
+  }
+}
 
 // Whether side `index` of the path is that of the outline, moved half the kerf to its right, which
 // is away from the metal.

@@ -21,7 +21,7 @@ pub fn page(title: Str, quantity: Int, pattern: Pattern) -> Text {
     {style}<h1>{title}</h1>
     <p><b>Make {quantity}</b> from {sheet.material}, {mm(sheet.thickness)} thick. All lengths are in mm.<br>
     The blank is {mm(bounds.x.length())} by {mm(bounds.y.length())}.<br>
-    Every bend is 90°, with an inside radius of {mm(sheet.radius)} and a correction of {mm(sheet.correction)}.</p>
+    Every bend is 90°, with an inside radius of {mm(sheet.radius)} and a correction of {mm(sheet.correction)}.{kerf_note(sheet.kerf)}</p>
     {sketch(pattern, all_bends)}
     <p>The blank is shown as it's cut. Up (blue, dashed) is toward you, and down (red, dotted) is away.</p>
     <h2>Bends, outermost first</h2>
@@ -38,6 +38,12 @@ pub fn page(title: Str, quantity: Int, pattern: Pattern) -> Text {
 
     """
   html.into_text()
+}
+
+fn kerf_note(kerf: Int) -> Html {
+  if kerf == 0 { return "" }
+
+  "<br>\nThe cutting file already allows for a kerf of {mm(kerf)}."
 }
 
 fn bend_rows(pattern: Pattern, all_bends: [Bend]) -> List<Html> {
@@ -143,9 +149,9 @@ fn sketch(pattern: Pattern, all_bends: [Bend]) -> Html {
 
   """
     <svg viewBox="{mm(-margin)} {mm(-margin)} {width} {height}" stroke-width="{mm(unit)}" font-size="{mm(11 * unit)}" text-anchor="middle">
-    <path d="{drawing.outline_path(pattern)}" fill="#e8eaed" stroke="black"/>
+    <path d="{drawing.outline_path(pattern, kerf: 0)}" fill="#e8eaed" stroke="black"/>
     <g fill="white" stroke="black">
-    {drawing.opening_shapes(pattern)}</g>
+    {drawing.opening_shapes(pattern, kerf: 0)}</g>
     {lines}{labels}</svg>
     """
 }

@@ -1,11 +1,12 @@
 // Draws a flat pattern as SVG, at one unit to the millimeter.
 import markup
+import ./beam
 import ./geometry { Point, Rect }
 import ./length { mm }
 import ./openings { Cut }
 import ./pattern { Pattern }
 
-// Room around the blank, so that a viewer doesn't clip its outermost lines.
+// Room around the beam's path, so that a viewer doesn't clip its outermost lines.
 const margin = 100
 
 // Where a point of the sheet is drawn. SVG's y runs down from the top, so it's turned over, or the
@@ -14,21 +15,22 @@ pub fn to_svg(point: Point, bounds: Rect) -> Point {
   Point { x: point.x - bounds.x.low, y: bounds.y.high - point.y }
 }
 
-// The outline as a path's data, starting at its first corner and closed by Z.
-pub fn outline_path(pattern: Pattern) -> Text {
-  bounds = pattern.outline.bounds()
-  corners = pattern.outline.corners.map(corner => {
+// The outline as a path's data, starting at its first corner and closed by Z. It allows for this
+// kerf, so with 0 it's the metal's own edge.
+pub fn outline_path(pattern: Pattern, kerf: Int) -> Text {
+  bounds = pattern.outline.bounds().doubled()
+  corners = beam.path_around(pattern.outline, kerf).map(corner => {
     point = to_svg(corner, bounds)
-    "{mm(point.x)},{mm(point.y)}"
+    "{short_half(point.x)},{short_half(point.y)}"
   })
 
   "M{corners.join(" L")} Z"
 }
 
-// One closed shape for each opening.
-pub fn opening_shapes(pattern: Pattern) -> List<Html> {
+// One closed shape for each opening, allowing for this kerf.
+pub fn opening_shapes(pattern: Pattern, kerf: Int) -> List<Html> {
   bounds = pattern.outline.bounds()
-  pattern.cuts.map(cut => opening_shape(cut, to_svg(cut.center, bounds)))
+  pattern.cuts.map(cut => opening_shape(beam.path_within(cut, kerf), to_svg(cut.center, bounds)))
 }
 
 fn opening_shape(cut: Cut, center: Point) -> Html {
@@ -77,17 +79,23 @@ type Thousandths = Decimal(3)
 
 fn half(hundredths: Int) -> Thousandths { Thousandths.units(5 * hundredths) }
 
+// The same, with only two places if that's exact.
+fn short_half(hundredths: Int) -> Text {
+  if hundredths % 2 == 0 { "{mm(hundredths / 2)}" } else { "{half(hundredths)}" }
+}
+
 // The file for the laser, which has nothing in it that shouldn't be cut. The openings come first,
 // while the blank is still held by the sheet.
 pub fn cutting_svg(title: Str, pattern: Pattern) -> Text {
-  bounds = pattern.outline.bounds()
-  width = mm(bounds.x.length() + 2 * margin)
-  height = mm(bounds.y.length() + 2 * margin)
+  (bounds, kerf) = (pattern.outline.bounds(), pattern.sheet.kerf)
+  start = short_half(-(kerf + 2 * margin))
+  width = mm(bounds.x.length() + kerf + 2 * margin)
+  height = mm(bounds.y.length() + kerf + 2 * margin)
   svg: Html = """
-    <svg xmlns="http://www.w3.org/2000/svg" width="{width}mm" height="{height}mm" viewBox="{mm(-margin)} {mm(-margin)} {width} {height}">
+    <svg xmlns="http://www.w3.org/2000/svg" width="{width}mm" height="{height}mm" viewBox="{start} {start} {width} {height}">
     <title>{title}</title>
     <g fill="none" stroke="black" stroke-width="0.1">
-    {opening_shapes(pattern)}<path d="{outline_path(pattern)}"/>
+    {opening_shapes(pattern, kerf)}<path d="{outline_path(pattern, kerf)}"/>
     </g>
     </svg>
 

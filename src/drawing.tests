@@ -1,6 +1,6 @@
 import ./edges { Edge }
 import ./part { Form, Opening, Part }
-import ./samples { base_with, flap }
+import ./samples { base_with, flap, with_kerf }
 
 test "the cutting file is to scale, with the front at the bottom and the left on the left" {
   hole = Opening { line: 1, face: 0, center: Point { x: 9000, y: 5000 }, form: :hole(505) }
@@ -40,4 +40,37 @@ test "a cutout's width runs along its face's x, however that lies on the sheet" 
 test "an opening that's all arcs is a circle" {
   expect shape_on(:back, each(Form.slot(600, 600), Form.cutout(600, 600, 300)))
     == `<circle cx="30.00" cy="10.00" r="3.000"/>`
+}
+
+// The cutting file for a plate of 100 by 60 mm, with an opening in its middle.
+fn plate_with(form: Form, kerf: Int) -> Text {
+  opening = Opening { line: 1, face: 0, center: Point { x: 5000, y: 3000 }, form }
+  cutting_svg("x", pattern.unfold(with_kerf(Part { ..base_with([]), openings: [opening] }, kerf)))
+}
+
+test "with a kerf, the outline and the page grow, a hole shrinks, and nothing is rounded" {
+  expect plate_with(:hole(600), 15) == """
+    <svg xmlns="http://www.w3.org/2000/svg" width="102.15mm" height="62.15mm" viewBox="-1.075 -1.075 102.15 62.15">
+    <title>x</title>
+    <g fill="none" stroke="black" stroke-width="0.1">
+    <circle cx="50.00" cy="30.00" r="2.925"/>
+    <path d="M-0.075,60.075 L100.075,60.075 L100.075,-0.075 L-0.075,-0.075 Z"/>
+    </g>
+    </svg>
+
+    """
+}
+
+test "the page holds the path of a beam that's wider than the margins" {
+  svg = plate_with(:hole(600), 500)
+  expect svg.contains(`width="107.00mm" height="67.00mm" viewBox="-3.50 -3.50 107.00 67.00"`)
+  expect svg.contains("M-2.50,62.50 L102.50,62.50 L102.50,-2.50 L-2.50,-2.50 Z")
+}
+
+test "a corner's radius shrinks by half the kerf, but not below 0" {
+  expect plate_with(:cutout(2000, 1000, 300), 15)
+    .contains("M43.000,25.075 L57.000,25.075 A2.925,2.925 0 0 1 59.925,28.000 L59.925,32.000")
+  expect plate_with(:cutout(2000, 1000, each(0, 7)), 15)
+    .contains("M40.075,25.075 L59.925,25.075 L59.925,34.925 L40.075,34.925 L40.075,25.075 Z")
+  expect plate_with(:cutout(2000, 1000, 8), 15).count("A0.005,0.005") == 4
 }

@@ -52,6 +52,10 @@ pub fn Rect.overlaps(self, other: Rect) -> Bool { @x.overlaps(other.x) and @y.ov
 
 pub fn Rect.hull(self, other: Rect) -> Rect { Rect { x: @x.hull(other.x), y: @y.hull(other.y) } }
 
+pub fn Rect.doubled(self) -> Rect {
+  Rect.between(Point { x: 2 * @x.low, y: 2 * @y.low }, Point { x: 2 * @x.high, y: 2 * @y.high })
+}
+
 pub fn Rect.corners(self) -> [Point; 4] {
   [
     Point { x: @x.low, y: @y.low },

@@ -338,6 +338,39 @@ fn kerf_table(kerf: Str) -> Text {
   "material,thickness,radius,correction,kerf\nsteel,1,1,1.8,{kerf}\n"
 }
 
+test "a kerf changes the cutting file, and only adds a sentence to the sheet" with scenarios {
+  plate: List<Str> = [
+    "base width=100 depth=60",
+    "hole on=base x=20 y=30 diameter=6",
+    "cutout on=base x=60 y=30 width=20 height=10 radius=3",
+    "size a",
+  ]
+  corner: List<Str> = [
+    "base width=120 depth=80",
+    "flap front on=base edge=front height=30",
+    "flap left on=base edge=left height=30",
+    "flap flange on=left edge=tip height=15 bend=down from=15 to=65",
+    "slot on=left x=20 y=15 width=4 height=12 to_x=60 count_x=3",
+    "size a",
+  ]
+  (lines, kerf, blank) =
+    each((plate, "0.15", "100.00 x 60.00"), (corner, "0.20", "161.40 x 108.20"))
+
+  with_order("", () => {
+    summary = "p-a: cut 1, blank {blank} mm\n"
+    expect outcome_of(lines) == summary
+    (svg, page) = (read_file("cut/p-a.svg"), read_file("cut/p-a.html"))
+
+    expect outcome_of(lines, kerf_table("0")) == summary
+    expect read_file("cut/p-a.svg") == svg and read_file("cut/p-a.html") == page
+
+    expect outcome_of(lines, kerf_table(kerf)) == summary
+    expect read_file("cut/p-a.svg") != svg and read_file("cut/p-a.html") != page
+    sentence = "<br>\nThe cutting file already allows for a kerf of {kerf}."
+    expect read_file("cut/p-a.html")?.replace(sentence, "") == page
+  })
+}
+
 test "an opening that's no wider than the kerf is refused" with scenarios {
   with_order("", () => {
     base = "base width=50 depth=40"
