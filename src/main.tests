@@ -525,11 +525,11 @@ fn table_for(part: Part) -> Text {
   (thickness, radius) = (mm(sheet.thickness), mm(sheet.radius))
   limits = "{mm(sheet.hole_clearance)},{mm(sheet.least_leg)},{mm(sheet.least_width)}"
   """
-    material,thickness,radius,correction,hole_clearance,least_leg,least_width
-    zinc,{thickness},{radius},0,9,9,9
-    {sheet.material},{thickness},{radius},{mm(sheet.correction)},{limits}
-    {sheet.material},{thickness},9,0,9,9,9
-    {sheet.material},9,{radius},0,9,9,9
+    material,thickness,radius,correction,hole_clearance,least_leg,least_width,kerf
+    zinc,{thickness},{radius},0,9,9,9,9
+    {sheet.material},{thickness},{radius},{mm(sheet.correction)},{limits},{mm(sheet.kerf)}
+    {sheet.material},{thickness},9,0,9,9,9,9
+    {sheet.material},9,{radius},0,9,9,9,9
 
     """
 }
@@ -582,8 +582,13 @@ fn order_for(sizes: [Part]) -> Text {
 
 // Orders a random part and two more sizes of it, which may not be possible. Returns whether the
 // order was accepted.
-fn run_random_order(seed: u64, has_limits: Bool = false, has_shapes: Bool = false) -> Bool {
-  part = random_parts.accepted(seed, has_limits, has_shapes)
+fn run_random_order(
+  seed: u64,
+  has_limits: Bool = false,
+  has_shapes: Bool = false,
+  has_kerf: Bool = false,
+) -> Bool {
+  part = random_parts.accepted(seed, has_limits, has_shapes, has_kerf)
   sizes = [
     part,
     Part { ..part, width: part.width + 3 },
@@ -639,6 +644,12 @@ test "the same holds if the table sets a least leg and a least width" (seed: u64
 test "the same holds with slots, cutouts and rows" (seed: u64) with scenarios {
   with_order("", () => {
     _ = run_random_order(seed, has_limits: seed % 2 == 0, has_shapes: true)
+  })
+}
+
+test "the same holds if the table gives a kerf" (seed: u64) with scenarios {
+  with_order("", () => {
+    _ = run_random_order(seed, has_limits: seed % 2 == 0, has_shapes: true, has_kerf: true)
   })
 }
 

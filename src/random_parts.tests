@@ -121,7 +121,13 @@ fn with_more(
 // Tries many flaps and then many openings, and keeps each attempt that's accepted. None of them may
 // cause a panic. Some attempts add three at once, so that a fault isn't always in the last. Without
 // `has_shapes`, the openings are all single holes.
-fn grow(seed: u64, has_limits: Bool, has_shapes: Bool, on_attempt: fn(Part)) -> Part {
+fn grow(
+  seed: u64,
+  has_limits: Bool,
+  has_shapes: Bool,
+  has_kerf: Bool,
+  on_attempt: fn(Part),
+) -> Part {
   var rng = random.new(seed)
   sheet = random_sheet(edit rng)
   var part = Part {
@@ -131,6 +137,8 @@ fn grow(seed: u64, has_limits: Bool, has_shapes: Bool, on_attempt: fn(Part)) -> 
     depth: 1 + rng.below(90),
     flaps: [],
   }
+
+  if has_kerf { part.sheet.kerf = 1 + rng.below(4) }
 
   for attempt in 0..75 {
     count = if attempt % 5 == 4 { 3 } else { 1 }
@@ -144,17 +152,22 @@ fn grow(seed: u64, has_limits: Bool, has_shapes: Bool, on_attempt: fn(Part)) -> 
 }
 
 // Without limits, a part may have the shortest legs and the thinnest metal that can be drawn.
-pub fn accepted(seed: u64, has_limits: Bool = false, has_shapes: Bool = false) -> Part {
-  part = grow(seed, has_limits, has_shapes, _ => {})
+pub fn accepted(
+  seed: u64,
+  has_limits: Bool = false,
+  has_shapes: Bool = false,
+  has_kerf: Bool = false,
+) -> Part {
+  part = grow(seed, has_limits, has_shapes, has_kerf, _ => {})
 
   // If the base itself is under the least width, so was every attempt.
   is_too_thin = min(part.width, part.depth) < part.sheet.least_width
-  if is_too_thin { accepted(seed +% 1, has_limits, has_shapes) } else { part }
+  if is_too_thin { accepted(seed +% 1, has_limits, has_shapes, has_kerf) } else { part }
 }
 
 // All the parts that were tried on the way to that one. Most of them are refused.
 pub fn attempts(seed: u64, has_limits: Bool = false, has_shapes: Bool = false) -> List<Part> {
   var parts = List<Part>()
-  _ = grow(seed, has_limits, has_shapes, part => parts.push(part))
+  _ = grow(seed, has_limits, has_shapes, has_kerf: false, on_attempt: part => parts.push(part))
   parts
 }

@@ -8,6 +8,7 @@ import ./model { Bounds, Model, Vector, mm }
 import ./part { Part }
 import ./pattern
 import ./random_parts
+import ./samples
 
 type Spot = (Int, Int)
 
@@ -48,19 +49,59 @@ fn touch(a: Bounds, b: Bounds) -> Bool {
 
 fn between(a: Spot, b: Spot) -> Bounds { Bounds.between([a.0, a.1, 0], [b.0, b.1, 0]) }
 
+// A figure that's been moved by half the kerf, in thousandths.
+fn moved_number(text: Str, kerf: Int) -> Int {
+  if kerf % 2 == 0 { 10 * number(text) } else { number(text, places: 3) }
+}
+
+// Whether the square that's below and to the right of this point of the drawing is in the blank.
+fn Blank.is_metal(self, x: Int, y: Int) -> Bool {
+  for face in 0..@plain.panels.size {
+    if @plain.stuff_on_sheet(face, @box.low[0] + x, @box.high[1] - y - 1) != :air { return true }
+  }
+
+  false
+}
+
+// Where the beam turns for a corner of the drawing, in thousandths. It's pushed away by each square
+// of metal there, and two of an inside corner's three cancel out.
+fn Blank.turn_for(self, corner: Spot, kerf: Int) -> Spot {
+  var (x, y) = (10 * corner.0, 10 * corner.1)
+  for (dx, dy) in [(-1, -1), (-1, 1), (1, -1), (1, 1)] {
+    if @is_metal(corner.0 + min(dx, 0), corner.1 + min(dy, 0)) {
+      x -= 5 * kerf * dx
+      y -= 5 * kerf * dy
+    }
+  }
+
+  (x, y)
+}
+
+// Not even a square beam would take any of the blank, on its way along this side.
+fn expect_metal_is_spared(blank: Blank, side: Bounds, kerf: Int) {
+  reach = 5 * kerf
+  for y in (side.low[1] - reach).floor_div(10)..(side.high[1] + reach).ceil_div(10) {
+    for x in (side.low[0] - reach).floor_div(10)..(side.high[0] + reach).ceil_div(10) {
+      expect not blank.is_metal(x, y)
+    }
+  }
+}
+
 // Only one square path that doesn't touch itself turns at a given set of corners.
-fn expect_outline(blank: Blank, path: Tag) {
+fn expect_outline(blank: Blank, path: Tag, kerf: Int) {
   steps = attribute(path, "d").strip_prefix("M")?.strip_suffix(" Z") else panic("it's closed")
   points = steps.split_text(" L").map(pair => {
     (x, y) = pair.cut(',')
-    (number(x), number(y else ""))
+    (moved_number(x, kerf), moved_number(y else "", kerf))
   })
 
-  expect points.sorted() == blank.corners.map(((x, y)) => blank.drawn([x, y, 0])).sorted()
+  expect points.sorted()
+    == blank.corners.map(((x, y)) => blank.turn_for(blank.drawn([x, y, 0]), kerf)).sorted()
 
   sides = List.filled_by(points.size, i => between(points[i], points[(i + 1) % points.size]))
   for j, side in sides {
     expect side.low[0] == side.high[0] or side.low[1] == side.high[1]
+    expect_metal_is_spared(blank, side, kerf)
     for i in 0..j {
       expect touch(sides[i], side) == (i == j - 1 or (i == 0 and j == sides.size - 1))
     }
@@ -70,7 +111,7 @@ fn expect_outline(blank: Blank, path: Tag) {
 // An opening as it should be drawn, in thousandths.
 data Drawn { center: Spot, half: Spot, radius: Int }
 
-fn drawn_openings(blank: Blank) -> List<Drawn> {
+fn drawn_openings(blank: Blank, kerf: Int) -> List<Drawn> {
   blank.plain.part.openings.map(opening => {
     (_, width, height, diameter) = model.measure(opening)
     flat = blank.plain.panels[opening.face].flat
@@ -78,8 +119,8 @@ fn drawn_openings(blank: Blank) -> List<Drawn> {
     far = blank.drawn(flat.point(opening.center.x + width, opening.center.y + height))
     Drawn {
       center: (10 * center.0, 10 * center.1),
-      half: (5 * (far.0 - center.0).abs(), 5 * (far.1 - center.1).abs()),
-      radius: 5 * diameter,
+      half: (5 * ((far.0 - center.0).abs() - kerf), 5 * ((far.1 - center.1).abs() - kerf)),
+      radius: max(5 * diameter - 5 * kerf, 0),
     }
   })
 }
@@ -127,9 +168,9 @@ fn expect_rounded_path(wanted: Drawn, path: Tag) {
   expect twice_area == 8 * half.0 * half.1 - 4 * radius * radius
 }
 
-fn expect_openings(blank: Blank, shapes: [Tag]) {
+fn expect_openings(blank: Blank, shapes: [Tag], kerf: Int) {
   expect shapes.size == blank.plain.part.openings.size
-  for i, wanted in drawn_openings(blank) {
+  for i, wanted in drawn_openings(blank, kerf) {
     tag = shapes[i]
     expect tag.name == if wanted.is_round() { "circle" } else { "path" }
     if tag.name == "path" {
@@ -146,20 +187,23 @@ fn expect_openings(blank: Blank, shapes: [Tag]) {
 fn expect_cutting_file(blank: Blank, text: Str) {
   // There's nothing else to cut, and nothing that could move or scale what's there.
   tags = tags_of(text)
-  count = blank.plain.part.openings.size
+  (count, kerf) = (blank.plain.part.openings.size, blank.plain.part.sheet.kerf)
   outline =
     tags.map(tag => "{tag.name} {tag.attributes.map(pair => pair.0.lower_ascii()).join(" ")}")
   start: List<Text> = ["svg xmlns width height viewbox", "title ", "g fill stroke stroke-width"]
-  shapes: List<Text> =
-    drawn_openings(blank).map(wanted => if wanted.is_round() { "circle cx cy r" } else { "path d" })
+  shapes: List<Text> = drawn_openings(blank, kerf)
+    .map(wanted => if wanted.is_round() { "circle cx cy r" } else { "path d" })
   expect outline == start + shapes + ["path d"]
 
-  // A unit is a millimeter, and the blank has a margin of one.
-  (width, height) = (mm(blank.extent(0) + 200), mm(blank.extent(1) + 200))
+  // A unit is a millimeter, and the path has a margin of one.
+  (width, height) = (mm(blank.extent(0) + kerf + 200), mm(blank.extent(1) + kerf + 200))
+  view = attribute(tags[0], "viewbox")
+  edge = view.cut(' ').0
+  expect moved_number(edge, kerf) == -1000 - 5 * kerf
   expect tags[0].attributes[1..].map(pair => pair.1)
-    == ["{width}mm", "{height}mm", "-1.00 -1.00 {width} {height}"]
-  expect_openings(blank, tags[3..3 + count])
-  expect_outline(blank, tags[3 + count])
+    == ["{width}mm", "{height}mm", "{edge} {edge} {width} {height}"]
+  expect_openings(blank, tags[3..3 + count], kerf)
+  expect_outline(blank, tags[3 + count], kerf)
 }
 
 // The rows of each of the page's tables, without their headings.
@@ -292,7 +336,7 @@ fn expect_sketch(blank: Blank, bends: [Listed], page: Str) {
   tags = tags_of(page)
   shapes = tags.filter(tag => tag.name == "path" or tag.name == "circle")
   expect shapes[0].name == "path"
-  expect_outline(blank, shapes[0])
+  expect_outline(blank, shapes[0], kerf: 0)
 
   view =
     attribute(tags.first_where(tag => tag.name == "svg") else panic("there's a sketch"), "viewbox")
@@ -302,7 +346,7 @@ fn expect_sketch(blank: Blank, bends: [Listed], page: Str) {
   lines = tags.filter(tag => tag.name == "line")
   count = blank.plain.part.openings.size
   expect lines.size == bends.size and shapes.size == 1 + count + bends.size
-  expect_openings(blank, shapes[1..1 + count])
+  expect_openings(blank, shapes[1..1 + count], kerf: 0)
 
   numbers = page.split_text("</text>").map(before => before.cut_last('>').1 else "")
   for i, bend in bends {
@@ -351,6 +395,8 @@ fn expect_bending_sheet(blank: Blank, quantity: Int, page: Str) {
   expect page.contains("Make {quantity}</b> from {sheet.material}, {mm(sheet.thickness)} thick.")
   expect page.contains("The blank is {mm(blank.extent(0))} by {mm(blank.extent(1))}.")
   expect page.contains("radius of {mm(sheet.radius)} and a correction of {mm(sheet.correction)}.")
+  expect page.contains("The cutting file already allows for a kerf of {mm(sheet.kerf)}.")
+    == (sheet.kerf > 0)
 
   tables = tables_of(page)
   [bend_rows, dimension_rows, ..] = tables else panic("the page has two tables at least")
@@ -402,4 +448,23 @@ test "the same holds for 200 fixed parts, many of which have flaps three deep" {
   }
 
   expect deep >= 50
+}
+
+test "the same holds with a kerf" (seed: u64) {
+  inspect(random_parts.accepted(seed, has_shapes: true, has_kerf: true))
+}
+
+test "the same holds for 100 fixed parts with a kerf, many of which could take no wider one" {
+  set_time_limit(120s)
+  var tight_gaps = 0, tight_openings = 0
+  for seed in 0..100 {
+    part = random_parts.accepted(u64(seed), has_shapes: true, has_kerf: true)
+    inspect(part)
+    _ = pattern.unfold(samples.with_kerf(part, part.sheet.kerf + 1)) catch e {
+      if e.reason.starts_with("the gap") { tight_gaps += 1 } else { tight_openings += 1 }
+      continue
+    }
+  }
+
+  expect tight_gaps >= 10 and tight_openings >= 10
 }

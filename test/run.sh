@@ -80,3 +80,21 @@ refused() {
 refused "hole on=base x=2000 y=1503 diameter=2" "the hole .* runs into the slot on line 3"
 refused "hole on=base x=2000 y=1503.99 diameter=2" ".* is 0.99 from the slot on line 3, at x=2000.00 y=1500.00"
 refused "hole on=base x=9000 y=10 diameter=2 to_x=9000 pitch_x=1" ".* the limit is 100000"
+
+# With a kerf, the largest grid and the largest blank are still drawn exactly.
+printf 'material,thickness,radius,correction,kerf\nsteel,1,1,1.75,0.15\n' > bends.csv
+rows "$grid"
+[ "$(grep -c 'A1.925,1.925' rows/rows-one.svg)" = 100000 ]
+[ "$(grep -c 'A2.000,2.000' rows/rows-one.html)" = 100000 ]
+"$PROGRAM" channel.part --table bends.csv --out channels > out
+grep -q 'M-0.075,1000000.075 L2999996.575,1000000.075 ' channels/channel-largest.svg
+
+# The one gap in the comb that's too narrow for the beam is found.
+sed '$d' comb.part > gap.part
+"$PROGRAM" gap.part --table bends.csv --out comb > out
+echo "flap last on=base edge=front height=20 from=9995.15" >> gap.part
+code=0
+"$PROGRAM" gap.part --table bends.csv --out refused 2> err || code=$?
+[ "$code" = 1 ]
+grep -q 'gap.part:6004: size one: the gap between last and tooth499 is 0.15,' err
+[ ! -e refused ]
