@@ -67,7 +67,14 @@ pub fn find_narrow_gap(blank: Outline, kerf: Int) -> Gap? {
   claim (result is none) == outline.is_simple_loop(path_around(blank, kerf))
   claim if kerf == 0 { result is none }
 
-  if kerf == 0 or Outline.of(path_around(blank, kerf)) is not none { return none }
+  path = path_around(blank, kerf)
+  if kerf == 0 {
+    // The path is the outline, which has been checked already.
+    proof outline.doubling_keeps_it_simple(blank.corners, path)
+    return none
+  }
+
+  if Outline.of(path) is not none { return none }
 
   gaps_within(blank, kerf).min_by(gap => gap.width())
     else panic("a path meets itself only in a gap")

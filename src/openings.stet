@@ -2,6 +2,7 @@
 // an opening's size, so that an odd one needs no rounding.
 part openings_rules
 
+import ./beam
 import ./boxes { Boxes }
 import ./geometry { Point, Rect, Span, square }
 import ./outline { Outline }

@@ -68,6 +68,63 @@ pub proof fn true_edge_keeps_clear(
   triangle(in_rect, in_cut, middle, 2 * scale * distance, cut.diameter * scale)
 }
 
+// Wherever the beam is on an opening's path, it burns nothing outside the opening that was ordered.
+pub proof fn beam_stays_in_opening(
+  cut: Cut,
+  kerf: Int,
+  scale: Int,
+  on_path: Point,
+  middle: Point,
+  burned: Point,
+) {
+  require scale > 0, kerf >= 0, cut.is_wider_than(kerf)
+  require beam.path_within(cut, kerf).cuts_away(on_path, middle, scale)
+  require squared_distance(burned, on_path) <= (kerf * scale) * (kerf * scale)
+  claim any other: Point { cut.cuts_away(burned, other, scale) }
+
+  if cut.diameter >= kerf {
+    triangle(burned, on_path, middle, kerf * scale, (cut.diameter - kerf) * scale)
+    prove cut.cuts_away(burned, middle, scale)
+  } else {
+    // The path's corners are square, and the ordered core reaches this far past it.
+    slack = (kerf - cut.diameter) * scale
+    prove on_path == middle
+    nearest = Point {
+      x: burned.x.clamp(middle.x - slack, middle.x + slack),
+      y: burned.y.clamp(middle.y - slack, middle.y + slack),
+    }
+
+    shrinks(
+      burned.x - middle.x,
+      burned.y - middle.y,
+      burned.x - nearest.x,
+      burned.y - nearest.y,
+      cut.diameter * scale,
+      slack,
+    )
+    prove cut.cuts_away(burned, nearest, scale)
+  }
+}
+
+// Taking the slack off both x and y takes at least that much off the distance.
+proof fn shrinks(x: Int, y: Int, dx: Int, dy: Int, radius: Int, slack: Int) {
+  require radius >= 0, slack >= 0, x * x + y * y <= (radius + slack) * (radius + slack)
+  require dx.abs() == max(x.abs() - slack, 0), dy.abs() == max(y.abs() - slack, 0)
+  claim dx * dx + dy * dy <= radius * radius
+
+  (a, b) = (dx.abs(), dy.abs())
+  prove x.abs() <= radius + slack
+  prove y.abs() <= radius + slack
+  prove dx * dx + dy * dy == a * a + b * b
+  if a + b <= radius {
+    prove a * a + b * b <= radius * radius
+  } else {
+    prove a > 0 and b > 0
+    prove x * x + y * y == (a + slack) * (a + slack) + (b + slack) * (b + slack)
+    prove (a + b) * slack >= radius * slack
+  }
+}
+
 // What holds of (x, y) and a reach holds of anything longer, in finer units.
 proof fn scales_up(x: Int, y: Int, dx: Int, dy: Int, reach: Int, scale: Int) {
   require scale > 0, x >= 0, y >= 0, x * scale <= dx.abs(), y * scale <= dy.abs()

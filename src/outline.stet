@@ -40,6 +40,24 @@ pub spec fn is_simple_loop(corners: [Point]) -> Bool {
     }
 }
 
+// A loop that's drawn at twice the size is still simple.
+pub proof fn doubling_keeps_it_simple(corners: [Point], doubled: [Point]) {
+  require is_simple_loop(corners), doubled.size == corners.size
+  require every i, corner in corners {
+    doubled[i].x == 2 * corner.x and doubled[i].y == 2 * corner.y
+  }
+
+  claim is_simple_loop(doubled)
+
+  prove every i in 0..corners.size {
+    every point: Point {
+      if is_on_side(doubled, i, point) {
+        is_on_side(corners, i, Point { x: point.x.floor_div(2), y: point.y.floor_div(2) })
+      }
+    }
+  }
+}
+
 // Returns the outline with these corners, or none if such a path would cross or touch itself.
 pub fn Outline.of(take corners: List<Point>) -> Outline? {
   claim (result is not none) == is_simple_loop(old corners)
