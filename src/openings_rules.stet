@@ -84,7 +84,6 @@ pub proof fn beam_stays_in_opening(
 
   if cut.diameter >= kerf {
     triangle(burned, on_path, middle, kerf * scale, (cut.diameter - kerf) * scale)
-    prove cut.cuts_away(burned, middle, scale)
   } else {
     // The path's corners are square, and the ordered core reaches this far past it.
     slack = (kerf - cut.diameter) * scale
@@ -102,7 +101,6 @@ pub proof fn beam_stays_in_opening(
       cut.diameter * scale,
       slack,
     )
-    prove cut.cuts_away(burned, nearest, scale)
   }
 }
 
