@@ -97,6 +97,7 @@ A CSV file like examples/bends.csv, whose figures are only samples.
 | `hole_clearance` | Optional. The least distance from an opening's rim to the curve of a bend. If it's blank, twice the thickness |
 | `least_leg` | Optional. The least that either face at a bend may measure. If it's blank, the radius plus three thicknesses |
 | `least_width` | Optional. The narrowest that the metal may be. If it's blank, one thickness |
+| `kerf` | Optional. The width of the laser's cut. If it's blank, 0 |
 
 A leg is measured square to its bend, as ordered: the flap's height, and the whole dimension of the
 face that it's on. Width is measured on the flat blank, bends included, by the shortest straight line
@@ -108,6 +109,21 @@ through the metal:
 A corner or a small step isn't thin metal, and nor is a narrow gap. Exactly the least is enough, and
 a limit of 0 refuses nothing.
 
+## The kerf
+
+The cutting file gives the path of the beam's center, so it shouldn't be offset again.
+- Each side of the outline moves half the kerf away from the metal, and corners stay square.
+- An opening keeps its center, and its diameter, or its width and height, shrink by the whole kerf. A
+  corner's radius shrinks by half the kerf, but not below 0.
+- Nothing is rounded, and the page has a margin of 1 mm around the path.
+
+With a kerf of 0.15, a 100 by 60 plate is drawn 100.15 by 60.15, and a hole of 6 has a radius of 2.925.
+The terminal's lines, the bending sheet and its sketch still describe the metal, and clearances and the
+least width are measured on it. The sheet gives the kerf, unless it's 0.
+
+An opening whose smaller dimension is no more than the kerf is refused. So is a relief or a gap between
+flaps that's no wider than the kerf, since the path would cross or touch itself there.
+
 ## The sequence of bends
 
 The bending sheet lists the outermost flaps first. Among flaps equally far out, those that have a flap
@@ -116,8 +132,8 @@ work: the sequence is a guide, and isn't checked for collisions.
 
 ## What's proved, and what's tested
 
-The proofs start from a part's dimensions in hundredths, and stop at the pieces of its blank and the
-figures for its bending sheet. Reading the inputs, that the outline to be cut follows those pieces,
+The proofs start from a part's dimensions in hundredths, and stop at the pieces of its blank, the beam's
+path and the figures for its bending sheet. Reading the inputs, that the outline follows those pieces,
 and writing out the text of the two files are only tested.
 
 Proved, for every accepted part:
@@ -146,14 +162,21 @@ Proved, for every accepted part:
 - **Width.** Each opening's true edge is at least the least width from the outline and from every other
   opening. So are any two sides, or inside corners, that face each other. This takes the metal to be on
   the left of the outline, and that the outline is traced that way round is only tested.
+- **Kerf.** Each side of the beam's path is half the kerf outside its side of the outline, with the metal
+  again taken to be on the left, and the path never crosses or touches itself. Each opening is wider than
+  the kerf. Its path plus the kerf has the ordered center and size, and the ordered corners unless the
+  beam is rounder. On that path, the beam burns nothing outside the opening. That it burns no other part
+  of the blank on its way around the outline is only tested.
 
 Proved of refusals:
-- An opening that's on its face, has dimensions that make its shape, and keeps the rules under Openings
-  is refused for nothing but the least width. The bend that's found to be too near is too near, and
-  two faces that are found to clash do meet. Once folded, a bend counts as the whole square around its
-  curve, so their metal may not.
+- An opening that's on its face, has dimensions that make its shape, is wider than the kerf and keeps
+  the rules under Openings is refused for nothing but the least width. The bend that's found to be too
+  near is too near, and two faces that are found to clash do meet. Once folded, a bend counts as the
+  whole square around its curve, so their metal may not.
 - A part is refused for a short leg or thin metal only if it breaks a rule under Legs or Width. That
   the place named is the thinnest, and is never measured across a gap, is only tested.
+- A part is refused for a gap only if the beam's path wouldn't be a simple loop, and never with a kerf
+  of 0. That the gap named is the narrowest, and no wider than the kerf, is only tested.
 - Nothing is written, not even the folder, until every size has been accepted. Each size's files are
   drawn from that size's own pattern. Saving them under the right names is only tested.
 
@@ -165,7 +188,8 @@ Also only tested: where a flap ends if it has no `from` or `to`, that nothing is
 other part which keeps the rules is accepted, the sequence of flaps that are equally far out, the sheet's
 table of openings, and each refusal's line and words. So is that a run never replaces its own inputs,
 and that a kill, a disk fault or a second run can't leave a bending sheet beside the wrong outline.
-Besides fixed cases, the tests make small random parts with openings and grids of them, and:
+Besides fixed cases, the tests make small random parts with openings and grids of them, some with a
+kerf, and:
 - bend each blank, and compare it and its openings with what was ordered (src/workshop.tests)
 - compare each verdict, word for word, with the faults that a plain model finds (src/verdicts.tests)
 - try every short cut across a blank, which has to be refused just when one would take a piece off, and
@@ -176,5 +200,6 @@ Besides fixed cases, the tests make small random parts with openings and grids o
 
 The model follows this page and NOTES.md, so it can't show that their rules suit a shop.
 
-It doesn't allow for the laser's kerf, or refuse a gap for being narrow. Nor does it check that the
-press brake's tools can reach each bend, or that flaps clear each other while they're being bent.
+None of these rules counts the metal that a round beam leaves in an inside corner. Nor does the program
+check that the press brake's tools can reach each bend, or that flaps clear each other while they're
+being bent.
