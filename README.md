@@ -132,62 +132,70 @@ work: the sequence is a guide, and isn't checked for collisions.
 
 ## What's proved, and what's tested
 
-The proofs start from a part's dimensions in hundredths, and stop at the pieces of its blank, the beam's
-path and the figures for its bending sheet. Reading the inputs, that the outline follows those pieces,
-and writing out the text of the two files are only tested.
+The proofs cover the geometry, from a part's dimensions to the pieces of its blank, its bend lines and
+the beam's path. Every rule below also relies on these jobs, which are only tested:
+- reading the order and the bend table, which includes formulas and the defaults for blank cells
+- tracing the outline around those pieces, and knowing which side of it is metal
+- measuring the blank's overall size, and each bend line's distance from its left or bottom
+- writing the two files, which includes drawing the cutting file with the table's kerf, and never as a
+  mirror image
 
 Proved, for every accepted part:
 - **Faces.** Each has the dimensions that the order gives, and lies on the sheet where its parent's
   edge and the correction put it. Its flat metal is the ordered rectangle, cut back only at edges that
-  have a bend, and by no more than a relief's depth. Each flap has a strip of the right width to bend.
+  have a bend, and by no more than a relief's depth.
 - **Lengths.** Across every bend, the flat length plus the correction is exactly the two ordered
-  dimensions added together. Each flat length for the bending sheet is the distance between that
-  sheet's bend lines, or to an edge that has none, and its row adds up to the ordered dimension.
-- **Bends.** Each flap is listed once, the outermost first, and so before the face that it's on. Its
-  line runs down the middle of its strip.
+  dimensions added together. Each flat length on the bending sheet runs between bend lines, or to an
+  edge that has none, and its row adds up to the ordered dimension.
+- **Bends.** Each flap has a strip of the right width to bend, with its bend line down the middle. Each
+  is listed once, the outermost first, and so before the face that it's on. A bend's length, and that
+  it's joined to metal all along it, are only tested.
 - **Reliefs.** The face that a flap is on has no flat metal in the bend, or against its ends for half a
-  thickness past the curve. An end where the next flap starts at that very point is only tested, as
-  are a relief's width, a bend's length, and that the strip is joined to metal all along it.
+  thickness past the curve. A relief's width is only tested, and so is a bend that ends just where the
+  next flap starts.
 - **Overlaps.** No two pieces of the blank use the same metal, and no two fill the same space once it's
   folded. Working out where they are once it's folded is only tested.
-- **Openings.** Each is cut in its own face, at its center, with the ordered size and corners, and the
-  right way round. It's at least the clearance from every bend of that face, and doesn't touch the
-  outline. No two have a point in common, so neither is inside the other.
+- **Openings.** Each is in its own face, with the ordered center, width, height and corners. It's at
+  least the clearance from every bend of that face, and doesn't touch the outline. No two touch, and
+  none is inside another.
 - **Rows.** A spread row's ends are exact, and its other centers are within half a hundredth of even
-  spacing, with ties as above. A greatest pitch is kept even after rounding, by the fewest openings
-  that could. A pitch is exact, and stops only where the next would pass its end. A grid has each of
-  its centers, in order, and no others. That a line's settings ask for the right row, that each center
-  becomes an opening, and the limit of 100000 are only tested.
+  spacing, with ties as above. A `max_pitch` is kept even after rounding, by the fewest openings that
+  could keep it. A `pitch` is exact, and stops only where the next center would pass the end. A grid has
+  each of its centers, in order, and no others. Turning a line's settings into a row, turning its centers
+  into openings, and the limit of 100000 are only tested.
 - **Legs.** Both faces at each bend measure at least the least leg.
 - **Width.** Each opening's true edge is at least the least width from the outline and from every other
-  opening. So are any two sides, or inside corners, that face each other. This takes the metal to be on
-  the left of the outline, and that the outline is traced that way round is only tested.
-- **Kerf.** Each side of the beam's path is half the kerf outside its side of the outline, with the metal
-  again taken to be on the left, and the path never crosses or touches itself. Each opening is wider than
-  the kerf. Its path plus the kerf has the ordered center and size, and the ordered corners unless the
-  beam is rounder. On that path, the beam burns nothing outside the opening. That it burns no other part
-  of the blank on its way around the outline is only tested.
+  opening. Any two sides or inside corners that face each other across metal are at least that far apart.
+- **Kerf.** Each side of the beam's path is half the kerf outside its side of the outline, and the path
+  never crosses or touches itself. That the beam burns no other part of the blank on its way round is
+  only tested. Each opening is wider than the kerf, and the beam cuts it to its ordered center and size,
+  and burns nothing outside it. Its corners are as ordered, unless they're sharper than the beam.
 
 Proved of refusals:
-- An opening that's on its face, has dimensions that make its shape, is wider than the kerf and keeps
-  the rules under Openings is refused for nothing but the least width. The bend that's found to be too
-  near is too near, and two faces that are found to clash do meet. Once folded, a bend counts as the
-  whole square around its curve, so their metal may not.
-- A part is refused for a short leg or thin metal only if it breaks a rule under Legs or Width. That
-  the place named is the thinnest, and is never measured across a gap, is only tested.
-- A part is refused for a gap only if the beam's path wouldn't be a simple loop, and never with a kerf
-  of 0. That the gap named is the narrowest, and no wider than the kerf, is only tested.
 - Nothing is written, not even the folder, until every size has been accepted. Each size's files are
   drawn from that size's own pattern. Saving them under the right names is only tested.
+- An opening that's on its face, has a possible size and radius, is wider than the kerf and keeps the
+  rules under Openings can be refused only for the least width. A bend that's found to be too near is
+  too near.
+- Two faces that are found to clash on the flat blank do meet there. Once folded, their metal may not:
+  a bend counts as the whole square around its curve, and a face counts as solid, even at its openings.
+- The checks for a short leg and thin metal refuse a part only if it's under the limit that they're
+  given. The check for a narrow gap refuses only if the beam's path wouldn't be one clean loop, and never
+  with a kerf of 0. That these checks are given the table's own figures, and nothing stricter, is only
+  tested.
 
 Checked on every run: the outline is one closed path that never crosses or touches itself. The check
 is proved to let no other path through, and the program would stop before writing one. That it never
 has to stop is only tested.
 
-Also only tested: where a flap ends if it has no `from` or `to`, that nothing is mirrored, that any
-other part which keeps the rules is accepted, the sequence of flaps that are equally far out, the sheet's
-table of openings, and each refusal's line and words. So is that a run never replaces its own inputs,
-and that a kill, a disk fault or a second run can't leave a bending sheet beside the wrong outline.
+Also only tested:
+- where a flap ends if it has no `from` or `to`
+- that any other part which keeps the rules is accepted
+- each refusal's line, words and figures, and that it names the thinnest metal or the narrowest gap
+- the sequence of flaps that are equally far out, and the bending sheet's table of openings
+- that a run never replaces its own inputs
+- that a kill, a disk fault or a second run can't leave a bending sheet beside the wrong outline
+
 Besides fixed cases, the tests make small random parts with openings and grids of them, some with a
 kerf, and:
 - bend each blank, and compare it and its openings with what was ordered (src/workshop.tests)
