@@ -1,9 +1,7 @@
 # Notes
 
 ## Open questions
-- Where a relief or another gap in the outline is no wider than the kerf, moving its sides as the ticket
-  says would make the path cross or touch itself, against rule 1. So the part is refused. Would the shop
-  rather have such a relief widened, or a gap of exactly the kerf cut in one pass?
+None.
 
 ## What must always hold
 1. The outer outline is one closed path that never crosses or touches itself, both on the blank and
@@ -46,6 +44,7 @@
 - On the sheet, flaps may not even touch, but any gap that's wider than the kerf is enough. Once folded,
   they may rest against each other. A bend fills the whole square around its curve, so a flap that only
   reaches into its hollow is refused.
+- A relief or a gap that's no wider than the kerf is refused, and no relief is widened for it.
 - Of the gaps that are no wider than the kerf, the narrowest is reported, on the line of the later of its
   two faces. The path's corners are square, so a diagonal gap counts as the larger of its x and y.
 - Only the cutting file allows for the kerf. Every other figure, and every limit, is of the metal as it
