@@ -2,6 +2,7 @@ import ./bend_table { Sheet }
 import ./order
 import ./part { Part }
 import ./samples { base_with, flap, steel }
+import ./sketches
 
 fn z_bracket() -> Part {
   base_with([
@@ -68,4 +69,35 @@ test "the sheet has a row for each line of openings, as it was ordered on its fa
     "base cutout 5.00 by 4.00 1 x=90.00 y=10.00 x=90.00 y=10.00",
   ]
   expect not page("z", 1, pattern.unfold(z_bracket())).contains("Openings")
+}
+
+// The sheet for an order's last size, in steel whose radius is its thickness.
+fn page_for(text: Str, thickness: Int = 100) -> Text {
+  wanted = order.parse(text)
+  sheet = Sheet { ..steel, thickness, radius: thickness, correction: thickness * 9 / 5 }
+  page("p", 1, pattern.unfold(wanted.part(wanted.sizes[wanted.sizes.size - 1], sheet)))
+}
+
+test "a long shelf shows all four of its numbers, at full size" {
+  html = page_for("""
+    part p material=steel thickness=1
+    base width=2400 depth=300
+    flap left on=base edge=left height=15
+    flap right on=base edge=right height=15
+    flap front on=base edge=front height=15
+    flap lip on=front edge=tip height=10 bend=down
+    size a
+    """)
+  expect html.contains("The blank is 2426.40 by 321.40.")
+  expect sketches.overlaps(html) == []
+  expect html.contains(`viewBox="-58.32 -58.32 2543.04 438.04"`) and html.count(`r="38.88"`) == 4
+}
+
+const tray: Str = embed "../examples/tray.part"
+
+test "a long tray shows all ten, at full size" {
+  (thickness, radius) = each((100, "33.52"), (150, "33.44"))
+  html = page_for("{tray}size long W=2000 D=100 H=30", thickness)
+  expect html.count("r=\"{radius}\"") == 10
+  expect sketches.overlaps(html) == []
 }
