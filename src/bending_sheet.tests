@@ -1,6 +1,7 @@
 import ./bend_table { Sheet }
 import ./order
 import ./part { Part }
+import ./random_parts
 import ./samples { base_with, flap, steel }
 import ./sketches
 
@@ -89,7 +90,7 @@ test "a long shelf shows all four of its numbers, at full size" {
     size a
     """)
   expect html.contains("The blank is 2426.40 by 321.40.")
-  expect sketches.overlaps(html) == []
+  _ = sketches.expect_numbers(html)
   expect html.contains(`viewBox="-58.32 -58.32 2543.04 438.04"`) and html.count(`r="38.88"`) == 4
 }
 
@@ -99,5 +100,25 @@ test "a long tray shows all ten, at full size" {
   (thickness, radius) = each((100, "33.52"), (150, "33.44"))
   html = page_for("{tray}size long W=2000 D=100 H=30", thickness)
   expect html.count("r=\"{radius}\"") == 10
-  expect sketches.overlaps(html) == []
+  _ = sketches.expect_numbers(html)
+}
+
+// Stretches a random part's base up to a million times, which crowds its bends together. Returns
+// how many of its numbers have a leader, unless the stretched part is refused.
+fn leaders_when_stretched(seed: u64) -> Int? {
+  part = random_parts.accepted(seed)
+  (along, across) = (Int(seed % 21), Int(seed / 21 % 8))
+  stretched = Part { ..part, width: part.width << along, depth: part.depth << across, openings: [] }
+  unfolded = pattern.unfold(stretched) catch _ { return none }
+  sketches.expect_numbers(page("p", 1, unfolded))
+}
+
+test "however long a part is, each number can be seen and tied to its own line" (seed: u64) {
+  _ = leaders_when_stretched(seed)
+}
+
+test "the same holds for 300 fixed parts, of which many need leaders and many don't" {
+  set_time_limit(120s)
+  counts = List.filled_by(300, seed => u64(seed)).filter_map(leaders_when_stretched)
+  expect counts.count(count => count > 0) >= 50 and counts.count(count => count == 0) >= 25
 }

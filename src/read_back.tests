@@ -9,6 +9,7 @@ import ./part { Part }
 import ./pattern
 import ./random_parts
 import ./samples
+import ./sketches
 
 type Spot = (Int, Int)
 
@@ -331,7 +332,7 @@ fn expect_dimensions(blank: Blank, bends: [Listed], rows: [List<Text>]) {
   }
 }
 
-// The sketch has the outline, the openings, a line for each bend, and then a label on each line.
+// The sketch has the outline, the openings, a line for each bend, and then a number for each line.
 fn expect_sketch(blank: Blank, bends: [Listed], page: Str) {
   tags = tags_of(page)
   shapes = tags.filter(tag => tag.name == "path" or tag.name == "circle")
@@ -343,12 +344,11 @@ fn expect_sketch(blank: Blank, bends: [Listed], page: Str) {
   [left, top, width, height] = view.words().map(word => number(word)) else panic("it has four")
   expect left < 0 and top < 0 and left + width > blank.extent(0) and top + height > blank.extent(1)
 
-  lines = tags.filter(tag => tag.name == "line")
+  lines = tags.filter(tag => tag.name == "line" and tag.get("stroke-dasharray") is not none)
   count = blank.plain.part.openings.size
   expect lines.size == bends.size and shapes.size == 1 + count + bends.size
   expect_openings(blank, shapes[1..1 + count], kerf: 0)
 
-  numbers = page.split_text("</text>").map(before => before.cut_last('>').1 else "")
   for i, bend in bends {
     (start, end) = line_ends(blank, bend.flap)
     line = between(spot(lines[i], "x1", "y1"), spot(lines[i], "x2", "y2"))
@@ -356,10 +356,9 @@ fn expect_sketch(blank: Blank, bends: [Listed], page: Str) {
 
     is_up = blank.plain.panels[bend.flap].hinge?.direction == :up
     expect attribute(lines[i], "stroke") == if is_up { "#0b57d0" } else { "#c5221f" }
-
-    label = spot(shapes[1 + count + i], "cx", "cy")
-    expect touch(between(label, label), line) and numbers[i] == "{i + 1}"
   }
+
+  _ = sketches.expect_numbers(page)
 }
 
 // A table with a row for each line that has openings, or no table at all.
