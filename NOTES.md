@@ -24,6 +24,8 @@ None.
 13. A beam as wide as the kerf, following the cutting file, leaves the blank and its openings at their
     ordered sizes, apart from its rounding of inside corners.
 14. With no kerf, or 0, every verdict and file is as it was before there was one.
+15. No number on a sketch covers any part of another. Each is wholly in the picture, and is centered
+    on its own bend line or joined to it by a leader.
 
 ## Other rules
 - A correction is the bend deduction, on outside dimensions. A table of bend allowances, or of inside
@@ -80,6 +82,9 @@ None.
   checked. A hole is a circle, and a slot or a cutout is a path. The bend lines are on the bending
   sheet, whose "Tip to line" is measured once any lip on that flap has been bent, from the outside of
   the lip.
+- A bend's number moves along its line if it's in another's way, and failing that goes at the end of a
+  short, slanting leader. Leaders may cross, but never go under another number. If one number still has
+  no room, all of that sketch's numbers shrink, as far as it takes. From 100 bends on, the digits are smaller.
 - Files of the same name in the output folder are replaced with no warning, even another order's, and
   the rest are left alone. A refused order leaves an earlier run's files as they were. If the order or
   the table itself would be replaced, nothing is written, and it counts as a wrong option.

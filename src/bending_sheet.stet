@@ -3,6 +3,7 @@ import markup
 import ./bends { Bend }
 import ./drawing
 import ./geometry { Point, Rect }
+import ./labels { Labeling, fineness }
 import ./length { mm }
 import ./part { Form }
 import ./pattern { Pattern }
@@ -123,43 +124,68 @@ fn sketch(pattern: Pattern, all_bends: [Bend]) -> Html {
   bounds = pattern.outline.bounds()
   unit = max(bounds.x.length(), bounds.y.length()).ceil_div(500)
   margin = 12 * unit
-  width = mm(bounds.x.length() + 2 * margin)
-  height = mm(bounds.y.length() + 2 * margin)
+  picture = bounds.grown(margin)
 
-  var lines = List<Html>(), labels = List<Html>()
-  for index, bend in all_bends {
+  var lines = List<Html>()
+  for bend in all_bends {
     corners = bend.line.corners()
     start = drawing.to_svg(corners[0], bounds)
     end = drawing.to_svg(corners[2], bounds)
-    (color, dash) = if bend.hinge.direction == :up { ("#0b57d0", 6) } else { ("#c5221f", 1) }
+    dash = if bend.hinge.direction == :up { 6 } else { 1 }
     lines.push("""
-      <line x1="{mm(start.x)}" y1="{mm(start.y)}" x2="{mm(end.x)}" y2="{mm(end.y)}" stroke="{color}" stroke-dasharray="{mm(dash * unit)} {mm(2 * unit)}"/>
+      <line x1="{mm(start.x)}" y1="{mm(start.y)}" x2="{mm(end.x)}" y2="{mm(end.y)}" stroke="{color_of(bend)}" stroke-dasharray="{mm(dash * unit)} {mm(2 * unit)}"/>
 
       """)
-
-    // Neighboring bends are often parallel and close, so their labels are staggered.
-    eighths = 3 + index % 3
-    spot = Point {
-      x: start.x + (end.x - start.x) * eighths / 8,
-      y: start.y + (end.y - start.y) * eighths / 8,
-    }
-
-    labels.push(label(index + 1, spot, color, unit))
   }
 
+  labeling = labels.arrange(all_bends.map(bend => bend.line), picture, 8 * unit * fineness)
   """
-    <svg viewBox="{mm(-margin)} {mm(-margin)} {width} {height}" stroke-width="{mm(unit)}" font-size="{mm(11 * unit)}" text-anchor="middle">
+    <svg viewBox="{mm(-margin)} {mm(-margin)} {mm(picture.x.length())} {mm(picture.y.length())}" stroke-width="{mm(unit)}" font-size="{fine_mm(font_size(labeling))}" text-anchor="middle">
     <path d="{drawing.outline_path(pattern, kerf: 0)}" fill="#e8eaed" stroke="black"/>
     <g fill="white" stroke="black">
     {drawing.opening_shapes(pattern, kerf: 0)}</g>
-    {lines}{labels}</svg>
+    {lines}{numbers(all_bends, labeling, bounds.scaled(fineness))}</svg>
     """
 }
 
-// A label is solid, so that it isn't mistaken for a hole.
-fn label(number: Int, spot: Point, color: Str, unit: Int) -> Html {
-  """
-    <circle cx="{mm(spot.x)}" cy="{mm(spot.y)}" r="{mm(8 * unit)}" fill="{color}"/><text x="{mm(spot.x)}" y="{mm(spot.y + 4 * unit)}" fill="white">{number}</text>
+fn color_of(bend: Bend) -> Str {
+  if bend.hinge.direction == :up { "#0b57d0" } else { "#c5221f" }
+}
 
-    """
+// A disc has room for two digits, so from 100 bends on, the digits are smaller.
+fn font_size(labeling: Labeling) -> Int {
+  digits = max("{labeling.labels.size}".size, 2)
+  11 * labeling.radius / (4 * digits)
+}
+
+// A disc is solid, so that it isn't mistaken for a hole.
+fn numbers(all_bends: [Bend], labeling: Labeling, fine_bounds: Rect) -> List<Html> {
+  (radius, to_baseline) = (labeling.radius, font_size(labeling) * 4 / 11)
+  var shapes = List<Html>()
+  for index, label in labeling.labels {
+    color = color_of(all_bends[index])
+    anchor = drawing.to_svg(label.anchor, fine_bounds)
+    center = drawing.to_svg(label.center, fine_bounds)
+    (x, y) = (fine_mm(center.x), fine_mm(center.y))
+    if anchor != center {
+      shapes.push("""
+        <line x1="{fine_mm(anchor.x)}" y1="{fine_mm(anchor.y)}" x2="{x}" y2="{y}" stroke="{color}" stroke-width="{fine_mm(radius / 8)}"/>
+
+        """)
+    }
+
+    shapes.push("""
+      <circle cx="{x}" cy="{y}" r="{fine_mm(radius)}" fill="{color}"/><text x="{x}" y="{fine_mm(center.y + to_baseline)}" fill="white">{index + 1}</text>
+
+      """)
+  }
+
+  shapes
+}
+
+type TenThousandths = Decimal(4)
+
+// One of a label's lengths in millimeters, with only two decimal places if that's exact.
+fn fine_mm(length: Int) -> Text {
+  if length % fineness == 0 { "{mm(length / fineness)}" } else { "{TenThousandths.units(length)}" }
 }

@@ -117,8 +117,23 @@ test "however long a part is, each number can be seen and tied to its own line" 
   _ = leaders_when_stretched(seed)
 }
 
-test "the same holds for 300 fixed parts, of which many need leaders and many don't" {
+test "the same holds for 500 fixed parts, of which many need leaders and many don't" {
   set_time_limit(120s)
-  counts = List.filled_by(300, seed => u64(seed)).filter_map(leaders_when_stretched)
+  counts = List.filled_by(500, seed => u64(seed)).filter_map(leaders_when_stretched)
   expect counts.count(count => count > 0) >= 50 and counts.count(count => count == 0) >= 25
+}
+
+test "the same holds for 120 bends that are a hundredth apart, on a base of any length" {
+  sheet = Sheet { ..steel, thickness: 1, radius: 0, correction: 1 }
+  teeth = List.filled_by(60, i => flap("tooth{i}", 0, :front, 3, from: 2 * i, to: 2 * i + 1))
+  lips = List.filled_by(60, i => flap("lip{i}", i + 1, :back, 2))
+  part = Part { ..base_with(teeth + lips), sheet, width: each(119, 100_000_000), depth: 3 }
+  _ = sketches.expect_numbers(page("p", 1, pattern.unfold(part)))
+}
+
+test "numbers that have room are staggered along their own lines" {
+  html = page("z", 1, pattern.unfold(z_bracket()))
+  expect html.contains(`<circle cx="44.75" cy="14.12" r="1.76"`)
+  expect html.contains(`<circle cx="57.25" cy="32.37" r="1.76"`)
+  expect html.contains(`<circle cx="8.12" cy="72.75" r="1.76"`)
 }

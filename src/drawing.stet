@@ -18,7 +18,7 @@ pub fn to_svg(point: Point, bounds: Rect) -> Point {
 // The outline as a path's data, starting at its first corner and closed by Z. It allows for this
 // kerf, so with 0 it's the metal's own edge.
 pub fn outline_path(pattern: Pattern, kerf: Int) -> Text {
-  bounds = pattern.outline.bounds().doubled()
+  bounds = pattern.outline.bounds().scaled(2)
   corners = beam.path_around(pattern.outline, kerf).map(corner => {
     point = to_svg(corner, bounds)
     "{short_half(point.x)},{short_half(point.y)}"

@@ -52,8 +52,18 @@ pub fn Rect.overlaps(self, other: Rect) -> Bool { @x.overlaps(other.x) and @y.ov
 
 pub fn Rect.hull(self, other: Rect) -> Rect { Rect { x: @x.hull(other.x), y: @y.hull(other.y) } }
 
-pub fn Rect.doubled(self) -> Rect {
-  Rect.between(Point { x: 2 * @x.low, y: 2 * @y.low }, Point { x: 2 * @x.high, y: 2 * @y.high })
+pub fn Rect.scaled(self, factor: Int) -> Rect {
+  Rect {
+    x: Span.between(factor * @x.low, factor * @x.high),
+    y: Span.between(factor * @y.low, factor * @y.high),
+  }
+}
+
+pub fn Rect.grown(self, margin: Int) -> Rect {
+  Rect {
+    x: Span { low: @x.low - margin, high: @x.high + margin },
+    y: Span { low: @y.low - margin, high: @y.high + margin },
+  }
 }
 
 pub fn Rect.corners(self) -> [Point; 4] {

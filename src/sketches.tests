@@ -109,6 +109,7 @@ pub fn expect_numbers(page: Str) -> Int {
     [leader] = leaders.filter(leader => leader.to == center) else panic("{i + 1} has a leader")
     expect lines[i].distance_to(leader.from) == 0.0 and leader.color == disc.color
     expect drawn.filter(other => leader.distance_to(other.center) < F64(other.radius)) == [disc]
+    expect lines.all(line => line.distance_to(center) >= F64(radius / 2))
     with_leader += 1
   }
 

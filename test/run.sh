@@ -19,7 +19,8 @@ awk 'BEGIN {
 [ "$(cat out)" = "comb-one: cut 1, blank 10000.00 x 156.50 mm" ]
 [ "$(grep -c '<path' comb/comb-one.svg)" = 1 ]
 [ "$(grep -c '<circle' comb/comb-one.svg)" = 5000 ]
-[ "$(grep -c '<line' comb/comb-one.html)" = 1000 ]
+[ "$(grep -c '<line .*dasharray' comb/comb-one.html)" = 1000 ]
+[ "$(grep -c '<text' comb/comb-one.html)" = 1000 ]
 
 # The one place where the metal is too thin is found.
 { cat comb.part; echo "hole on=base x=9990 y=104.99 diameter=4"; } > thin.part
