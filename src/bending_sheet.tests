@@ -137,3 +137,15 @@ test "numbers that have room are staggered along their own lines" {
   expect html.contains(`<circle cx="57.25" cy="32.37" r="1.76"`)
   expect html.contains(`<circle cx="8.12" cy="72.75" r="1.76"`)
 }
+
+test "the sheet says that a wall's tip is measured once its lip is bent" {
+  html = page_for("""
+    part p material=steel thickness=1
+    base width=100 depth=60
+    flap wall on=base edge=front height=30
+    flap lip on=wall edge=tip height=10
+    size a
+    """)
+  expect table_rows(html)[1] == "2 wall base up 100.00 29.10 37.30 from the bottom"
+  expect html.contains("Tip to line is measured once any lip on that flap is bent")
+}
