@@ -262,6 +262,14 @@ fn read_bend(blank: Blank, index: Int, row: [Text]) -> Listed {
   Listed { flap, at }
 }
 
+// The note is beside the table of bends just when some flap's tip isn't an edge of the blank.
+fn expect_lip_note(blank: Blank, bends: [Listed], page: Str) {
+  note = "Tip to line is measured once any lip on that flap is bent, from the outside of the lip."
+  has_lip = bends.any(bend => blank.plain.panels.any(panel => panel.is_on(bend.flap, :back)))
+  expect page.count(note) == if has_lip { 1 } else { 0 }
+  expect page.contains("<p>{note}</p>\n<table>\n<tr><th>No.</th>") == has_lip
+}
+
 fn bends_from_base(blank: Blank, face: Size) -> Int {
   hinge = blank.plain.panels[face].hinge else return 0
   bends_from_base(blank, hinge.parent) + 1
@@ -406,6 +414,7 @@ fn expect_bending_sheet(blank: Blank, quantity: Int, page: Str) {
   expect bends.map(bend => -bends_from_base(blank, bend.flap)).is_sorted()
   expect_sequence(blank, bends)
   expect page.contains("This sequence is a guide, and isn't checked for collisions.")
+  expect_lip_note(blank, bends, page)
   expect_dimensions(blank, bends, dimension_rows)
   expect_sketch(blank, bends, page)
 }
