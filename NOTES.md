@@ -81,7 +81,7 @@ None.
 - The cutting file has only what's to be cut, with the openings first, in the order that they're
   checked. A hole is a circle, and a slot or a cutout is a path. The bend lines are on the bending
   sheet, whose "Tip to line" is measured once any lip on that flap has been bent, from the outside of
-  the lip.
+  the lip. The sheet says so if any flap has a flap on its tip.
 - A bend's number moves along its line if it's in another's way, and failing that goes at the end of a
   short, slanting leader. Leaders may cross, but never go under another number. If one number still has
   no room, all of that sketch's numbers shrink, as far as it takes. From 100 bends on, the digits are smaller.

@@ -26,7 +26,7 @@ pub fn page(title: Str, quantity: Int, pattern: Pattern) -> Text {
     {sketch(pattern, all_bends)}
     <p>The blank is shown as it's cut. Up (blue, dashed) is toward you, and down (red, dotted) is away.</p>
     <h2>Bends, outermost first</h2>
-    <p>This sequence is a guide, and isn't checked for collisions.</p>
+    <p>This sequence is a guide, and isn't checked for collisions.</p>{lip_note(all_bends)}
     <table>
     <tr><th>No.</th><th class="word">Flap</th><th class="word">On</th><th class="word">Way</th><th>Length</th><th>Tip to line</th><th>Line on the blank</th></tr>
     {bend_rows(pattern, all_bends)}</table>
@@ -45,6 +45,13 @@ fn kerf_note(kerf: Int) -> Html {
   if kerf == 0 { return "" }
 
   "<br>\nThe cutting file already allows for a kerf of {mm(kerf)}."
+}
+
+// A lip is a flap on another's tip. The base's back edge isn't a tip.
+fn lip_note(all_bends: [Bend]) -> Html {
+  if not all_bends.any(bend => bend.hinge.parent > 0 and bend.hinge.edge == :back) { return "" }
+
+  "\n<p>Tip to line is measured once any lip on that flap is bent, from the outside of the lip.</p>"
 }
 
 fn bend_rows(pattern: Pattern, all_bends: [Bend]) -> List<Html> {
