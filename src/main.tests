@@ -419,6 +419,16 @@ test "another row's kerf isn't used, but a bad one refuses the table" with scena
   })
 }
 
+test "a spreadsheet's empty rows are skipped, but still count as lines" with scenarios {
+  with_order("", () => {
+    plate = ["base width=100 depth=60", "size a"]
+    export = ",,,\r\nmaterial,thickness,radius,correction\r\nsteel,2,2,3.6\r\n , ,\r\nsteel,1,1,1.8\r\n,,,\r\n"
+    expect outcome_of(plate, export) == "p-a: cut 1, blank 100.00 x 60.00 mm\n"
+    expect outcome_of(plate, "{shop_table},,,\n,2,2,3.6\n")
+      == "flatpattern: bends.csv:4: the material is missing"
+  })
+}
+
 test "a file that can't be read or written has its own exit code" with scenarios {
   with_order(angle, () => {
     expect run_command("x.part -t bends.csv -o cut")
