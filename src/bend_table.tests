@@ -84,6 +84,27 @@ test "each kind of fault moves down with the lines that are put above it" {
   expect refusal_of(each("\n", "\r\n").repeat(blanks) + text).starts_with("{line + blanks}: ")
 }
 
+test "an empty row of any length, anywhere in any table, is the same as a blank line" {
+  last = each("tin,1,1,2", "steel,1,1,2", ",,,2", ",2", ",,,,,2", ",\"")
+  lines = "{header}steel,1,1,1.8\n{last}".lines()
+  (at, ending) = (each(0..=2), each("\n", "\r\n"))
+  row = List.filled(each(1, 2, 4, 9), each("", "  ", "\"\"", "\" \n\"")).join(",")
+  [exported, plain] = [row, "\n".repeat(row.count("\n"))].map(empty => {
+    (lines[..at] + [empty[..], empty[..]] + lines[at..]).join(ending)
+  }) else panic("there are two")
+
+  expect refusal_of(exported) == refusal_of(plain)
+  if last.starts_with("tin") {
+    expect parse("\u{feff}{exported}{ending}{row}") == parse(lines.join("\n"))
+  }
+}
+
+test "a row that's partly filled isn't skipped, and empty rows aren't a header" {
+  expect refusal_of("{header},,,2") == "2: the material is missing"
+  expect refusal_of("{header},,,,,2").starts_with("2: ")
+  expect refusal_of(",,,\n , \n").ends_with("there's no column called material")
+}
+
 test "an order gets exactly one row, or is refused" {
   sheets = parse("{header}steel,1,1,1.8\nsteel,2,2,3.6\nsteel,2,4,4.4\n")
   steel = SheetChoice { line: 7, material: "STEEL", thickness: 100, radius: none }
