@@ -88,7 +88,8 @@ Any opening's line may repeat it along x, by a `to_x` that's no less than `x`, a
 
 ## The bend table
 
-A CSV file like examples/bends.csv, whose figures are only samples.
+A CSV file like examples/bends.csv, whose figures are only samples. A row whose cells are all empty or
+only spaces is skipped, even above the header.
 
 | Column | Meaning |
 |-|-|

@@ -46,9 +46,24 @@ const required_columns: List<Text> = ["material", "thickness", "radius", "correc
 const optional_columns: List<Text> = ["hole_clearance", "least_leg", "least_width", "kerf"]
 
 pub fn parse(text: Str) -> List<Sheet> {
-  read_rows(text) catch csv.ParseError(e) {
+  read_rows(with_empty_rows_blanked(text)) catch csv.ParseError(e) {
     fail Refusal { line: e.line, reason: "{e.kind.message()}" }
   }
+}
+
+// A spreadsheet saves an empty row as commas. As a blank line, it's skipped but still counted.
+fn with_empty_rows_blanked(text: Str) -> Text {
+  var lines = text.split('\n').list(), reader = csv.reader(text, ',')
+
+  // Bad CSV is left for `read_rows`, which may find an earlier fault.
+  while reader.next() catch _ { false } {
+    if not reader.row.all(cell => cell.trim().is_empty()) { continue }
+
+    last_line = reader.line + reader.row.sum(cell => cell.count("\n"))
+    for line in reader.line..=last_line { lines[line - 1] = "" }
+  }
+
+  lines.join("\n")
 }
 
 fn read_rows(text: Str) -> List<Sheet> {
