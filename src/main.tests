@@ -471,6 +471,24 @@ test "an input in the output folder is kept, whatever it's called and however it
   })
 }
 
+test "a folder that ends in /. is that folder" with scenarios {
+  with_order("", () => {
+    plate = "part p material=steel thickness=1\nbase width=100 depth=60\nsize a\n"
+    write_file("p.part", plate)
+    expect run_command("p.part --table bends.csv --out cut/.")
+      == CommandResult { stdout: "p-a: cut 1, blank 100.00 x 60.00 mm\n" }
+    expect read_file("cut/p-a.svg") is not none
+
+    write_file("p-a.svg", plate)
+    expect run_command("p-a.svg --table bends.csv --out ./.") == CommandResult {
+      exit_code: 2,
+      stderr: "flatpattern: p-a.svg would be replaced by the output: choose another --out\n",
+    }
+
+    expect read_file("p-a.svg") == plate
+  })
+}
+
 // The same part and sizes, with a deeper base.
 fn revised_angle() -> Text { angle.replace("depth=D", "depth=D+10") }
 
