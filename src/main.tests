@@ -512,6 +512,28 @@ fn angle_files(folder: Str) -> List<(Text?, Text?)> {
   })
 }
 
+test "however a folder is spelled, it's made and gets the files, and an input in it is kept"
+    with scenarios {
+  start = each("jobs/cut", "./jobs/./cut", "/here/jobs//cut")
+  folder = "{start}{each("", "/", "/.", "/./", "//.", "/./.")}"
+  with_order(angle, () => {
+    plain = run_command(command)
+    expect plain.exit_code == 0
+    expect run_command("angle.part --table bends.csv --out {folder}") == plain
+    expect angle_files("jobs/cut") == angle_files("cut")
+
+    input = "jobs/cut/angle-long.svg"
+    for (text, inputs) in [
+      (angle, "{input} --table bends.csv"),
+      (bends, "angle.part --table {input}"),
+    ] {
+      write_file(input, text)
+      expect run_command("{inputs} --out {folder}").exit_code == 2
+      expect read_file(input) == text
+    }
+  })
+}
+
 test "wherever a run is stopped, a bending sheet is only ever beside its own outline"
     with scenarios {
   with_order(angle, () => {
