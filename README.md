@@ -10,8 +10,8 @@ Build it with `stet build`, and then:
     bracket-short: cut 10, blank 60.00 x 82.80 mm
     bracket-tall: cut 4, blank 60.00 x 130.30 mm
 
-Use a folder for each order. A run replaces files of the same name with no warning and leaves the
-rest, including those of a size that's no longer ordered.
+Use a folder for each order. It's made if it's missing. A run replaces files of the same name with no
+warning and leaves the rest, including those of a size that's no longer ordered.
 
 If any size can't be made, it names the place, writes nothing and exits with 1. It exits with 2 for
 a wrong option or a file that it can't read, and with 3 if it can't write.

@@ -73,7 +73,8 @@ fn write(folder: Path, outputs: [Output]) {
   io.make_folders(folder)
 
   // Runs take turns, so that their files aren't mixed. A disk that has no locks is still written.
-  _lock: io.Lock? = io.lock("{folder}/") catch io.Error { reason: :unsupported, .. } { none }
+  // The folder gets no slash here, since that would make a path that ends in /. invalid.
+  _lock: io.Lock? = io.lock(folder) catch io.Error { reason: :unsupported, .. } { none }
   for output in outputs {
     // An earlier run's sheet goes first, or stopping here could leave it beside the new outline.
     io.save("{folder}/{output.stem}.html", unfinished_sheet)

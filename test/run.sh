@@ -51,6 +51,10 @@ awk 'BEGIN {
 [ "$(ls channels | wc -l)" -eq 402 ]
 [ "$(tail -n 1 out)" = "channel-largest: cut 1, blank 2999996.50 x 1000000.00 mm" ]
 
+# A folder that ends in /. is made on a real disk too.
+"$PROGRAM" channel.part --table bends.csv --out dotted/. > out
+diff -r channels dotted
+
 # The most openings that rows may make: as a grid, as one column, and as vents across a whole plate.
 # Comparing each with all the others took from 20 to 50 seconds.
 rows() {
