@@ -419,6 +419,32 @@ test "another row's kerf isn't used, but a bad one refuses the table" with scena
   })
 }
 
+// A tab on the tip of its top comes down through the base, at y 30 to 31.
+const hood: List<Str> = [
+  "base width=100 depth=60",
+  "flap wall on=base edge=back height=30",
+  "flap top on=wall edge=tip height=30",
+]
+
+test "a tab may pass through an opening that it fits" with scenarios {
+  with_order("", () => {
+    accepted = "p-a: cut 1, blank 100.00 x 149.60 mm\n"
+    tab = "flap tab on=top edge=tip height=35 from=40 to=60"
+    expect outcome_of(hood + [tab, "cutout on=base x=50 y=30.5 width=30 height=10", "size a"])
+      == accepted
+    expect outcome_of(hood + [tab, "slot on=base x=50 y=30.5 width=20.19 height=2.6", "size a"])
+      == "5: size a: flap tab overlaps base once the part is folded"
+
+    pair: List<Str> = [
+      "flap one on=top edge=tip height=35 from=15 to=35",
+      "flap two on=top edge=tip height=35 from=65 to=85",
+      "slot on=base x=25 y=30.5 width=20.2 height=2.6 to_x=75 count_x=2",
+      "size a",
+    ]
+    expect outcome_of(hood + pair, kerf_table("0.2")) == accepted
+  })
+}
+
 test "a spreadsheet's empty rows are skipped, but still count as lines" with scenarios {
   with_order("", () => {
     plate = ["base width=100 depth=60", "size a"]
