@@ -84,8 +84,37 @@ fn meet_on_sheet(plain: Model, earlier: Size, later: Size) -> Bool {
 }
 
 fn collide(plain: Model, earlier: Size, later: Size) -> Bool {
-  any_cube(folded_bounds(plain, earlier), folded_bounds(plain, later), 0, cube => {
-    fills(plain, earlier, cube) and fills(plain, later, cube)
+  cubes = shared_cubes(plain, earlier, later)
+  not cubes.is_empty() and not plain.part.openings.any(opening => {
+    [earlier, later].has(opening.face) and clears_all(plain, opening, cubes)
+  })
+}
+
+// What two folded faces would both fill, if neither had openings.
+pub fn shared_cubes(plain: Model, a: Size, b: Size) -> List<Vector> {
+  var cubes = List<Vector>()
+  _ = any_cube(folded_bounds(plain, a), folded_bounds(plain, b), 0, cube => {
+    if fills(plain, a, cube) and fills(plain, b, cube) { cubes.push(cube) }
+    false
+  })
+
+  cubes
+}
+
+// Whether each cube is within the thickness of the face, and the cutter gets to its four corners.
+fn clears_all(plain: Model, opening: Opening, cubes: [Vector]) -> Bool {
+  if not form_faults(opening, kerf: 0).is_empty() { return false }
+
+  (panel, cleared) = (plain.panels[opening.face], plain.mill(opening))
+  cubes.all(cube => {
+    cell = panel.folded.cell(cube)
+    0 <= cell[2] < plain.part.sheet.thickness
+      and [(0, 0), (0, 1), (1, 0), (1, 1)].all(((dx, dy)) => {
+        corner = panel.flat.point(cell[0] + dx, cell[1] + dy)
+        cleared.spots.any(((x, y)) => {
+          (2 * corner[0] - x).pow(2) + (2 * corner[1] - y).pow(2) <= cleared.diameter.pow(2)
+        })
+      })
   })
 }
 

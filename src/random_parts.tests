@@ -7,7 +7,7 @@ import ./model
 import ./part { Face, Flap, Form, Hinge, Opening, Part }
 import ./pattern
 
-fn random_sheet(edit rng: random.Rng) -> Sheet {
+pub fn random_sheet(edit rng: random.Rng) -> Sheet {
   thickness = 1 + rng.below(3)
   radius = rng.below(4)
   correction = rng.below(2 * (thickness + radius))
@@ -29,7 +29,7 @@ fn with_limits(edit rng: random.Rng, sheet: Sheet) -> Sheet {
 }
 
 // The line of an order that would have the part's next flap or opening.
-fn next_line(part: Part) -> Int { (part.openings.last()?.line else (2 + part.flaps.size)) + 1 }
+pub fn next_line(part: Part) -> Int { (part.openings.last()?.line else (2 + part.flaps.size)) + 1 }
 
 // The part's next flap, on one of these faces.
 fn random_flap(edit rng: random.Rng, part: Part, faces: [Face]) -> Flap {

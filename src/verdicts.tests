@@ -5,6 +5,7 @@ import ./part { Part }
 import ./pattern
 import ./random_parts
 import ./samples { with_kerf }
+import ./tabbed_parts
 
 fn checked_verdict(part: Part) -> Text {
   expected = faults.of(part)
@@ -121,4 +122,26 @@ test "the same holds for 100 fixed seeds, in which the kerf is often too wide" {
 
   kinds = ["accepted", "needs a diameter", "needs a height", "and base is", "and f1 is"]
   expect kinds.filter(kind => verdicts.count(verdict => verdict.contains(kind)) < 20) == []
+}
+
+test "a face that runs into another is refused just when it doesn't fit an opening" (seed: u64) {
+  _ = checked_verdict(tabbed_parts.of(seed))
+}
+
+test "the same holds for 3000 fixed parts, in which each kind of opening often fits and often doesn't" {
+  set_time_limit(120s)
+  var verdicts = List<(Text, Bool, Text)>()
+  for seed in 0..3000 {
+    part = tabbed_parts.of(u64(seed))
+    [opening] = part.openings else continue
+    verdicts.push((opening.form.kind(), opening.face == 0, checked_verdict(part)))
+  }
+
+  for kind in ["hole", "slot", "cutout"] {
+    for is_in_base in [true, false] {
+      own = verdicts.filter(verdict => verdict.0 == kind and verdict.1 == is_in_base)
+      expect own.count(verdict => verdict.2 == "accepted") >= 20
+      expect own.count(verdict => verdict.2.ends_with("once the part is folded")) >= 20
+    }
+  }
 }
