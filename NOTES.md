@@ -7,7 +7,9 @@ None.
 1. The outer outline is one closed path that never crosses or touches itself, both on the blank and
    in the cutting file.
 2. Flat lengths plus bend corrections equal the ordered dimensions, to the hundredth of a millimeter.
-3. A part whose flaps overlap, flat or folded, is refused, and the flaps are named.
+3. A part whose flaps overlap, flat or folded, is refused, and the flaps are named. So no accepted part
+   has metal in the same space twice. A flap that fits inside an opening isn't refused for overlapping
+   that opening's face.
 4. No accepted opening, of any shape, is too near a bend or touches anything. One that's too near a
    bend is refused, and the opening and the bend are named.
 5. No bend ends against flat metal, where it would tear: there's a relief or an open edge.
@@ -20,10 +22,10 @@ None.
 11. A row has just the openings ordered. A spread row's ends are exact, and its other centers are
     within half a hundredth of even spacing.
 12. With no kerf, an order with no slot, cutout or row gets the verdict and cutting files that it got
-    before there were any.
+    before there were any, unless a flap passes through one of its holes.
 13. A beam as wide as the kerf, following the cutting file, leaves the blank and its openings at their
     ordered sizes, apart from its rounding of inside corners.
-14. With no kerf, or 0, every verdict and file is as it was before there was one.
+14. With no kerf, or 0, no verdict or file makes any allowance for one.
 15. No number on a sketch covers any part of another. Each is wholly in the picture, and is centered
     on its own bend line or joined to it by a leader.
 
@@ -46,6 +48,8 @@ None.
 - On the sheet, flaps may not even touch, but any gap that's wider than the kerf is enough. Once folded,
   they may rest against each other. A bend fills the whole square around its curve, so a flap that only
   reaches into its hollow is refused.
+- Overlaps are looked for before the faults of openings. An opening that breaks a rule still lets a flap
+  through, and is then refused itself, unless its dimensions make no shape at all.
 - A relief or a gap that's no wider than the kerf is refused, and no relief is widened for it.
 - Of the gaps that are no wider than the kerf, the narrowest is reported, on the line of the later of its
   two faces. The path's corners are square, so a diagonal gap counts as the larger of its x and y.

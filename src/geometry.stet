@@ -23,6 +23,15 @@ pub fn Span.hull(self, other: Span) -> Span {
   Span { low: min(@low, other.low), high: max(@high, other.high) }
 }
 
+// What two spans that touch have in common.
+pub fn Span.intersection(self, other: Span) -> Span {
+  Span { low: max(@low, other.low), high: min(@high, other.high) }
+}
+
+pub fn Span.farther_end(self, from: Int) -> Int {
+  if from - @low > @high - from { @low } else { @high }
+}
+
 pub fn Rect.between(a: Point, b: Point) -> Rect {
   Rect { x: Span.between(a.x, b.x), y: Span.between(a.y, b.y) }
 }

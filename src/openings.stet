@@ -67,7 +67,7 @@ pub spec fn clears_its_bends(cut: Cut, pieces: [Piece], clearance: Int) -> Bool 
 }
 
 // Whether the point is in the opening or on its rim.
-spec fn Cut.reaches(self, point: Point) -> Bool { @core_to(point) <= @diameter * @diameter }
+pub spec fn Cut.reaches(self, point: Point) -> Bool { @core_to(point) <= @diameter * @diameter }
 
 // The center is in the metal of the opening's own face, and the opening doesn't reach the outline.
 pub spec fn has_metal_around(cut: Cut, pieces: [Piece], outline: Outline) -> Bool {
@@ -221,6 +221,17 @@ fn Cut.meets(self, side: Rect) -> Bool {
   claim result == any point: Point { side.holds(point) and @reaches(point) }
 
   (x, y) = @offsets_to(side)
+  doubled_distance_squared(x, y) <= square(@diameter)
+}
+
+// Whether all of the rectangle is in the opening or on its rim.
+pub fn Cut.contains(self, rect: Rect) -> Bool {
+  claim result == every point: Point {
+    if rect.holds(point) { @reaches(point) }
+  }
+
+  farthest = Point { x: rect.x.farther_end(@center.x), y: rect.y.farther_end(@center.y) }
+  (x, y) = @past_core(farthest)
   doubled_distance_squared(x, y) <= square(@diameter)
 }
 

@@ -37,6 +37,15 @@ pub fn Form.kind(self) -> Str {
   }
 }
 
+// Its width, its height, and the diameter of the arcs at its corners.
+pub fn Form.dimensions(self) -> (Int, Int, Int) {
+  match self {
+    :hole(diameter) => (diameter, diameter, diameter)
+    :slot(width, height) => (width, height, min(width, height))
+    :cutout(width, height, radius) => (width, height, 2 * radius)
+  }
+}
+
 // An opening, in the coordinates of its face. All those of a row or a grid have the same line.
 pub data Opening { line: Int, face: Size, center: Point, form: Form, is_in_row: Bool = false }
 

@@ -75,7 +75,10 @@ pub fn unfold(part: Part) -> Pattern {
   }
 
   claim if succeeds {
-    folded.fill_no_space_twice(folded.fold(result.faces, result.shapes, result.sheet))
+    folded.fill_no_space_twice(
+      folded.fold(result.faces, result.shapes, result.sheet),
+      folded.place_openings(result.faces, part.openings, result.sheet),
+    )
   }
 
   claim if succeeds { legs.are_long_enough(result.faces, part.sheet.least_leg) }
@@ -108,7 +111,8 @@ pub fn unfold(part: Part) -> Pattern {
     fail clash_refusal(faces, clash, "overlaps or touches", "in the flat pattern")
   }
 
-  if folded.find_clash(folded.fold(faces, shapes, sheet)) is some(clash) {
+  windows = folded.place_openings(faces, part.openings, sheet)
+  if folded.find_clash(folded.fold(faces, shapes, sheet), windows) is some(clash) {
     fail clash_refusal(faces, clash, "overlaps", "once the part is folded")
   }
 
@@ -208,16 +212,9 @@ fn Pattern.place_opening(self, opening: Opening, sides: [Rect], around: Boxes) -
 // The opening as it lies on the sheet. Fails if its dimensions don't make a shape that the beam can
 // cut.
 fn cut_for(opening: Opening, face: Face, frame: Frame, kerf: Int) -> Cut {
-  (width, height, diameter) = match opening.form {
-    :hole(diameter) => {
-      if diameter <= kerf {
-        fail opening_refusal(opening, face, too_small("diameter", kerf))
-      }
-
-      (diameter, diameter, diameter)
-    }
-    :slot(width, height) => (width, height, min(width, height))
-    :cutout(width, height, radius) => (width, height, 2 * radius)
+  (width, height, diameter) = opening.form.dimensions()
+  if opening.form is :hole(_) and diameter <= kerf {
+    fail opening_refusal(opening, face, too_small("diameter", kerf))
   }
 
   if width <= kerf {

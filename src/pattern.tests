@@ -263,3 +263,51 @@ test "a narrow gap comes after thin metal" {
   part = Part { ..ears_apart(20), openings: [hole(0, 8000, 5699)] }
   expect verdict(with_kerf(limited(part), 20)).contains("least width")
 }
+
+// A tab that comes down through the base at x 40 to 60 and y 30 to 31, as face 3, and more flaps.
+fn tab_with(openings: [Opening], height: Int = 3500, flaps: [Flap] = []) -> Part {
+  hood = [flap("wall", 0, :back, 3000), flap("top", 1, :back, 3000)]
+  tab = flap("tab", 2, :back, height, from: 4000, to: 6000)
+  Part { ..base_with(hood + [tab] + flaps), openings }
+}
+
+const tab_overlaps = "flap tab overlaps base once the part is folded"
+
+test "a tab may rest against an opening's true edge, whatever the kerf" {
+  (enough, tight) = each(
+    (Form.cutout(2000, 100, 0), Form.cutout(1999, 100, 0)),
+    (Form.cutout(2000, 100, 0), Form.cutout(2000, 99, 0)),
+    (Form.cutout(2000, 300, 100), Form.cutout(2000, 300, 101)),
+    (Form.slot(2020, 260), Form.slot(2019, 260)),
+    (Form.hole(2003), Form.hole(2002)),
+  )
+  kerf = each(0, 50)
+  expect verdict(with_kerf(tab_with([on_base(5000, 3050, enough)]), kerf)) == "accepted"
+  expect verdict(with_kerf(tab_with([on_base(5000, 3050, tight)]), kerf)) == tab_overlaps
+}
+
+test "a bend in an opening needs room for the square around its curve, and is blamed on its flap" {
+  foot = [flap("foot", 3, :back, 1000)]
+  expect verdict(tab_with([on_base(5000, 3100, :cutout(2000, 200, 0))], 3100, foot)) == "accepted"
+  expect verdict(tab_with([on_base(5000, 3099, :cutout(2000, 200, 0))], 3100, foot))
+    == "flap foot overlaps base once the part is folded"
+}
+
+test "the two prongs of a tab need one opening, and not one each" {
+  foot = [flap("foot", 3, :back, 1000, from: 4700, to: 5300)]
+  expect verdict(tab_with([on_base(5000, 3500, :cutout(2000, 1000, 0))], 3000, foot)) == "accepted"
+
+  three = [4300, 5000, 5700].map(x => on_base(x, 3500, :cutout(600, 1000, 0)))
+  expect verdict(tab_with(three, 3000, foot)) == tab_overlaps
+}
+
+test "another opening's fault is reported if the tab fits, and after the overlap if it doesn't" {
+  bad = on_base(
+    1000,
+    1000,
+    each(Form.hole(-90_000), Form.cutout(500, 500, -90_000), Form.slot(0, 0)),
+  )
+  expect verdict(tab_with([bad])) == tab_overlaps
+  expect verdict(tab_with([bad, hole(0, 5000, 3050, diameter: 2500)]))
+    .contains("at x=10.00 y=10.00 on base needs")
+}

@@ -103,3 +103,23 @@ code=0
 [ "$code" = 1 ]
 grep -q 'gap.part:6004: size one: the gap between last and tooth499 is 0.15,' err
 [ ! -e refused ]
+
+# 500 tabs each find their own slot in the last row of the largest grid, and one that misses is named.
+awk 'BEGIN {
+  print "part tabs material=steel thickness=1"
+  print "base width=10000 depth=2100"
+  print "slot on=base x=10 y=10 width=10.2 height=2.6 to_x=9990 count_x=500 to_y=2000 count_y=200"
+  for (i = 0; i < 500; i++) {
+    print "flap wall" i " on=base edge=front height=30 from=" 20 * i + 5 " to=" 20 * i + 15
+    print "flap top" i " on=wall" i " edge=tip height=2000.5"
+    print "flap tab" i " on=top" i " edge=tip height=35"
+  }
+  print "size one"
+}' > tabs.part
+timeout 30 "$PROGRAM" tabs.part --table bends.csv --out tabs > out
+[ "$(grep -c '<text' tabs/tabs-one.html)" = 1500 ]
+sed '/^flap top499/s/2000.5/2000.51/' tabs.part > missed.part
+code=0
+"$PROGRAM" missed.part --table bends.csv --out refused 2> err || code=$?
+[ "$code" = 1 ]
+grep -q 'missed.part:1503: size one: flap tab499 overlaps base once the part is folded' err
