@@ -1,5 +1,7 @@
 // Folds a part up, to find flaps that would run into each other. The base lies in x and y, with its
 // underside at z = 0.
+part folded_rules
+
 import ./bend_table { Sheet }
 import ./frame { Ruler }
 import ./geometry { Point, Rect, Span }
@@ -87,17 +89,6 @@ pub fn fold(faces: [Face], shapes: [Shape], sheet: Sheet) -> List<Block> {
   blocks
 }
 
-// Whether some cubic hundredth is in both. Flaps may rest against each other.
-spec fn share_space(a: Block, b: Block) -> Bool {
-  any x: Int, y: Int, z: Int { a.fills(x, y, z) and b.fills(x, y, z) }
-}
-
-spec fn Block.fills(self, x: Int, y: Int, z: Int) -> Bool {
-  @spans[0].low <= x < @spans[0].high
-    and @spans[1].low <= y < @spans[1].high
-    and @spans[2].low <= z < @spans[2].high
-}
-
 fn Block.overlaps(self, other: Block) -> Bool {
   claim result == share_space(self, other)
 
@@ -135,78 +126,65 @@ pub fn place_openings(faces: [Face], ordered: [Opening], sheet: Sheet) -> List<W
   })
 }
 
-spec fn Block.reaches(self, axis: Axis, mark: Int) -> Bool {
-  @spans[Int(axis)].low <= mark <= @spans[Int(axis)].high
-}
+fn Window.contains_overlap(self, a: Block, b: Block) -> Bool {
+  claim if share_space(a, b) { result == @surrounds(a, b) }
 
-// Each point that's in both blocks is in the opening or on its edge.
-spec fn Window.surrounds(self, a: Block, b: Block) -> Bool {
-  every point: Point, depth: Int {
-    if a.reaches(@x, point.x)
-        and a.reaches(@y, point.y)
-        and a.reaches(@z, depth)
-        and b.reaches(@x, point.x)
-        and b.reaches(@y, point.y)
-        and b.reaches(@z, depth) {
-      @cut.reaches(point) and @through.low <= depth <= @through.high
-    }
-  }
-}
-
-spec fn Window.parts(self, a: Block, b: Block) -> Bool { not share_space(a, b) or @surrounds(a, b) }
-
-fn Window.has_all_shared_by(self, a: Block, b: Block) -> Bool {
-  claim result == @parts(a, b)
-
-  if not a.overlaps(b) { return true }
-
-  depth = a.shared_span(b, @z)
+  depth = shared_span(a, b, @z)
+  prove both_reach(a, b, @z, depth.low) and both_reach(a, b, @z, depth.high)
   @through.low <= depth.low
     and depth.high <= @through.high
-    and @cut.contains(Rect { x: a.shared_span(b, @x), y: a.shared_span(b, @y) })
+    and @cut.contains(Rect { x: shared_span(a, b, @x), y: shared_span(a, b, @y) })
 }
 
-fn Block.shared_span(self, other: Block, axis: Axis) -> Span {
-  @spans[Int(axis)].intersection(other.spans[Int(axis)])
+fn shared_span(a: Block, b: Block, axis: Axis) -> Span {
+  a.spans[Int(axis)].intersection(b.spans[Int(axis)])
 }
 
-// All the space that two faces would share is inside a single opening of either one.
-spec fn meet_in_one_window(faces: Clash, blocks: [Block], windows: [Window]) -> Bool {
-  any window in windows {
-    (window.cut.face == faces.earlier or window.cut.face == faces.later) and every a in blocks {
-      every b in blocks {
-        if a.face == faces.earlier and b.face == faces.later { window.parts(a, b) }
-      }
-    }
+// Each face's own blocks and windows, since thousands of flaps may pass through as many openings.
+data ByFace { blocks: Map<Size, List<Block>>, windows: Map<Size, List<Window>> }
+
+fn ByFace.blocks_of(self, face: Size) -> [Block] {
+  if @blocks.get(face) is some(own) { own } else { [] }
+}
+
+fn ByFace.windows_of(self, face: Size) -> [Window] {
+  if @windows.get(face) is some(own) { own } else { [] }
+}
+
+fn ByFace.of(blocks: [Block], windows: [Window]) -> ByFace {
+  claim result.has_just(blocks, windows)
+
+  ByFace {
+    blocks: blocks.group_by(block => block.face),
+    windows: windows.group_by(window => window.cut.face),
   }
 }
 
-fn is_let_through(
-  faces: Clash,
-  blocks: Map<Size, List<Block>>,
-  windows: Map<Size, List<Window>>,
-) -> Bool {
-  var pairs = List<(Block, Block)>()
-  for a in blocks[faces.earlier] {
-    for b in blocks[faces.later] {
-      if a.overlaps(b) { pairs.push((a, b)) }
-    }
+fn ByFace.has_window_for(self, faces: Clash) -> Bool {
+  claim every blocks: List<Block>, windows: List<Window> {
+    if @has_just(blocks, windows) { result == meet_in_one_window(faces, blocks, windows) }
   }
 
-  [faces.earlier, faces.later].any(face => {
-    windows.get(face) is some(own)
-      and own.any(window => pairs.all(((a, b)) => window.has_all_shared_by(a, b)))
-  })
+  pairs = overlapping_pairs(@blocks_of(faces.earlier), @blocks_of(faces.later))
+  one_contains_all(@windows_of(faces.earlier), pairs)
+    or one_contains_all(@windows_of(faces.later), pairs)
 }
 
-pub spec fn fill_no_space_twice(blocks: [Block], windows: [Window]) -> Bool {
-  every j in 0..blocks.size {
-    every i in 0..j {
-      if share_space(blocks[i], blocks[j]) {
-        meet_in_one_window(Clash.of(blocks[i].face, blocks[j].face), blocks, windows)
-      }
-    }
+fn one_contains_all(windows: [Window], pairs: [(Block, Block)]) -> Bool {
+  proved require every pair in pairs { share_space(pair.0, pair.1) }
+  claim result == any window in windows {
+    every pair in pairs { window.surrounds(pair.0, pair.1) }
   }
+
+  windows.any(window => pairs.all(((a, b)) => window.contains_overlap(a, b)))
+}
+
+fn overlapping_pairs(first: [Block], second: [Block]) -> List<(Block, Block)> {
+  claim every a: Block, b: Block {
+    result.has((a, b)) == (first.has(a) and second.has(b) and share_space(a, b))
+  }
+
+  first.flat_map(a => second.filter(b => a.overlaps(b)).map(b => (a, b)))
 }
 
 pub fn find_clash(blocks: [Block], windows: [Window]) -> Clash? {
@@ -221,17 +199,22 @@ pub fn find_clash(blocks: [Block], windows: [Window]) -> Clash? {
     }
   }
 
-  blocks_by_face = blocks.group_by(block => block.face)
-  windows_by_face = windows.group_by(window => window.cut.face)
+  by_face = ByFace.of(blocks, windows)
   var checked = Set<Clash>()
   for j, block in blocks {
+    invariant every faces in checked { meet_in_one_window(faces, blocks, windows) }
+    invariant every done in 0..j {
+      every i in 0..done { not collide(blocks[i], blocks[done], blocks, windows) }
+    }
+
     for i in 0..j {
+      invariant every done in 0..i { not collide(blocks[done], block, blocks, windows) }
+      invariant every faces in checked { meet_in_one_window(faces, blocks, windows) }
+
       if not blocks[i].overlaps(block) { continue }
 
       faces = Clash.of(blocks[i].face, block.face)
-      if checked.add(faces) and not is_let_through(faces, blocks_by_face, windows_by_face) {
-        return faces
-      }
+      if checked.add(faces) and not by_face.has_window_for(faces) { return faces }
     }
   }
 
