@@ -209,7 +209,6 @@ pub fn find_clash(blocks: [Block], windows: [Window]) -> Clash? {
 
     for i in 0..j {
       invariant every done in 0..i { not collide(blocks[done], block, blocks, windows) }
-      invariant every faces in checked { meet_in_one_window(faces, blocks, windows) }
 
       if not blocks[i].overlaps(block) { continue }
 

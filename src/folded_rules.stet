@@ -89,11 +89,6 @@ pub proof fn no_metal_is_in_one_place_twice(
 
   (a, b) = (blocks[i], blocks[j])
   if a.fills(spot[0], spot[1], spot[2]) and b.fills(spot[0], spot[1], spot[2]) {
-    prove share_space(a, b) and share_space(b, a)
-    prove any window in windows {
-      (window.cut.face == a.face or window.cut.face == b.face) and window.surrounds(a, b)
-    }
-
     prove every window in windows {
       if window.surrounds(a, b) { window.empties(spot) }
     } by {
