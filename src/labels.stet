@@ -56,11 +56,15 @@ fn place_all(lines: [Rect], picture: Rect, radius: Int) -> List<Label>? {
   for index, line in lines {
     invariant can_be_read(labels, radius, lines[..index], picture)
 
+    // Among thousands of labels, it's much quicker to let the nearby ones rule a choice out first.
+    nearby = labels.filter(other => not is_beyond(other.center, homes[index], 10 * radius))
+
     // The homes of the labels still to come stay uncovered, so that a leader can start there.
     label = try choices(line, homes[index], radius).first_where(label => {
       is_in_picture(label.center, radius, picture)
-        and label.is_clear_of(labels, radius)
+        and nearby.all(other => label.is_clear_of(other, radius))
         and homes[index + 1..].all(home => is_beyond(home, label.center, radius))
+        and labels.all(other => label.is_clear_of(other, radius))
         and (label.center == label.anchor
           or not lines.any(other => label.seems_to_be_on(other, radius)))
     })
@@ -123,21 +127,12 @@ fn is_beyond(a: Point, b: Point, distance: Int) -> Bool {
 }
 
 // A leader that went under another disc would seem to be that one's.
-fn Label.is_clear_of(self, others: [Label], radius: Int) -> Bool {
-  claim if result {
-    every other in others { are_apart(other.center, @center, 2 * radius) }
-  }
+fn Label.is_clear_of(self, other: Label, radius: Int) -> Bool {
+  claim if result { are_apart(other.center, @center, 2 * radius) }
 
-  // The latest are the likeliest to be in the way.
-  for other in reverse others {
-    if not is_beyond(other.center, @center, 2 * radius)
-        or @leads_under(other.center, radius)
-        or other.leads_under(@center, radius) {
-      return false
-    }
-  }
-
-  true
+  is_beyond(other.center, @center, 2 * radius)
+    and not @leads_under(other.center, radius)
+    and not other.leads_under(@center, radius)
 }
 
 // Whether the leader goes under a disc that's clear of its own.
