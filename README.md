@@ -86,6 +86,18 @@ Any opening's line may repeat it along x, by a `to_x` that's no less than `x`, a
 - The bending sheet has a row for each line of openings, with how many it makes and their first and
   last centers, as ordered on their face.
 
+## Tabs in slots
+
+    flap tab on=top edge=tip height=35 from=40 to=60
+    slot on=base x=50 y=30.5 width=20.2 height=2.6
+
+Once folded, two faces don't overlap if all the space that they'd share lies inside a single opening
+of either one. That's any hole, slot or cutout, on any face, including one from a row or a grid.
+- The opening counts as ordered, whatever the kerf, to its true edge, and a flap may rest against that.
+  So a tab of 20 by 1 just fits the slot above, and is refused if that's 20.19 wide.
+- A bend belongs to its flap, and fills the whole square around its curve.
+- Whether the tab can swing into place isn't checked.
+
 ## The bend table
 
 A CSV file like examples/bends.csv, whose figures are only samples. A row whose cells are all empty or
@@ -129,7 +141,11 @@ flaps that's no wider than the kerf, since the path would cross or touch itself 
 
 The bending sheet lists the outermost flaps first. Among flaps equally far out, those that have a flap
 on their `start` or `end` come first, and otherwise they keep the order's sequence. That won't always
-work: the sequence is a guide, and isn't checked for collisions.
+work: the sequence is a guide, and isn't checked for collisions. "Tip to line" is measured once any lip
+on that flap is bent, from the outside of the lip.
+
+On the sketch, each bend's number is centered on its line, or joined to it by a solid leader. On a
+crowded sketch the numbers shrink, so one with hundreds of bends has to be enlarged to be read.
 
 ## What's proved, and what's tested
 
@@ -154,8 +170,9 @@ Proved, for every accepted part:
 - **Reliefs.** The face that a flap is on has no flat metal in the bend, or against its ends for half a
   thickness past the curve. A relief's width is only tested, and so is a bend that ends just where the
   next flap starts.
-- **Overlaps.** No two pieces of the blank use the same metal, and no two fill the same space once it's
-  folded. Working out where they are once it's folded is only tested.
+- **Overlaps.** No two pieces of the blank use the same metal, and no two have metal in the same space
+  once it's folded. Two faces run into each other only inside a single opening of either one. Working
+  out where the pieces and the openings are once it's folded is only tested.
 - **Openings.** Each is in its own face, with the ordered center, width, height and corners. It's at
   least the clearance from every bend of that face, and doesn't touch the outline. No two touch, and
   none is inside another.
@@ -171,6 +188,9 @@ Proved, for every accepted part:
   never crosses or touches itself. That the beam burns no other part of the blank on its way round is
   only tested. Each opening is wider than the kerf, and the beam cuts it to its ordered center and size,
   and burns nothing outside it. Its corners are as ordered, unless they're sharper than the beam.
+- **Bend numbers.** The disc that's found for each is wholly in the picture, touches no other, and is
+  tied to a point of its own bend line. Only tested are that room is always found, that the sketch draws
+  the discs and leaders there, that the digits fit their discs, and that no leader goes under another disc.
 
 Proved of refusals:
 - Nothing is written, not even the folder, until every size has been accepted. Each size's files are
@@ -178,8 +198,9 @@ Proved of refusals:
 - An opening that's on its face, has a possible size and radius, is wider than the kerf and keeps the
   rules under Openings can be refused only for the least width. A bend that's found to be too near is
   too near.
-- Two faces that are found to clash on the flat blank do meet there. Once folded, their metal may not:
-  a bend counts as the whole square around its curve, and a face counts as solid, even at its openings.
+- Two faces that are found to clash on the flat blank do meet there. Two that are found to overlap once
+  it's folded do share space, and no one opening of either has all of it. Their metal may still not meet,
+  since a bend counts as the whole square around its curve, and two openings don't count as one.
 - The checks for a short leg and thin metal refuse a part only if it's under the limit that they're
   given. The check for a narrow gap refuses only if the beam's path wouldn't be one clean loop, and never
   with a kerf of 0. That these checks are given the table's own figures, and nothing stricter, is only
@@ -200,11 +221,14 @@ Also only tested:
 Besides fixed cases, the tests make small random parts with openings and grids of them, some with a
 kerf, and:
 - bend each blank, and compare it and its openings with what was ordered (src/workshop.tests)
-- compare each verdict, word for word, with the faults that a plain model finds (src/verdicts.tests)
+- compare each verdict, word for word, with the faults that a plain model finds, also for tabs that only
+  just fit an opening or only just don't (src/verdicts.tests)
 - try every short cut across a blank, which has to be refused just when one would take a piece off, and
   check that the two limits don't change a cutting file (src/limits.tests)
 - read the SVG and the bending sheet back, and compare their figures with the model's
   (src/read_back.tests)
+- stretch them until their bends are crowded, and read each number from the sketch
+  (src/bending_sheet.tests)
 - run the command on whole orders of them, in three sizes (src/main.tests)
 
 The model follows this page and NOTES.md, so it can't show that their rules suit a shop.
