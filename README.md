@@ -106,7 +106,7 @@ only spaces is skipped, even above the header.
 | Column | Meaning |
 |-|-|
 | `material`, `thickness`, `radius` | Which sheet the row is for. The radius is on the inside of the bend |
-| `correction` | The deduction for one 90° bend: legs of 40 and 30 with a correction of 1.80 are cut 68.20 long |
+| `correction` | The deduction for one 90° bend: legs of 40 and 30 with a correction of 1.80 are cut 68.20 long. A table of bend allowances, or of inside dimensions, has to be converted first |
 | `hole_clearance` | Optional. The least distance from an opening's rim to the curve of a bend. If it's blank, twice the thickness |
 | `least_leg` | Optional. The least that either face at a bend may measure. If it's blank, the radius plus three thicknesses |
 | `least_width` | Optional. The narrowest that the metal may be. If it's blank, one thickness |
