@@ -1,16 +1,9 @@
-// These tests run the real main on a simulated machine.
-import server/scenarios {
-  CommandResult, check_concurrent, main_host, read_file, run_command, write_file,
-}
-import ./faults
-import ./model { mm }
-import ./part { Part }
-import ./random_parts
-import ./read_back
+// Runs the real main on a simulated machine, and checks what it prints, writes and exits with.
+import server/scenarios { CommandResult, read_file, run_command, write_file }
 
-const bends = "material,thickness,radius,correction\nsteel,1,1,1.75\n"
+pub const bends = "material,thickness,radius,correction\nsteel,1,1,1.75\n"
 
-const angle = """
+pub const angle = """
   part angle material=steel thickness=1
   base width=50 depth=D
   flap leg on=base edge=back height=H
@@ -20,11 +13,17 @@ const angle = """
 
   """
 
-const command = "angle.part --table bends.csv --out cut"
-const nothing_written = "flatpattern: the order is refused, and nothing was written\n"
+pub const command = "angle.part --table bends.csv --out cut"
+pub const nothing_written = "flatpattern: the order is refused, and nothing was written\n"
 
-fn with_order(text: Str, scene: fn()) {
-  scenarios.run(main, autostart: false, files: [("bends.csv", bends), ("angle.part", text)], scene)
+// Plays the scene on a new machine that has the command and just these files.
+pub fn with_files(files: [(Str, [u8])], scene: fn()) {
+  scenarios.run(main, autostart: false, files: files, scene)
+}
+
+// The machine has what `command` reads, with this text as the order.
+pub fn with_order(text: Str, scene: fn()) {
+  with_files([("bends.csv", bends), ("angle.part", text)], scene)
 }
 
 test "each size gets its files" with scenarios {
@@ -54,25 +53,6 @@ test "every refused size is reported, and the good ones aren't written" with sce
     }
 
     expect read_file("cut/angle-short.svg") is none
-  })
-}
-
-test "a refused order leaves an earlier run's files, and a good one replaces only its own"
-    with scenarios {
-  with_order("{angle}size low D=30 H=12\n", () => {
-    for name in ["angle-short.svg", "angle-short.html", "other.svg"] {
-      write_file("cut/{name}", "old")
-    }
-
-    expect run_command(command).exit_code == 1
-    expect read_file("cut/angle-short.svg") == "old"
-    expect read_file("cut/angle-short.html") == "old"
-
-    write_file("angle.part", angle)
-    expect run_command(command).exit_code == 0
-    expect read_file("cut/angle-short.svg")?.starts_with("<svg") == true
-    expect read_file("cut/angle-short.html")?.starts_with("<!doctype html>") == true
-    expect read_file("cut/other.svg") == "old"
   })
 }
 
@@ -462,279 +442,5 @@ test "a file that can't be read or written has its own exit code" with scenarios
     expect run_command("angle.part").exit_code == 2
     expect run_command("angle.part -t bends.csv -o bends.csv").exit_code == 3
     expect read_file("bends.csv") == bends
-  })
-}
-
-test "an order isn't replaced by its own bending sheet" with scenarios {
-  with_order("", () => {
-    write_file("cut/angle-long.html", angle)
-    expect run_command("cut/angle-long.html --table bends.csv --out cut") == CommandResult {
-      exit_code: 2,
-      stderr: "flatpattern: cut/angle-long.html would be replaced by the output: choose another --out\n",
-    }
-
-    expect read_file("cut/angle-long.html") == angle
-  })
-}
-
-test "an input in the output folder is kept, whatever it's called and however it's named"
-    with scenarios {
-  outputs = ["angle-short.svg", "angle-short.html", "angle-long.svg", "angle-long.html"]
-  name = if each(true, false) { outputs[each(0..4)] } else { "angle-other.svg" }
-  path = "{each("cut", "./cut", "/here/cut")}/{name}"
-  (text, arguments) = each(
-    (angle, "{path} --table bends.csv --out cut"),
-    (bends, "angle.part --table {path} --out cut"),
-  )
-
-  with_order(angle, () => {
-    write_file("cut/{name}", text)
-    is_in_the_way = outputs.has(name)
-    expect run_command(arguments).exit_code == if is_in_the_way { 2 } else { 0 }
-    expect read_file("cut/{name}") == text
-    expect outputs.count(output => read_file("cut/{output}") is not none)
-      == if is_in_the_way { 1 } else { 4 }
-  })
-}
-
-test "a folder that ends in /. is that folder" with scenarios {
-  with_order("", () => {
-    plate = "part p material=steel thickness=1\nbase width=100 depth=60\nsize a\n"
-    write_file("p.part", plate)
-    expect run_command("p.part --table bends.csv --out cut/.")
-      == CommandResult { stdout: "p-a: cut 1, blank 100.00 x 60.00 mm\n" }
-    expect read_file("cut/p-a.svg") is not none
-
-    write_file("p-a.svg", plate)
-    expect run_command("p-a.svg --table bends.csv --out ./.") == CommandResult {
-      exit_code: 2,
-      stderr: "flatpattern: p-a.svg would be replaced by the output: choose another --out\n",
-    }
-
-    expect read_file("p-a.svg") == plate
-  })
-}
-
-// The same part and sizes, with a deeper base.
-fn revised_angle() -> Text { angle.replace("depth=D", "depth=D+10") }
-
-test "a sheet that can't be written doesn't leave the old one beside the new outline"
-    with scenarios {
-  with_order(angle, () => {
-    expect run_command(command).exit_code == 0
-    write_file("angle.part", revised_angle())
-    main_host().edit_disk(disk => { disk.max_file_size = 1000 })
-
-    expect run_command(command).exit_code == 3
-    expect read_file("cut/angle-short.svg")?.contains("M0.00,58.25") == true
-    expect read_file("cut/angle-short.html")?.contains("50.00 by 48.25") == false
-  })
-}
-
-// Each size's cutting file and bending sheet.
-fn angle_files(folder: Str) -> List<(Text?, Text?)> {
-  ["short", "long"].map(size => {
-    (read_file("{folder}/angle-{size}.svg"), read_file("{folder}/angle-{size}.html"))
-  })
-}
-
-test "however a folder is spelled, it's made and gets the files, and an input in it is kept"
-    with scenarios {
-  start = each("jobs/cut", "./jobs/./cut", "/here/jobs//cut")
-  folder = "{start}{each("", "/", "/.", "/./", "//.", "/./.")}"
-  with_order(angle, () => {
-    plain = run_command(command)
-    expect plain.exit_code == 0
-    expect run_command("angle.part --table bends.csv --out {folder}") == plain
-    expect angle_files("jobs/cut") == angle_files("cut")
-
-    input = "jobs/cut/angle-long.svg"
-    for (text, inputs) in [
-      (angle, "{input} --table bends.csv"),
-      (bends, "angle.part --table {input}"),
-    ] {
-      write_file(input, text)
-      expect run_command("{inputs} --out {folder}").exit_code == 2
-      expect read_file(input) == text
-    }
-  })
-}
-
-test "wherever a run is stopped, a bending sheet is only ever beside its own outline"
-    with scenarios {
-  with_order(angle, () => {
-    expect run_command(command).exit_code == 0
-    earlier = angle_files("cut")
-    write_file("angle.part", revised_angle())
-    expect run_command("angle.part --table bends.csv --out revised").exit_code == 0
-    revised = angle_files("revised")
-
-    if simulate(() => run_command(command)).exit_code == 0 { expect angle_files("cut") == revised }
-    for i, (svg, page) in angle_files("cut") {
-      has_bends = page?.contains("<table>") == true
-      expect not has_bends or (svg, page) == earlier[i] or (svg, page) == revised[i]
-    }
-
-    expect run_command(command).exit_code == 0
-    expect angle_files("cut") == revised
-  })
-}
-
-test "two runs into one folder leave the files of one or the other" with scenarios {
-  with_order(angle, () => {
-    write_file("revised.part", revised_angle())
-    check_concurrent(command, "revised.part --table bends.csv --out cut")
-  })
-}
-
-test "a disk that has no locks still gets its files" with scenarios {
-  with_order(angle, () => {
-    main_host().edit_disk(disk => { disk.has_flock = false })
-    expect run_command(command).exit_code == 0
-    expect read_file("cut/angle-long.html")?.contains("50.00 by 73.75") == true
-  })
-}
-
-// A bend table that has the part's sheet among others like it.
-fn table_for(part: Part) -> Text {
-  sheet = part.sheet
-  (thickness, radius) = (mm(sheet.thickness), mm(sheet.radius))
-  limits = "{mm(sheet.hole_clearance)},{mm(sheet.least_leg)},{mm(sheet.least_width)}"
-  """
-    material,thickness,radius,correction,hole_clearance,least_leg,least_width,kerf
-    zinc,{thickness},{radius},0,9,9,9,9
-    {sheet.material},{thickness},{radius},{mm(sheet.correction)},{limits},{mm(sheet.kerf)}
-    {sheet.material},{thickness},9,0,9,9,9,9
-    {sheet.material},9,{radius},0,9,9,9,9
-
-    """
-}
-
-// An order for parts that differ only in their base, as the sizes s0, s1 and so on.
-fn order_for(sizes: [Part]) -> Text {
-  part = sizes[0]
-  sheet = part.sheet
-  names = ["base"] + part.flaps.map(flap => flap.name[..])
-  var text =
-    "part p material={sheet.material} thickness={mm(sheet.thickness)} radius={mm(sheet.radius)}\n"
-  text.add("base width=W depth=D\n")
-  for flap in part.flaps {
-    hinge = flap.hinge
-    edge = if hinge.parent == 0 {
-      hinge.edge.name
-    } else {
-      ["", "tip", "start", "end"][Int(hinge.edge)]
-    }
-
-    text.add("flap {flap.name} on={names[hinge.parent]} edge={edge} height={mm(flap.height)}")
-    if hinge.direction == :down { text.add(" bend=down") }
-    if flap.from is some(from) { text.add(" from={mm(from)}") }
-    if flap.to is some(to) { text.add(" to={mm(to)}") }
-    text.add("\n")
-  }
-
-  for row in part.openings.chunks_by(opening => opening.line) {
-    (opening, last) = (row[0], row[row.size - 1].center)
-    form = match opening.form {
-      :hole(diameter) => "hole diameter={mm(diameter)}"
-      :slot(width, height) => "slot width={mm(width)} height={mm(height)}"
-      :cutout(width, height, radius) =>
-        "cutout width={mm(width)} height={mm(height)} radius={mm(radius)}"
-    }
-
-    text.add("{form} on={names[opening.face]} x={mm(opening.center.x)} y={mm(opening.center.y)}")
-    columns = row.count(other => other.center.y == last.y)
-    if columns > 1 { text.add(" to_x={mm(last.x)} count_x={columns}") }
-    if row.size > columns { text.add(" to_y={mm(last.y)} count_y={row.size / columns}") }
-    text.add("\n")
-  }
-
-  for i, size in sizes {
-    text.add("size s{i} W={mm(size.width)} D={mm(size.depth)} quantity={i + 2}\n")
-  }
-
-  text
-}
-
-// Orders a random part and two more sizes of it, which may not be possible. Returns whether the
-// order was accepted.
-fn run_random_order(
-  seed: u64,
-  has_limits: Bool = false,
-  has_shapes: Bool = false,
-  has_kerf: Bool = false,
-) -> Bool {
-  part = random_parts.accepted(seed, has_limits, has_shapes, has_kerf)
-  sizes = [
-    part,
-    Part { ..part, width: part.width + 3 },
-    Part { ..part, depth: part.depth - Int(seed % 8) },
-  ]
-  write_file("bends.csv", table_for(part))
-  write_file("p.part", order_for(sizes))
-  run = run_command("p.part --table bends.csv --out {seed}")
-
-  var messages = List<List<Text>>()
-  for i, size in sizes {
-    reasons = faults.of(size).map(fault => {
-      (line, reason) = fault.cut(' ')
-      "flatpattern: p.part:{line} size s{i}: {reason else ""}"
-    })
-
-    if not reasons.is_empty() { messages.push(reasons) }
-  }
-
-  if not messages.is_empty() {
-    lines = run.stderr.lines()
-    expect run.exit_code == 1 and run.stdout == ""
-    expect lines.size == messages.size + 1 and run.stderr.ends_with(nothing_written)
-    for i, reasons in messages { expect reasons.has(lines[i]) }
-    for i in 0..sizes.size {
-      expect read_file("{seed}/p-s{i}.svg") is none and read_file("{seed}/p-s{i}.html") is none
-    }
-
-    return false
-  }
-
-  var summary = ""
-  for i, size in sizes {
-    svg = read_file("{seed}/p-s{i}.svg") else panic("each size has a cutting file")
-    page = read_file("{seed}/p-s{i}.html") else panic("each size has a bending sheet")
-    expect svg.contains("<title>p-s{i}</title>") and page.contains("<h1>p-s{i}</h1>")
-    summary.add("p-s{i}: cut {i + 2}, blank {read_back.expect_files(size, i + 2, svg, page)}\n")
-  }
-
-  expect run == CommandResult { stdout: summary }
-  true
-}
-
-test "a random order gets the right files for each size, or its faults and no files" (seed: u64)
-    with scenarios {
-  with_order("", () => { _ = run_random_order(seed) })
-}
-
-test "the same holds if the table sets a least leg and a least width" (seed: u64) with scenarios {
-  with_order("", () => { _ = run_random_order(seed, has_limits: true) })
-}
-
-test "the same holds with slots, cutouts and rows" (seed: u64) with scenarios {
-  with_order("", () => {
-    _ = run_random_order(seed, has_limits: seed % 2 == 0, has_shapes: true)
-  })
-}
-
-test "the same holds if the table gives a kerf" (seed: u64) with scenarios {
-  with_order("", () => {
-    _ = run_random_order(seed, has_limits: seed % 2 == 0, has_shapes: true, has_kerf: true)
-  })
-}
-
-test "the same holds for 40 fixed orders, of which some are accepted and some refused"
-    with scenarios {
-  set_time_limit(120s)
-  with_order("", () => {
-    accepted =
-      List.filled_by(40, seed => run_random_order(u64(seed))).count(is_accepted => is_accepted)
-    expect 10 <= accepted <= 30
   })
 }
