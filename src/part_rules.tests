@@ -11,9 +11,7 @@ fn kerf_table(kerf: Str) -> Text {
 // What's printed for an accepted order, or else its one refusal, and the files that were written.
 data Answer { outcome: Text, files: Map<Text, Text> }
 
-// Orders a part of 1 mm steel, whose lines from the second on are these.
-fn answer_to(lines: [Str], table_text: Str = shop_table) -> Answer {
-  order = "part p material=steel thickness=1\n{lines.join("\n")}\n"
+fn run_order(order: Str, table_text: Str) -> Answer {
   var run = CommandResult {}, files = Map<Text, Text>()
   with_files([("bends.csv", table_text), ("p.part", order)], () => {
     run = run_command("p.part --table bends.csv --out cut")
@@ -29,6 +27,11 @@ fn answer_to(lines: [Str], table_text: Str = shop_table) -> Answer {
   expect run == CommandResult { exit_code: 1, stderr: "{refusal}\n{nothing_written}" }
   expect files.is_empty()
   Answer { outcome: refusal.trim_prefix("flatpattern: p.part:"), files }
+}
+
+// Orders a part of 1 mm steel, whose lines from the second on are these.
+fn answer_to(lines: [Str], table_text: Str = shop_table) -> Answer {
+  run_order("part p material=steel thickness=1\n{lines.join("\n")}\n", table_text)
 }
 
 fn outcome_of(lines: [Str], table_text: Str = shop_table) -> Text {
@@ -49,6 +52,27 @@ test "a formula that's far below 0 isn't said to be too large" with scenarios {
     "hole on=base x=0-W-W y=10 diameter=5",
     "size a W=600000",
   ]) == "3: size a: 0-W-W comes to less than -1000000 mm"
+}
+
+test "a formula's refusal names the setting for a slot, but not for a hole" with scenarios {
+  (opening, quoted) = each(("hole diameter=W/3", "W/3"), ("slot width=W/3 height=6", "width=W/3"))
+  expect outcome_of(["base width=W depth=60", "{opening} on=base x=50 y=30", "size a W=100"])
+    == "3: size a: {quoted} doesn't come to a whole number of hundredths"
+}
+
+test "each size is worked out with the row for its material, in either case, and its radius"
+    with scenarios {
+  order = """
+    part p material="mild steel" thickness=2 radius=4
+    base width=W depth=40
+    flap web on=base edge=back height=H+thickness
+    flap foot on=web edge=tip height=3*W/4-10 bend=down
+    size a W=60 H=30 quantity=3
+    size b W=81 H=45.5
+    """
+  two_radii = "material,thickness,radius,correction\nMild Steel,2,2,3.6\nMild Steel,2,4,4.35\n"
+  expect run_order(order, two_radii).outcome
+    == "p-a: cut 3, blank 60.00 x 98.30 mm\np-b: cut 1, blank 81.00 x 129.55 mm\n"
 }
 
 test "a spreadsheet's empty rows are skipped, but still count as lines" with scenarios {
@@ -146,14 +170,16 @@ test "of neighbors that are equally close, the first to be checked is named" wit
     .starts_with("5: size a: the hole at x=16.99 y=10.00 on wall is 0.99 from")
 }
 
-test "of single holes that are equally near an edge, the first along the blank is still named"
+test "of holes equally near an edge, the first along the blank is named, unless there's a row"
     with scenarios {
-  expect outcome_of([
-    "base width=60 depth=50",
-    "hole on=base x=56.5 y=20 diameter=6",
-    "hole on=base x=3.5 y=20 diameter=6",
-    "size a",
-  ]).starts_with("4: size a: the hole at x=3.50 y=20.00 on base is 0.50 from an edge")
+  (base, right) = ("base width=60 depth=50", "hole on=base x=56.5 y=20 diameter=6")
+  left = "hole on=base x=3.5 y=20 diameter=6"
+  expect outcome_of([base, right, left, "size a"])
+    .starts_with("4: size a: the hole at x=3.50 y=20.00 on base is 0.50 from an edge")
+
+  row_of_one = "{left} to_y=20 pitch_y=10"
+  expect outcome_of([base, right, row_of_one, "size a"])
+    .starts_with("3: size a: the hole at x=56.50 y=20.00 on base is 0.50 from an edge")
 }
 
 // Openings and rows
@@ -286,6 +312,17 @@ test "an opening that's no wider than the kerf is refused" with scenarios {
     == "p-a: cut 1, blank 50.00 x 40.00 mm\n"
 }
 
+test "a gap between flaps that's just the kerf is refused, on the later one's line" with scenarios {
+  lines = [
+    "base width=100 depth=60",
+    "flap one on=base edge=back height=20 to=50",
+    "flap two on=base edge=back height=20 from=50.2",
+    "size a",
+  ]
+  expect outcome_of(lines, kerf_table("0.2"))
+    == "4: size a: the gap between two and one is 0.20, and needs a width of more than 0.20, which is the kerf"
+}
+
 test "with a kerf, the least width and the clearance are still measured on the metal"
     with scenarios {
   close = [
@@ -307,7 +344,18 @@ test "with a kerf, the least width and the clearance are still measured on the m
     == "4: size a: the hole at x=50.00 y=53.01 on base is 1.99 from the bend of flap wall, and has to stay 2.00 clear"
 }
 
-// Tabs in slots
+// Overlaps, and tabs in slots
+
+test "two tabs that need the same corner of the sheet are refused" with scenarios {
+  expect outcome_of([
+    "base width=100 depth=60",
+    "flap front on=base edge=front height=20",
+    "flap left on=base edge=left height=20",
+    "flap one on=front edge=start height=10",
+    "flap two on=left edge=start height=10",
+    "size a",
+  ]) == "6: size a: flap two overlaps or touches one in the flat pattern"
+}
 
 // A tab on the tip of its top comes down through the base, at y 30 to 31.
 const hood: List<Str> = [
@@ -331,6 +379,17 @@ test "a tab may pass through an opening that it fits" with scenarios {
     "size a",
   ]
   expect outcome_of(hood + pair, kerf_table("0.2")) == accepted
+}
+
+test "a strap may pass through a cutout of just its own size in the opposite wall" with scenarios {
+  expect outcome_of([
+    "base width=100 depth=60",
+    "flap front on=base edge=front height=30",
+    "flap back on=base edge=back height=50",
+    "flap strap on=front edge=tip height=65 from=40 to=60",
+    "cutout on=back x=50 y=29.5 width=20 height=1",
+    "size a",
+  ]) == "p-a: cut 1, blank 100.00 x 199.60 mm\n"
 }
 
 // The sequence of bends
