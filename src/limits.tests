@@ -4,15 +4,10 @@ import ./drawing
 import ./geometry { Point }
 import ./part { Part }
 import ./pattern { Pattern }
-import ./random_parts
+import ./random_parts { Recipe, is_accepted }
 
 fn limited(part: Part, least_leg: Int, least_width: Int) -> Part {
   Part { ..part, sheet: Sheet { ..part.sheet, least_leg, least_width } }
-}
-
-fn is_accepted(part: Part) -> Bool {
-  _ = pattern.unfold(part) catch _ { return false }
-  true
 }
 
 // Each point of the outline, one hundredth after the other.
@@ -76,7 +71,7 @@ fn shortest_severing_cut(blank: Pattern, longest: Int) -> Int {
 
 // Returns the shortest cut.
 fn expect_refused_if_it_would_fall_apart(seed: u64) -> Int {
-  part = Part { ..random_parts.accepted(seed, has_limits: seed % 2 == 0), openings: [] }
+  part = Part { ..random_parts.accepted(seed, Recipe { has_limits: seed % 2 == 0 }), openings: [] }
   shortest = shortest_severing_cut(pattern.unfold(part), 8)
   for least in 0..=8 {
     expect is_accepted(limited(part, 0, least)) == (least <= shortest)
@@ -96,7 +91,7 @@ test "the same holds for 100 fixed blanks, whose shortest cuts are of every leng
 }
 
 test "a part that keeps its limits is cut just as it would be without them" (seed: u64) {
-  part = random_parts.accepted(seed, has_limits: true)
+  part = random_parts.accepted(seed, Recipe { has_limits: true })
   expect drawing.cutting_svg("x", pattern.unfold(part))
     == drawing.cutting_svg("x", pattern.unfold(limited(part, 0, 0)))
 }

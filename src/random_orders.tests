@@ -5,7 +5,7 @@ import ./faults
 import ./main { nothing_written, with_files }
 import ./model { mm }
 import ./part { Part }
-import ./random_parts
+import ./random_parts { Recipe }
 import ./read_back
 
 // A bend table that has the part's sheet among others like it.
@@ -108,13 +108,8 @@ fn expect_written(run: CommandResult, sizes: [Part]) {
 
 // Orders a random part and two more sizes of it, which may not be possible. Returns whether the
 // order was accepted.
-fn run_random_order(
-  seed: u64,
-  has_limits: Bool = false,
-  has_shapes: Bool = false,
-  has_kerf: Bool = false,
-) -> Bool {
-  part = random_parts.accepted(seed, has_limits, has_shapes, has_kerf)
+fn run_random_order(seed: u64, recipe: Recipe = Recipe {}) -> Bool {
+  part = random_parts.accepted(seed, recipe)
   sizes = [
     part,
     Part { ..part, width: part.width + 3 },
@@ -139,15 +134,15 @@ test "a random order gets the right files for each size, or its faults and no fi
 }
 
 test "the same holds if the table sets a least leg and a least width" (seed: u64) with scenarios {
-  _ = run_random_order(seed, has_limits: true)
+  _ = run_random_order(seed, Recipe { has_limits: true })
 }
 
 test "the same holds with slots, cutouts and rows" (seed: u64) with scenarios {
-  _ = run_random_order(seed, has_limits: seed % 2 == 0, has_shapes: true)
+  _ = run_random_order(seed, Recipe { has_limits: seed % 2 == 0, has_shapes: true })
 }
 
 test "the same holds if the table gives a kerf" (seed: u64) with scenarios {
-  _ = run_random_order(seed, has_limits: seed % 2 == 0, has_shapes: true, has_kerf: true)
+  _ = run_random_order(seed, Recipe { has_limits: seed % 2 == 0, has_shapes: true, has_kerf: true })
 }
 
 test "the same holds for 40 fixed orders, of which some are accepted and some refused"

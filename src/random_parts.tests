@@ -6,6 +6,14 @@ import ./geometry { Point, Span }
 import ./model
 import ./part { Face, Flap, Form, Hinge, Opening, Part }
 import ./pattern
+import ./samples { with_kerf }
+
+// What a part has besides flaps and single holes.
+pub data Recipe {
+  has_limits: Bool = false,  // a least leg and a least width, which are otherwise 0
+  has_shapes: Bool = false,  // slots, cutouts and grids
+  has_kerf: Bool = false,
+}
 
 pub fn random_sheet(edit rng: random.Rng) -> Sheet {
   thickness = 1 + rng.below(3)
@@ -24,8 +32,16 @@ pub fn random_sheet(edit rng: random.Rng) -> Sheet {
   }
 }
 
-fn with_limits(edit rng: random.Rng, sheet: Sheet) -> Sheet {
-  Sheet { ..sheet, least_leg: rng.below(25), least_width: rng.below(8) }
+// The bare base that a seed's part starts from.
+fn Recipe.random_base(self, edit rng: random.Rng, seed: u64) -> Part {
+  var sheet = random_sheet(edit rng)
+  if @has_limits {
+    sheet.least_leg = rng.below(25)
+    sheet.least_width = rng.below(8)
+  }
+
+  if @has_kerf { sheet.kerf = 1 + Int(seed % 5) }
+  Part { sheet, base_line: 2, width: 1 + rng.below(90), depth: 1 + rng.below(90), flaps: [] }
 }
 
 // The line of an order that would have the part's next flap or opening.
@@ -51,24 +67,24 @@ fn random_gap(edit rng: random.Rng, span: Span) -> Int {
 }
 
 // The part's next opening, in one of these faces or just off it. Some are beside an earlier one.
-fn random_opening(edit rng: random.Rng, part: Part, faces: [Face], has_shapes: Bool) -> Opening {
+fn Recipe.random_opening(self, edit rng: random.Rng, part: Part, faces: [Face]) -> Opening {
   line = next_line(part)
-  (odds, spread) = if has_shapes { (2, 10) } else { (4, 6) }
+  (odds, spread) = if @has_shapes { (2, 10) } else { (4, 6) }
   if rng.below(odds) == 0 and rng.choice(part.openings) is some(other) {
     (x, y) = (rng.below(2 * spread + 1) - spread, rng.below(2 * spread + 1) - spread)
     center = Point { x: other.center.x + x, y: other.center.y + y }
-    form = random_form(edit rng, 1 + rng.below(9), has_shapes)
+    form = @random_form(edit rng, 1 + rng.below(9))
     return Opening { line, face: other.face, center, form }
   }
 
   face = rng.below(faces.size)
   area = faces[face].area
   center = Point { x: random_mark(edit rng, area.x), y: random_mark(edit rng, area.y) }
-  Opening { line, face, center, form: random_form(edit rng, rng.below(10), has_shapes) }
+  Opening { line, face, center, form: @random_form(edit rng, rng.below(10)) }
 }
 
-fn random_form(edit rng: random.Rng, size: Int, has_shapes: Bool) -> Form {
-  if not has_shapes { return :hole(size) }
+fn Recipe.random_form(self, edit rng: random.Rng, size: Int) -> Form {
+  if not @has_shapes { return :hole(size) }
 
   (width, height) = if rng.below(2) == 0 { (size, rng.below(16)) } else { (rng.below(16), size) }
   match rng.below(4) {
@@ -96,21 +112,15 @@ fn random_mark(edit rng: random.Rng, span: Span) -> Int {
 }
 
 // The part with more flaps, or more openings, on the faces that it already has.
-fn with_more(
-  edit rng: random.Rng,
-  part: Part,
-  count: Int,
-  adds_flaps: Bool,
-  has_shapes: Bool,
-) -> Part {
+fn Recipe.with_more(self, edit rng: random.Rng, part: Part, count: Int, adds_flaps: Bool) -> Part {
   faces = part.faces()
   var larger = copy part
   for _ in 0..count {
     if adds_flaps {
       larger.flaps.push(random_flap(edit rng, larger, faces))
     } else {
-      first = random_opening(edit rng, larger, faces, has_shapes)
-      is_grid = has_shapes and rng.below(4) == 0
+      first = @random_opening(edit rng, larger, faces)
+      is_grid = @has_shapes and rng.below(4) == 0
       larger.openings.append(if is_grid { random_grid(edit rng, first) } else { [first] })
     }
   }
@@ -118,56 +128,41 @@ fn with_more(
   larger
 }
 
-// Tries many flaps and then many openings, and keeps each attempt that's accepted. None of them may
-// cause a panic. Some attempts add three at once, so that a fault isn't always in the last. Without
-// `has_shapes`, the openings are all single holes.
-fn grow(
-  seed: u64,
-  has_limits: Bool,
-  has_shapes: Bool,
-  has_kerf: Bool,
-  on_attempt: fn(Part),
-) -> Part {
+// Tries many flaps and then many openings, and builds on each attempt that's kept. Some add three
+// at once, so that a fault isn't always in the last.
+fn Recipe.grow(self, seed: u64, keeps: fn(Part) -> Bool) -> Part {
   var rng = random.new(seed)
-  sheet = random_sheet(edit rng)
-  var part = Part {
-    sheet: if has_limits { with_limits(edit rng, sheet) } else { sheet },
-    base_line: 2,
-    width: 1 + rng.below(90),
-    depth: 1 + rng.below(90),
-    flaps: [],
-  }
-
-  if has_kerf { part.sheet.kerf = 1 + rng.below(4) }
-
+  var part = @random_base(edit rng, seed)
   for attempt in 0..75 {
     count = if attempt % 5 == 4 { 3 } else { 1 }
-    larger = with_more(edit rng, part, count, adds_flaps: attempt < 50, has_shapes: has_shapes)
-    on_attempt(larger)
-    _ = pattern.unfold(larger) catch _ { continue }
-    part = larger
+    larger = @with_more(edit rng, part, count, adds_flaps: attempt < 50)
+    if keeps(larger) { part = larger }
   }
 
   part
 }
 
-// Without limits, a part may have the shortest legs and the thinnest metal that can be drawn.
-pub fn accepted(
-  seed: u64,
-  has_limits: Bool = false,
-  has_shapes: Bool = false,
-  has_kerf: Bool = false,
-) -> Part {
-  part = grow(seed, has_limits, has_shapes, has_kerf, _ => {})
+pub fn is_accepted(part: Part) -> Bool {
+  _ = pattern.unfold(part) catch _ { return false }
+  true
+}
+
+pub fn accepted(seed: u64, recipe: Recipe = Recipe {}) -> Part {
+  part = recipe.grow(seed, is_accepted)
 
   // If the base itself is under the least width, so was every attempt.
   is_too_thin = min(part.width, part.depth) < part.sheet.least_width
-  if is_too_thin { accepted(seed +% 1, has_limits, has_shapes, has_kerf) } else { part }
+  if is_too_thin { accepted(seed +% 1, recipe) } else { part }
 }
 
-// All the parts that were tried on the way to that one. Most of them are refused.
-pub fn attempts(seed: u64, has_limits: Bool = false, has_shapes: Bool = false) -> List<Part> {
+// All that's tried as a part grows, most of which is refused. An attempt is kept if only the kerf
+// is against it, so that later ones have several narrow gaps and openings to choose between.
+pub fn attempts(seed: u64, recipe: Recipe = Recipe {}) -> List<Part> {
   var parts = List<Part>()
-  _ = grow(seed, has_limits, has_shapes, has_kerf: false, on_attempt: part => parts.push(part))
+  _ = recipe.grow(seed, part => {
+    parts.push(part)
+    is_accepted(with_kerf(part, 0))
+  })
+
   parts
 }

@@ -7,7 +7,7 @@ import ./edges { Edge }
 import ./model { Bounds, Model, Vector, mm }
 import ./part { Part }
 import ./pattern
-import ./random_parts
+import ./random_parts { Recipe }
 import ./samples
 import ./sketches
 
@@ -442,7 +442,7 @@ test "the files of any accepted part read back as that part" (seed: u64) {
 }
 
 test "the same holds if it has slots and cutouts" (seed: u64) {
-  inspect(random_parts.accepted(seed, has_shapes: true))
+  inspect(random_parts.accepted(seed, Recipe { has_shapes: true }))
 }
 
 test "the same holds for 200 fixed parts, many of which have flaps three deep" {
@@ -459,14 +459,14 @@ test "the same holds for 200 fixed parts, many of which have flaps three deep" {
 }
 
 test "the same holds with a kerf" (seed: u64) {
-  inspect(random_parts.accepted(seed, has_shapes: true, has_kerf: true))
+  inspect(random_parts.accepted(seed, Recipe { has_shapes: true, has_kerf: true }))
 }
 
 test "the same holds for 100 fixed parts with a kerf, many of which could take no wider one" {
   set_time_limit(120s)
   var tight_gaps = 0, tight_openings = 0
   for seed in 0..100 {
-    part = random_parts.accepted(u64(seed), has_shapes: true, has_kerf: true)
+    part = random_parts.accepted(u64(seed), Recipe { has_shapes: true, has_kerf: true })
     inspect(part)
     _ = pattern.unfold(samples.with_kerf(part, part.sheet.kerf + 1)) catch e {
       if e.reason.starts_with("the gap") { tight_gaps += 1 } else { tight_openings += 1 }

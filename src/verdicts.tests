@@ -3,8 +3,7 @@
 import ./faults
 import ./part { Part }
 import ./pattern
-import ./random_parts
-import ./samples { with_kerf }
+import ./random_parts { Recipe }
 import ./tabbed_parts
 
 fn checked_verdict(part: Part) -> Text {
@@ -50,14 +49,16 @@ test "the same holds for 100 fixed seeds, which get every kind of verdict often"
 }
 
 test "with a shop's limits too, a part is refused just when it has a fault" (seed: u64) {
-  for part in random_parts.attempts(seed, has_limits: true) { _ = checked_verdict(part) }
+  for part in random_parts.attempts(seed, Recipe { has_limits: true }) { _ = checked_verdict(part) }
 }
 
 test "the same holds for 100 fixed seeds, which break each limit often" {
   set_time_limit(120s)
   var verdicts = List<Text>()
   for seed in 0..100 {
-    verdicts.append(random_parts.attempts(u64(seed), has_limits: true).map(checked_verdict))
+    verdicts.append(
+      random_parts.attempts(u64(seed), Recipe { has_limits: true }).map(checked_verdict)
+    )
   }
 
   kinds = [
@@ -73,7 +74,7 @@ test "the same holds for 100 fixed seeds, which break each limit often" {
 }
 
 fn verdicts_with_shapes(seed: u64) -> List<Text> {
-  random_parts.attempts(seed, has_limits: seed % 4 != 0, has_shapes: true)
+  random_parts.attempts(seed, Recipe { has_limits: seed % 4 != 0, has_shapes: true })
     .filter(part => not part.openings.is_empty())
     .map(checked_verdict)
 }
@@ -107,8 +108,11 @@ test "the same holds for 600 fixed seeds, in which both break every rule for hol
 }
 
 fn verdicts_with_kerf(seed: u64) -> List<Text> {
-  random_parts.attempts(seed, has_limits: seed % 2 == 0, has_shapes: true)
-    .map(part => checked_verdict(with_kerf(part, 1 + Int(seed % 5))))
+  random_parts.attempts(seed, Recipe {
+    has_limits: seed % 2 == 0,
+    has_shapes: true,
+    has_kerf: true,
+  }).map(checked_verdict)
 }
 
 test "with a kerf too, a part is refused just when it has a fault" (seed: u64) {

@@ -7,7 +7,7 @@ import ./geometry { Point, Rect, Span }
 import ./model
 import ./part { Flap, Opening, Part }
 import ./pattern { Pattern }
-import ./random_parts
+import ./random_parts { Recipe }
 import ./relief { Shape }
 import ./samples { rect }
 
@@ -160,7 +160,7 @@ test "any accepted blank is whole and relieved, and bends into the part that was
 }
 
 test "the same holds if it has slots and cutouts" (seed: u64) {
-  inspect(random_parts.accepted(seed, has_shapes: true))
+  inspect(random_parts.accepted(seed, Recipe { has_shapes: true }))
 }
 
 test "the same holds for 500 fixed parts, with five or more flaps on average, and holes in them" {
