@@ -3,7 +3,7 @@
 import ./faults
 import ./part { Part }
 import ./pattern
-import ./random_parts { Recipe }
+import ./random_parts { Recipe, attempts }
 import ./tabbed_parts
 
 fn checked_verdict(part: Part) -> Text {
@@ -18,17 +18,40 @@ fn checked_verdict(part: Part) -> Text {
   "accepted"
 }
 
-test "a part is refused just when it has a fault, and the refusal names one" (seed: u64) {
-  for part in random_parts.attempts(seed) { _ = checked_verdict(part) }
+// Each family of random parts tries some of the rules hardest.
+type Family = plain | limits | shapes | kerf | tabs
+
+fn Family.parts(self, seed: u64) -> List<Part> {
+  match self {
+    :plain => attempts(seed)
+    :limits => attempts(seed, Recipe { has_limits: true })
+    :shapes => attempts(seed, Recipe { has_limits: seed % 4 != 0, has_shapes: true })
+      .filter(part => not part.openings.is_empty())
+    :kerf => attempts(seed, Recipe { has_limits: seed % 2 == 0, has_shapes: true, has_kerf: true })
+    :tabs => List.filled_by(5, i => tabbed_parts.of(seed *% 5 +% u64(i)))
+  }
 }
 
-test "the same holds for 100 fixed seeds, which get every kind of verdict often" {
-  set_time_limit(120s)
-  var verdicts = List<Text>()
-  for seed in 0..100 {
-    verdicts.append(random_parts.attempts(u64(seed)).map(checked_verdict))
-  }
+test "a part is refused just when it has a fault, and the refusal names one" (seed: u64) {
+  for part in each(Family.all).parts(seed) { _ = checked_verdict(part) }
+}
 
+// The rest check the verdicts for fixed seeds, and that each family reaches the rules that it's
+// for.
+
+fn Family.fixed_parts(self, seeds: Size) -> List<Part> {
+  List.filled_by(seeds, seed => u64(seed)).flat_map(seed => @parts(seed))
+}
+
+// The phrases that are in fewer than this many of the verdicts.
+fn rarer_than(times: Int, verdicts: [Text], phrases: [Str]) -> List<Text> {
+  phrases
+    .filter(phrase => verdicts.count(verdict => verdict.contains(phrase)) < times)
+    .map(phrase => copy phrase)
+}
+
+test "parts with only flaps and holes get the model's verdicts, and each kind often" {
+  set_time_limit(120s)
   kinds = [
     "accepted",
     "the height of flap",
@@ -45,22 +68,11 @@ test "the same holds for 100 fixed seeds, which get every kind of verdict often"
     "breaks through",
     "runs into the hole",
   ]
-  expect kinds.filter(kind => verdicts.count(verdict => verdict.contains(kind)) < 20) == []
+  expect rarer_than(20, Family.plain.fixed_parts(100).map(checked_verdict), kinds) == []
 }
 
-test "with a shop's limits too, a part is refused just when it has a fault" (seed: u64) {
-  for part in random_parts.attempts(seed, Recipe { has_limits: true }) { _ = checked_verdict(part) }
-}
-
-test "the same holds for 100 fixed seeds, which break each limit often" {
+test "parts with a shop's limits get the model's verdicts, and break each limit often" {
   set_time_limit(120s)
-  var verdicts = List<Text>()
-  for seed in 0..100 {
-    verdicts.append(
-      random_parts.attempts(u64(seed), Recipe { has_limits: true }).map(checked_verdict)
-    )
-  }
-
   kinds = [
     "accepted",
     "can't be bent: the height",
@@ -70,24 +82,12 @@ test "the same holds for 100 fixed seeds, which break each limit often" {
     "from an edge or a relief",
     "from the hole on line",
   ]
-  expect kinds.filter(kind => verdicts.count(verdict => verdict.contains(kind)) < 20) == []
+  expect rarer_than(20, Family.limits.fixed_parts(100).map(checked_verdict), kinds) == []
 }
 
-fn verdicts_with_shapes(seed: u64) -> List<Text> {
-  random_parts.attempts(seed, Recipe { has_limits: seed % 4 != 0, has_shapes: true })
-    .filter(part => not part.openings.is_empty())
-    .map(checked_verdict)
-}
-
-test "with slots and cutouts too, a part is refused just when it has a fault" (seed: u64) {
-  _ = verdicts_with_shapes(seed)
-}
-
-test "the same holds for 600 fixed seeds, in which both break every rule for holes" {
+test "slots and cutouts get the model's verdicts, and both break every rule for openings" {
   set_time_limit(120s)
-  var verdicts = List<Text>()
-  for seed in 0..600 { verdicts.append(verdicts_with_shapes(u64(seed))) }
-
+  verdicts = Family.shapes.fixed_parts(600).map(checked_verdict)
   rules = [
     "needs a width",
     "needs a height",
@@ -102,50 +102,28 @@ test "the same holds for 600 fixed seeds, in which both break every rule for hol
     "from the cutout on line",
   ]
   for kind in [": the slot at", ": the cutout at"] {
-    own = verdicts.filter(verdict => verdict.contains(kind))
-    expect rules.filter(rule => own.count(verdict => verdict.contains(rule)) < 5) == []
+    expect rarer_than(5, verdicts.filter(verdict => verdict.contains(kind)), rules) == []
   }
 }
 
-fn verdicts_with_kerf(seed: u64) -> List<Text> {
-  random_parts.attempts(seed, Recipe {
-    has_limits: seed % 2 == 0,
-    has_shapes: true,
-    has_kerf: true,
-  }).map(checked_verdict)
-}
-
-test "with a kerf too, a part is refused just when it has a fault" (seed: u64) {
-  _ = verdicts_with_kerf(seed)
-}
-
-test "the same holds for 100 fixed seeds, in which the kerf is often too wide" {
+test "parts with a kerf get the model's verdicts, and it's often too wide" {
   set_time_limit(120s)
-  var verdicts = List<Text>()
-  for seed in 0..100 { verdicts.append(verdicts_with_kerf(u64(seed))) }
-
   kinds = ["accepted", "needs a diameter", "needs a height", "and base is", "and f1 is"]
-  expect kinds.filter(kind => verdicts.count(verdict => verdict.contains(kind)) < 20) == []
+  expect rarer_than(20, Family.kerf.fixed_parts(100).map(checked_verdict), kinds) == []
 }
 
-test "a face that runs into another is refused just when it doesn't fit an opening" (seed: u64) {
-  _ = checked_verdict(tabbed_parts.of(seed))
-}
-
-test "the same holds for 3000 fixed parts, in which each kind of opening often fits and often doesn't" {
+test "tabs get the model's verdicts, and each kind of opening often fits and often doesn't" {
   set_time_limit(120s)
-  var verdicts = List<(Text, Bool, Text)>()
-  for seed in 0..3000 {
-    part = tabbed_parts.of(u64(seed))
+
+  // These are by the opening's kind, and whether it's in the base.
+  var verdicts = Map<(Text, Bool), List<Text>>()
+  for part in Family.tabs.fixed_parts(600) {
     [opening] = part.openings else continue
-    verdicts.push((opening.form.kind(), opening.face == 0, checked_verdict(part)))
+    verdicts.get_or_insert((opening.form.kind(), opening.face == 0), []).push(checked_verdict(part))
   }
 
-  for kind in ["hole", "slot", "cutout"] {
-    for is_in_base in [true, false] {
-      own = verdicts.filter(verdict => verdict.0 == kind and verdict.1 == is_in_base)
-      expect own.count(verdict => verdict.2 == "accepted") >= 20
-      expect own.count(verdict => verdict.2.ends_with("once the part is folded")) >= 20
-    }
+  expect verdicts.size == 3 * 2
+  for _, own in verdicts {
+    expect rarer_than(20, own, ["accepted", "once the part is folded"]) == []
   }
 }
