@@ -30,7 +30,7 @@ test "the shop's own least leg is used, even if it's 0, and a blank one is worke
   expect parse(text).map(sheet => sheet.least_leg) == [750, 0, 500]
 }
 
-test "the same goes for its least width" {
+test "the shop's own least width is used, even if it's 0, and a blank one is the thickness" {
   text = "material,thickness,radius,correction,Least_width\na,1,2,2,0.5\nb,1,2,2,0\nc,1,2,2,\n"
   expect parse(text).map(sheet => sheet.least_width) == [50, 0, 100]
 }

@@ -96,7 +96,7 @@ test "a long shelf shows all four of its numbers, at full size" {
 
 const tray: Str = embed "../examples/tray.part"
 
-test "a long tray shows all ten, at full size" {
+test "a long tray shows all ten of its numbers, at full size" {
   (thickness, radius) = each((100, "33.52"), (150, "33.44"))
   html = page_for("{tray}size long W=2000 D=100 H=30", thickness)
   expect html.count("r=\"{radius}\"") == 10
@@ -117,13 +117,13 @@ test "however long a part is, each number can be seen and tied to its own line" 
   _ = leaders_when_stretched(seed)
 }
 
-test "the same holds for 500 fixed parts, of which many need leaders and many don't" {
+test "each number can be read on 500 stretched parts, of which many need leaders and many don't" {
   set_time_limit(120s)
   counts = List.filled_by(500, seed => u64(seed)).filter_map(leaders_when_stretched)
   expect counts.count(count => count > 0) >= 50 and counts.count(count => count == 0) >= 25
 }
 
-test "the same holds for 120 bends that are a hundredth apart, on a base of any length" {
+test "each number can be read for 120 bends that are a hundredth apart, on a base of any length" {
   sheet = Sheet { ..steel, thickness: 1, radius: 0, correction: 1 }
   teeth = List.filled_by(60, i => flap("tooth{i}", 0, :front, 3, from: 2 * i, to: 2 * i + 1))
   lips = List.filled_by(60, i => flap("lip{i}", i + 1, :back, 2))

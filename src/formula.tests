@@ -54,7 +54,7 @@ test "terms that cancel change nothing, however large their numbers" (
   expect value_of("{length.mm(answer)}{added}{taken}") == answer
 }
 
-test "anything else isn't a formula" {
+test "text that isn't a sum of simple terms isn't a formula" {
   text = each(
     "",
     "-",
@@ -74,7 +74,7 @@ test "anything else isn't a formula" {
   expect parse(text) is none
 }
 
-test "no text makes it panic" (text: Text) {
+test "reading and working out a formula never panics, whatever its text" (text: Text) {
   if parse(text) is some(formula) {
     _ = formula.evaluate(Map()) catch _ { 0 }
   }

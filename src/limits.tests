@@ -84,7 +84,7 @@ test "a blank is refused just when a cut under the least width would take a piec
   _ = expect_refused_if_it_would_fall_apart(seed)
 }
 
-test "the same holds for 100 fixed blanks, whose shortest cuts are of every length" {
+test "100 fixed blanks are refused just when a short cut would sever them, at every length" {
   set_time_limit(120s)
   cuts = List.filled_by(100, seed => expect_refused_if_it_would_fall_apart(u64(seed)))
   expect Set.of(cuts).size == 8

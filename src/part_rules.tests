@@ -145,11 +145,11 @@ const tight_tray: List<Str> = [
   "size a",
 ]
 
-test "exactly the least is enough" with scenarios {
+test "exactly the least leg and the least width are enough" with scenarios {
   expect outcome_of(tight_tray) == "p-a: cut 1, blank 158.40 x 110.40 mm\n"
 }
 
-test "a shop's table can allow less" with scenarios {
+test "a shop's table can allow shorter legs and thinner metal" with scenarios {
   lines = [
     "base width=50 depth=40",
     "flap wall on=base edge=back height=3",

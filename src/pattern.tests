@@ -227,7 +227,7 @@ test "an opening has to be wider than the kerf, both ways" {
     == "the {narrow.kind()} at x=20.00 y=30.00 on base needs a {dimension} of more than 0.20, which is the kerf"
 }
 
-test "that's checked before where the opening is, but after the openings before it" {
+test "an opening's size is checked before its place, but after the openings before it" {
   (tiny, broken) = (hole(0, -500, 0, diameter: 20), hole(0, 9000, 300))
   expect verdict(with_kerf(ear_with([tiny, broken]), 20)).contains("kerf")
   expect verdict(with_kerf(ear_with([broken, tiny]), 20)).contains("breaks through")
@@ -247,7 +247,7 @@ test "a gap between flaps has to be wider than the kerf" {
     == "the gap between b and a is {mm(gap)}, and needs a width of more than 0.20, which is the kerf"
 }
 
-test "so does a relief" {
+test "a relief has to be wider than the kerf" {
   expect verdict(with_kerf(ear_with([]), 99)) == "accepted"
   expect verdict(with_kerf(ear_with([]), each(100, 100_000_000)))
     .starts_with("the gap between ear and base is 1.00,")

@@ -133,20 +133,21 @@ test "a random order gets the right files for each size, or its faults and no fi
   _ = run_random_order(seed)
 }
 
-test "the same holds if the table sets a least leg and a least width" (seed: u64) with scenarios {
+test "a random order with a least leg and a least width gets its files or its faults" (seed: u64)
+    with scenarios {
   _ = run_random_order(seed, Recipe { has_limits: true })
 }
 
-test "the same holds with slots, cutouts and rows" (seed: u64) with scenarios {
+test "a random order with slots, cutouts and rows gets its files or its faults" (seed: u64)
+    with scenarios {
   _ = run_random_order(seed, Recipe { has_limits: seed % 2 == 0, has_shapes: true })
 }
 
-test "the same holds if the table gives a kerf" (seed: u64) with scenarios {
+test "a random order with a kerf gets its files or its faults" (seed: u64) with scenarios {
   _ = run_random_order(seed, Recipe { has_limits: seed % 2 == 0, has_shapes: true, has_kerf: true })
 }
 
-test "the same holds for 40 fixed orders, of which some are accepted and some refused"
-    with scenarios {
+test "40 fixed orders get their files or their faults, and many get each" with scenarios {
   set_time_limit(120s)
   accepted =
     List.filled_by(40, seed => run_random_order(u64(seed))).count(is_accepted => is_accepted)

@@ -441,11 +441,11 @@ test "the files of any accepted part read back as that part" (seed: u64) {
   inspect(random_parts.accepted(seed))
 }
 
-test "the same holds if it has slots and cutouts" (seed: u64) {
+test "the files of a part with slots and cutouts read back as that part" (seed: u64) {
   inspect(random_parts.accepted(seed, Recipe { has_shapes: true }))
 }
 
-test "the same holds for 200 fixed parts, many of which have flaps three deep" {
+test "the files of 200 fixed parts read back, and many have flaps three deep" {
   set_time_limit(120s)
   var deep = 0
   for seed in 0..200 {
@@ -458,11 +458,11 @@ test "the same holds for 200 fixed parts, many of which have flaps three deep" {
   expect deep >= 50
 }
 
-test "the same holds with a kerf" (seed: u64) {
+test "the files of a part with a kerf read back as that part" (seed: u64) {
   inspect(random_parts.accepted(seed, Recipe { has_shapes: true, has_kerf: true }))
 }
 
-test "the same holds for 100 fixed parts with a kerf, many of which could take no wider one" {
+test "the files of 100 fixed parts with a kerf read back, and many could take no wider one" {
   set_time_limit(120s)
   var tight_gaps = 0, tight_openings = 0
   for seed in 0..100 {

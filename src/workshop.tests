@@ -159,11 +159,11 @@ test "any accepted blank is whole and relieved, and bends into the part that was
   inspect(random_parts.accepted(seed))
 }
 
-test "the same holds if it has slots and cutouts" (seed: u64) {
+test "a blank with slots and cutouts bends into the part that was ordered" (seed: u64) {
   inspect(random_parts.accepted(seed, Recipe { has_shapes: true }))
 }
 
-test "the same holds for 500 fixed parts, with five or more flaps on average, and holes in them" {
+test "500 fixed blanks bend into their parts, with five or more flaps on average, and holes in them" {
   set_time_limit(120s)
   var flaps = 0, holes_in_flaps = 0
   for seed in 0..500 {
