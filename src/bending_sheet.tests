@@ -1,5 +1,6 @@
 import ./bend_table { Sheet }
 import ./order
+import ./page_reader { tables_of }
 import ./part { Part }
 import ./random_parts
 import ./samples { base_with, flap, steel }
@@ -13,30 +14,26 @@ fn z_bracket() -> Part {
   ])
 }
 
-// The page's table rows, with a space between cells.
-fn table_rows(html: Str) -> List<Text> {
-  html.lines().filter(line => line.starts_with("<tr><td")).map(line => {
-    line.split('<').filter_map(tag => tag.cut('>').1).filter(text => not text.is_empty()).join(" ")
-  })
-}
-
 test "the sheet gives each bend, and shows how each dimension adds up" {
   html = page("z-small", 25, pattern.unfold(z_bracket()))
   expect html.contains("<b>Make 25</b> from steel, 1.00 thick")
   expect html.contains("The blank is 107.25 by 91.50.")
   expect html.contains("inside radius of 1.00 and a correction of 1.75")
-  expect table_rows(html) == [
-    "1 foot web down 100.00 14.12 77.38 from the bottom",
-    "2 web base up 100.00 19.12 59.13 from the bottom",
-    "3 ear base up 30.00 8.12 8.12 from the left",
-    "base width 99.13 0.87 100.00",
-    "base depth 59.13 0.87 60.00",
-    "web width 100.00 0.00 100.00",
-    "web height 18.25 1.75 20.00",
-    "foot width 100.00 0.00 100.00",
-    "foot height 14.12 0.88 15.00",
-    "ear width 30.00 0.00 30.00",
-    "ear height 8.12 0.88 9.00",
+  [listed_bends, dimensions] = tables_of(html) else panic("there are two tables")
+  expect listed_bends == [
+    ["1", "foot", "web", "down", "100.00", "14.12", "77.38 from the bottom"],
+    ["2", "web", "base", "up", "100.00", "19.12", "59.13 from the bottom"],
+    ["3", "ear", "base", "up", "30.00", "8.12", "8.12 from the left"],
+  ]
+  expect dimensions == [
+    ["base", "width", "99.13", "0.87", "100.00"],
+    ["base", "depth", "59.13", "0.87", "60.00"],
+    ["web", "width", "100.00", "0.00", "100.00"],
+    ["web", "height", "18.25", "1.75", "20.00"],
+    ["foot", "width", "100.00", "0.00", "100.00"],
+    ["foot", "height", "14.12", "0.88", "15.00"],
+    ["ear", "width", "30.00", "0.00", "30.00"],
+    ["ear", "height", "8.12", "0.88", "9.00"],
   ]
 }
 
@@ -63,11 +60,12 @@ test "the sheet has a row for each line of openings, as it was ordered on its fa
     size a
     """)
   html = page("p", 1, pattern.unfold(wanted.part(wanted.sizes[0], steel)))
-  expect table_rows(html)[5..] == [
-    "wall cutout 50.00 by 20.00, radius 3.00 1 x=30.00 y=16.00 x=30.00 y=16.00",
-    "base slot 6.50 by 30.00 3 x=20.00 y=25.00 x=70.00 y=25.00",
-    "base hole diameter 4.00 8 x=10.00 y=45.00 x=90.00 y=55.00",
-    "base cutout 5.00 by 4.00 1 x=90.00 y=10.00 x=90.00 y=10.00",
+  [_, _, openings] = tables_of(html) else panic("there are three tables")
+  expect openings == [
+    ["wall", "cutout", "50.00 by 20.00, radius 3.00", "1", "x=30.00 y=16.00", "x=30.00 y=16.00"],
+    ["base", "slot", "6.50 by 30.00", "3", "x=20.00 y=25.00", "x=70.00 y=25.00"],
+    ["base", "hole", "diameter 4.00", "8", "x=10.00 y=45.00", "x=90.00 y=55.00"],
+    ["base", "cutout", "5.00 by 4.00", "1", "x=90.00 y=10.00", "x=90.00 y=10.00"],
   ]
   expect not page("z", 1, pattern.unfold(z_bracket())).contains("Openings")
 }
@@ -146,6 +144,7 @@ test "the sheet says that a wall's tip is measured once its lip is bent" {
     flap lip on=wall edge=tip height=10
     size a
     """)
-  expect table_rows(html)[1] == "2 wall base up 100.00 29.10 37.30 from the bottom"
+  expect tables_of(html)[0][1]
+    == ["2", "wall", "base", "up", "100.00", "29.10", "37.30 from the bottom"]
   expect html.contains("Tip to line is measured once any lip on that flap is bent")
 }

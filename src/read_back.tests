@@ -5,13 +5,12 @@ import ./bending_sheet
 import ./drawing
 import ./edges { Edge }
 import ./model { Bounds, Model, Vector, mm }
+import ./page_reader { Spot, attribute, figure, spot, tables_of, tags_of }
 import ./part { Part }
 import ./pattern
 import ./random_parts { Recipe }
 import ./samples
 import ./sketches
-
-type Spot = (Int, Int)
 
 // The model, with its blank's corners and the box around them.
 data Blank { plain: Model, corners: Set<Spot>, box: Bounds }
@@ -30,20 +29,6 @@ fn Blank.extent(self, axis: Size) -> Int { @box.high[axis] - @box.low[axis] }
 // In a drawing, x counts from the blank's left and y down from its back.
 fn Blank.drawn(self, point: Vector) -> Spot { (point[0] - @box.low[0], @box.high[1] - point[1]) }
 
-// Millimeters with exactly this many decimals, in units of the last one.
-fn number(text: Str, places: Int = 2) -> Int {
-  expect text.cut('.').1?.size == places
-  text.replace(".", "").to_int() else panic("{text} is a number")
-}
-
-fn attribute(tag: Tag, name: Str) -> Text { tag.get(name) else panic("{tag.name} has {name}") }
-
-fn spot(tag: Tag, x: Str, y: Str) -> Spot { (number(attribute(tag, x)), number(attribute(tag, y))) }
-
-fn tags_of(text: Str) -> List<Tag> {
-  html.tokens(text).filter_map(token => if token is :start(tag) { tag } else { none })
-}
-
 fn touch(a: Bounds, b: Bounds) -> Bool {
   [0, 1].all(axis => a.low[axis] <= b.high[axis] and b.low[axis] <= a.high[axis])
 }
@@ -51,8 +36,8 @@ fn touch(a: Bounds, b: Bounds) -> Bool {
 fn between(a: Spot, b: Spot) -> Bounds { Bounds.between([a.0, a.1, 0], [b.0, b.1, 0]) }
 
 // A figure that's been moved by half the kerf, in thousandths.
-fn moved_number(text: Str, kerf: Int) -> Int {
-  if kerf % 2 == 0 { 10 * number(text) } else { number(text, places: 3) }
+fn moved_figure(text: Str, kerf: Int) -> Int {
+  if kerf % 2 == 0 { 10 * figure(text) } else { figure(text, :thousandths) }
 }
 
 // Whether the square that's below and to the right of this point of the drawing is in the blank.
@@ -93,7 +78,7 @@ fn expect_outline(blank: Blank, path: Tag, kerf: Int) {
   steps = attribute(path, "d").strip_prefix("M")?.strip_suffix(" Z") else panic("it's closed")
   points = steps.split_text(" L").map(pair => {
     (x, y) = pair.cut(',')
-    (moved_number(x, kerf), moved_number(y else "", kerf))
+    (moved_figure(x, kerf), moved_figure(y else "", kerf))
   })
 
   expect points.sorted()
@@ -130,7 +115,7 @@ fn Drawn.is_round(self) -> Bool { @half == (@radius, @radius) }
 
 fn fine_pair(text: Str) -> Spot {
   (x, y) = text.cut(',')
-  (number(x, places: 3), number(y else "", places: 3))
+  (figure(x, :thousandths), figure(y else "", :thousandths))
 }
 
 // The path has to go once around the points where the sides meet the arcs. If it's clockwise, and
@@ -181,7 +166,7 @@ fn expect_openings(blank: Blank, shapes: [Tag], kerf: Int) {
 
     (x, y) = spot(tag, "cx", "cy")
     expect (10 * x, 10 * y) == wanted.center
-    expect number(attribute(tag, "r"), places: 3) == wanted.radius
+    expect figure(attribute(tag, "r"), :thousandths) == wanted.radius
   }
 }
 
@@ -200,30 +185,11 @@ fn expect_cutting_file(blank: Blank, text: Str) {
   (width, height) = (mm(blank.extent(0) + kerf + 200), mm(blank.extent(1) + kerf + 200))
   view = attribute(tags[0], "viewbox")
   edge = view.cut(' ').0
-  expect moved_number(edge, kerf) == -1000 - 5 * kerf
+  expect moved_figure(edge, kerf) == -1000 - 5 * kerf
   expect tags[0].attributes[1..].map(pair => pair.1)
     == ["{width}mm", "{height}mm", "{edge} {edge} {width} {height}"]
   expect_openings(blank, tags[3..3 + count], kerf)
   expect_outline(blank, tags[3 + count], kerf)
-}
-
-// The rows of each of the page's tables, without their headings.
-fn tables_of(page: Str) -> List<List<List<Text>>> {
-  var tables = List<List<List<Text>>>(), row = List<Text>(), text = ""
-  for token in html.tokens(page) {
-    match token {
-      :start(tag) => {
-        text.clear()
-        if tag.name == "table" { tables.push([]) }
-      }
-      :text(more) => text.add(more)
-      :end("td") => row.push(text)
-      :end("tr") if not row.is_empty() => tables[tables.size - 1].push(replace(edit row, []))
-      else => {}
-    }
-  }
-
-  tables
 }
 
 // The axis of the sheet that a face's x (0) or y (1) runs along.
@@ -250,15 +216,15 @@ fn read_bend(blank: Blank, index: Int, row: [Text]) -> Listed {
   expect place == "{index + 1}"
   expect parent == panels[hinge.parent].name
   expect way == hinge.direction.name
-  expect number(length) == panel.bend.1 - panel.bend.0
+  expect figure(length) == panel.bend.1 - panel.bend.0
 
   axis = sheet_axis(blank, flap, 1)
   (distance, side) = line.cut(' ')
   expect side == if axis == 0 { "from the left" } else { "from the bottom" }
 
-  at = blank.box.low[axis] + number(distance)
+  at = blank.box.low[axis] + figure(distance)
   expect at == line_ends(blank, flap).0[axis]
-  expect number(gauge) == (panel.flat.point(0, panel.height)[axis] - at).abs()
+  expect figure(gauge) == (panel.flat.point(0, panel.height)[axis] - at).abs()
   Listed { flap, at }
 }
 
@@ -336,7 +302,7 @@ fn expect_dimensions(blank: Blank, bends: [Listed], rows: [List<Text>]) {
   // Each bend's correction is counted once, where no edge has two flaps to share its row.
   edges = Set.of(blank.plain.part.flaps.map(flap => (flap.hinge.parent, flap.hinge.edge.name)))
   if edges.size == bends.size {
-    expect rows.sum(row => number(row[3])) == bends.size * blank.plain.part.sheet.correction
+    expect rows.sum(row => figure(row[3])) == bends.size * blank.plain.part.sheet.correction
   }
 }
 
@@ -349,7 +315,7 @@ fn expect_sketch(blank: Blank, bends: [Listed], page: Str) {
 
   view =
     attribute(tags.first_where(tag => tag.name == "svg") else panic("there's a sketch"), "viewbox")
-  [left, top, width, height] = view.words().map(word => number(word)) else panic("it has four")
+  [left, top, width, height] = view.words().map(word => figure(word)) else panic("it has four")
   expect left < 0 and top < 0 and left + width > blank.extent(0) and top + height > blank.extent(1)
 
   lines = tags.filter(tag => tag.name == "line" and tag.get("stroke-dasharray") is not none)

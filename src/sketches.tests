@@ -1,25 +1,12 @@
 // Reads the bend numbers from a bending sheet's sketch, with nothing to go on but the page's text.
 // Lengths here are in ten-thousandths of a millimeter.
 import html { Tag }
+import ./page_reader { Spot, Unit, attribute, figure, spot, tags_of }
 
-fn figure(text: Str) -> Int {
-  (whole, some(fraction)) = text.cut('.') else panic("{text} has decimals")
-  expect fraction.size <= 4
-  "{whole}{fraction.pad_end(4, '0')}".to_int() else panic("{text} is a number")
-}
+const fine = Unit.ten_thousandths
 
-fn length(tag: Tag, name: Str) -> Int { figure(tag.get(name) else panic("{tag.name} has {name}")) }
-
-fn tags_of(page: Str) -> List<Tag> {
-  html.tokens(page).filter_map(token => if token is :start(tag) { tag } else { none })
-}
-
-data Spot { x: Int, y: Int }
-
-fn spot(tag: Tag, x: Str, y: Str) -> Spot { Spot { x: length(tag, x), y: length(tag, y) } }
-
-fn Spot.is_within(self, distance: Int, other: Spot) -> Bool {
-  (x, y) = (i128(@x - other.x), i128(@y - other.y))
+fn are_within(distance: Int, a: Spot, b: Spot) -> Bool {
+  (x, y) = (i128(a.0 - b.0), i128(a.1 - b.1))
   x * x + y * y < i128(distance) * distance
 }
 
@@ -29,7 +16,7 @@ data Disc { center: Spot, radius: Int, color: Text }
 fn discs(page: Str) -> List<Disc> {
   tags_of(page).filter(tag => tag.name == "circle").filter_map(tag => {
     color = try tag.get("fill")
-    Disc { center: spot(tag, "cx", "cy"), radius: length(tag, "r"), color }
+    Disc { center: spot(tag, "cx", "cy", fine), radius: figure(attribute(tag, "r"), fine), color }
   })
 }
 
@@ -39,7 +26,7 @@ fn overlaps(page: Str) -> List<(Int, Int)> {
   var pairs = List<(Int, Int)>()
   for j, disc in drawn {
     for i, other in drawn[..j] {
-      if disc.center.is_within(disc.radius + other.radius, other.center) {
+      if are_within(disc.radius + other.radius, disc.center, other.center) {
         pairs.push((i + 1, j + 1))
       }
     }
@@ -55,14 +42,14 @@ fn strokes(tags: [Tag], is_dashed: Bool) -> List<Stroke> {
   tags
     .filter(tag => tag.name == "line" and (tag.get("stroke-dasharray") is not none) == is_dashed)
     .map(tag => {
-      color = tag.get("stroke") else panic("a line has a color")
-      Stroke { from: spot(tag, "x1", "y1"), to: spot(tag, "x2", "y2"), color }
+      color = attribute(tag, "stroke")
+      Stroke { from: spot(tag, "x1", "y1", fine), to: spot(tag, "x2", "y2", fine), color }
     })
 }
 
 fn Stroke.distance_to(self, point: Spot) -> F64 {
-  (dx, dy) = (F64(@to.x - @from.x), F64(@to.y - @from.y))
-  (x, y) = (F64(point.x - @from.x), F64(point.y - @from.y))
+  (dx, dy) = (F64(@to.0 - @from.0), F64(@to.1 - @from.1))
+  (x, y) = (F64(point.0 - @from.0), F64(point.1 - @from.1))
   share = ((x * dx + y * dy) / (dx * dx + dy * dy)).clamp(0.0, 1.0)
   ((x - share * dx).powi(2) + (y - share * dy).powi(2)).sqrt().round()
 }
@@ -70,9 +57,9 @@ fn Stroke.distance_to(self, point: Spot) -> F64 {
 // A digit is at most 0.6 of the font's size across, and 0.73 of it high.
 fn expect_digits_are_on_disc(digits: Int, baseline: Spot, font: Int, disc: Disc) {
   half_width = digits * font * 3 / 10
-  for x in [baseline.x - half_width, baseline.x + half_width] {
-    for y in [baseline.y - font * 73 / 100, baseline.y] {
-      expect Spot { x, y }.is_within(disc.radius, disc.center)
+  for x in [baseline.0 - half_width, baseline.0 + half_width] {
+    for y in [baseline.1 - font * 73 / 100, baseline.1] {
+      expect are_within(disc.radius, (x, y), disc.center)
     }
   }
 
@@ -88,19 +75,19 @@ pub fn expect_numbers(page: Str) -> Int {
   expect overlaps(page) == []
 
   svg = tags.first_where(tag => tag.name == "svg") else panic("there's a sketch")
-  view = svg.get("viewbox") else panic("it has a view box")
-  [left, top, width, height] = view.words().map(figure) else panic("that has four figures")
+  view = attribute(svg, "viewbox").words().map(word => figure(word, fine))
+  [left, top, width, height] = view else panic("a view box has four figures")
   numbers = page.split_text("</text>").map(before => before.cut_last('>').1 else "")
   var with_leader = 0
   for i, disc in drawn {
     (center, radius) = (disc.center, disc.radius)
     expect numbers[i] == "{i + 1}" and disc.color == lines[i].color
-    expect left + radius <= center.x <= left + width - radius
-    expect top + radius <= center.y <= top + height - radius
+    expect left + radius <= center.0 <= left + width - radius
+    expect top + radius <= center.1 <= top + height - radius
     expect_digits_are_on_disc(
       numbers[i].size,
-      spot(texts[i], "x", "y"),
-      length(svg, "font-size"),
+      spot(texts[i], "x", "y", fine),
+      figure(attribute(svg, "font-size"), fine),
       disc,
     )
     if lines[i].distance_to(center) == 0.0 { continue }
