@@ -37,7 +37,7 @@ pub fn Placing.cell(self, cube: Vector) -> Vector {
 }
 
 // Metal that a face loses along one edge.
-pub data Cut { edge: Edge, from: Int, to: Int, depth: Int }
+pub data Notch { edge: Edge, from: Int, to: Int, depth: Int }
 
 // A face, whose x runs `from` and `to`. A flap is joined to its parent along `bend`.
 pub data Panel {
@@ -50,7 +50,7 @@ pub data Panel {
   flat: Placing,
   folded: Placing,
   bend: (Int, Int) = (0, 0),
-  cuts: List<Cut> = [],
+  notches: List<Notch> = [],
 }
 
 pub fn Panel.is_on(self, parent: Size, edge: Edge) -> Bool {
@@ -267,14 +267,14 @@ fn Model.relieve(edit self, index: Size, hinge: Hinge) {
   row = @panels.filter(other => other.is_on(hinge.parent, edge))
   before = @relief_length(flap.from - low, row.map(other => flap.from - other.to), notch_low)
   after = @relief_length(high - flap.to, row.map(other => other.from - flap.to), notch_high)
-  cuts: List<Cut> = [
-    Cut { edge, from: flap.from - before, to: from, depth: @relief },
-    Cut { edge, from, to, depth: @setback },
-    Cut { edge, from: to, to: flap.to + after, depth: @relief },
+  notches: List<Notch> = [
+    Notch { edge, from: flap.from - before, to: from, depth: @relief },
+    Notch { edge, from, to, depth: @setback },
+    Notch { edge, from: to, to: flap.to + after, depth: @relief },
   ]
 
-  @panels[hinge.parent].cuts.append(cuts.filter(cut => cut.from < cut.to))
-  @panels[index].cuts.push(Cut { edge: :front, from: flap.from, to: flap.to, depth: @setback })
+  @panels[hinge.parent].notches.append(notches.filter(notch => notch.from < notch.to))
+  @panels[index].notches.push(Notch { edge: :front, from: flap.from, to: flap.to, depth: @setback })
   @panels[index].bend = (from, to)
 }
 
@@ -285,7 +285,7 @@ fn lack_of_room(panel: Panel) -> List<Text> {
     ("width", panel.to - panel.from, [Edge.left, :right]),
   ].filter_map(((name, room, edges)) => {
     needed = edges.sum(edge => {
-      panel.cuts.filter(cut => cut.edge == edge).map(cut => cut.depth).max() else 0
+      panel.notches.filter(notch => notch.edge == edge).map(notch => notch.depth).max() else 0
     })
 
     if room > needed { return none }
@@ -302,10 +302,10 @@ pub fn Model.stuff(self, face: Size, x: Int, y: Int) -> Stuff {
   if is_in_bend and @part.sheet.correction - @setback <= y < @setback { return :curve }
   if x < panel.from or x >= panel.to or y < 0 or y >= panel.height { return :air }
 
-  for cut in panel.cuts {
-    (along, depth) = panel.from_edge(cut.edge, x, y)
-    nearest = if cut.edge is :back | :right { depth - 1 } else { depth }
-    if cut.from <= along < cut.to and nearest < cut.depth { return :air }
+  for notch in panel.notches {
+    (along, depth) = panel.from_edge(notch.edge, x, y)
+    nearest = if notch.edge is :back | :right { depth - 1 } else { depth }
+    if notch.from <= along < notch.to and nearest < notch.depth { return :air }
   }
 
   :plate

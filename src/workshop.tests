@@ -75,7 +75,7 @@ fn expect_relieved(blank: Pattern, strip: Strip) {
 }
 
 // Follows a point in the metal of a face as each strip between it and the base is rolled into a
-// quarter cut. This knows the radius and the thickness, but no ordered dimension or correction.
+// quarter circle. This knows the radius and the thickness, but no ordered dimension or correction.
 fn bend_up(blank: Pattern, face: Size, start: [Int; 3]) -> [Int; 3] {
   var point = start, at = face
   while blank.faces[at].hinge is some(hinge) {
