@@ -35,6 +35,9 @@ data OpeningLine {
   along_y: Repeat?,
 }
 
+// A grid counts as a row, and so does a row that comes to just one opening.
+fn OpeningLine.is_row(self) -> Bool { @along_x is not none or @along_y is not none }
+
 // The settings that make a row along one axis. `amount` is a count or a pitch.
 data Repeat { axis: Text, to: Formula, spacing: Spacing, amount: Formula }
 
@@ -266,6 +269,7 @@ pub fn Order.part(self, size: OrderedSize, sheet: Sheet) -> Part {
       to: flap.to.map(to => value(to, flap.line, dimensions)),
     }),
     openings: openings_at(@openings, dimensions),
+    has_rows: @openings.any(written => written.is_row()),
   }
 }
 
@@ -279,8 +283,7 @@ fn openings_at(lines: [OpeningLine], dimensions: Map<Text, Length>) -> List<Open
     along_x = row_from(x, written.along_x, line, dimensions)
     along_y = row_from(y, written.along_y, line, dimensions)
 
-    is_in_row = written.along_x is not none or written.along_y is not none
-    if is_in_row { in_rows += along_x.count * along_y.count }
+    if written.is_row() { in_rows += along_x.count * along_y.count }
     if in_rows > most_in_rows {
       reason =
         "this line brings the rows and grids to {in_rows} openings, and the limit is {most_in_rows}"
@@ -288,7 +291,7 @@ fn openings_at(lines: [OpeningLine], dimensions: Map<Text, Length>) -> List<Open
     }
 
     for center in rows.grid(along_x, along_y) {
-      openings.push(Opening { line, face: written.face, center, form, is_in_row })
+      openings.push(Opening { line, face: written.face, center, form })
     }
   }
 

@@ -47,7 +47,7 @@ pub fn Form.dimensions(self) -> (Int, Int, Int) {
 }
 
 // An opening, in the coordinates of its face. All those of a row or a grid have the same line.
-pub data Opening { line: Int, face: Size, center: Point, form: Form, is_in_row: Bool = false }
+pub data Opening { line: Int, face: Size, center: Point, form: Form }
 
 pub data Part {
   sheet: Sheet,
@@ -56,6 +56,7 @@ pub data Part {
   depth: Int,
   flaps: List<Flap>,
   openings: List<Opening> = [],
+  has_rows: Bool = false,  // A row may make just one opening, so the openings don't show this.
 }
 
 // The base or a flap. `area` has its ordered dimensions, which reach to the outside of each bend.

@@ -15,7 +15,8 @@ import ./part { Face, Form, Opening, Part }
 import ./placement
 import ./refusal { Refusal }
 import ./relief { Shape }
-import ./widths { Neck, Ties }
+import ./ties { Ties }
+import ./widths { Neck }
 
 // `faces`, `shapes` and `frames` have an item for each face, and `cuts` for each of the `ordered`
 // openings. The pieces, the outline and the cuts are in the sheet's coordinates.
@@ -138,12 +139,8 @@ pub fn unfold(part: Part) -> Pattern {
   }
 
   legs.check(faces, sheet.least_leg)
-
-  // An order that could be written before there were slots, cutouts and rows keeps its refusal.
-  has_only_single_holes =
-    part.openings.all(opening => opening.form is :hole(_) and not opening.is_in_row)
-  ties: Ties = if has_only_single_holes { :first_along_blank } else { :first_checked }
-  if widths.thinnest(pattern.outline, pattern.cuts, sheet.least_width, ties) is some(neck) {
+  if widths.thinnest(pattern.outline, pattern.cuts, sheet.least_width, Ties.of(part))
+      is some(neck) {
     fail pattern.thin_refusal(neck)
   }
 

@@ -103,7 +103,7 @@ fn random_grid(edit rng: random.Rng, first: Opening) -> List<Opening> {
   List.filled_by(columns * rows, i => {
     x = first.center.x + (i % columns) * (width + gap)
     y = first.center.y + (i / columns) * (height + gap)
-    Opening { ..first, center: Point { x, y }, is_in_row: true }
+    Opening { ..first, center: Point { x, y } }
   })
 }
 
@@ -122,6 +122,7 @@ fn Recipe.with_more(self, edit rng: random.Rng, part: Part, count: Int, adds_fla
       first = @random_opening(edit rng, larger, faces)
       is_grid = @has_shapes and rng.below(4) == 0
       larger.openings.append(if is_grid { random_grid(edit rng, first) } else { [first] })
+      if is_grid { larger.has_rows = true }
     }
   }
 

@@ -19,7 +19,7 @@ pub fn faults(plain: Model) -> List<Text> {
   thinnest = findings.map(finding => finding.width).min()
   tied = findings.filter(finding => finding.width == thinnest)
   is_in_order =
-    plain.part.openings.any(opening => opening.is_in_row or model.kind_of(opening) != "hole")
+    plain.part.has_rows or plain.part.openings.any(opening => model.kind_of(opening) != "hole")
   tied
     .filter(finding => not is_in_order or finding.turn == tied[0].turn)
     .map(finding => finding.message)

@@ -8,6 +8,7 @@ import ./boxes { Boxes }
 import ./geometry { Point, Rect, Span, square }
 import ./openings { Cut }
 import ./outline { Outline }
+import ./ties { Ties, position_along }
 
 // Metal that's too thin. Its width is rounded down.
 pub data Neck { width: Int, place: Place }
@@ -26,18 +27,13 @@ data Feature { bounds: Rect, kind: Kind }
 
 type Kind = border(Border) | opening(index: Size, cut: Cut)
 
-// Which of several equally thin places is reported.
-pub type Ties = first_along_blank | first_checked
-
 // Returns the thinnest metal, if it's under the least width.
 pub fn thinnest(outline: Outline, cuts: [Cut], least: Int, ties: Ties) -> Neck? {
   require least >= 0
   claim (result is none) == is_wide_enough(outline, cuts, least)
 
-  bounds = outline.bounds()
-  is_tall = bounds.y.length() > bounds.x.length()
-  features = features_of(outline, cuts)
-    .sorted_by(feature => if is_tall { feature.bounds.y.low } else { feature.bounds.x.low })
+  blank = outline.bounds()
+  features = features_of(outline, cuts).sorted_by(feature => position_along(blank, feature.bounds))
   proof features_settle_the_width(features, outline, cuts, least)
   proof far_features_are_clear(features, least)
   thinnest_among(features, least, ties)
@@ -71,24 +67,14 @@ fn thinnest_among(features: [Feature], least: Int, ties: Ties) -> Neck? {
 
       from = j + 1
       neck = neck_between(feature.kind, features[j].kind, under) else continue
-      if found is some(best) and best.rank() <= neck.rank() { continue }
+      if found is some(best) and not ties.prefers(neck, best) { continue }
 
       found = neck
-      under = if ties == :first_checked { neck.width + 1 } else { neck.width }
+      under = ties.width_to_beat(neck)
     }
   }
 
   found
-}
-
-// The thinnest comes first. Then it's the outline, and each opening in turn, which is measured to
-// the outline and then to each earlier opening.
-fn Neck.rank(self) -> (Int, Int, Int) {
-  match @place {
-    :within_outline(_) => (@width, -1, -1)
-    :beside_opening(index) => (@width, index, -1)
-    :between_openings(earlier, later) => (@width, later, earlier)
-  }
 }
 
 fn features_of(outline: Outline, cuts: [Cut]) -> List<Feature> {
