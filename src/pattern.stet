@@ -1,22 +1,21 @@
 // Unfolds a part into its flat pattern, or refuses it.
-import ./beam { Gap }
+import ./beam
 import ./bend_table { Sheet }
+import ./blame
 import ./boxes { Boxes }
 import ./folded
 import ./frame { Frame }
-import ./geometry { Point, Rect }
+import ./geometry { Rect }
 import ./openings { Cut }
 import ./layout
 import ./legs
-import ./length { mm }
 import ./outline { Outline }
 import ./overlap { Clash, Piece }
 import ./part { Face, Form, Opening, Part }
 import ./placement
-import ./refusal { Refusal }
 import ./relief { Shape }
 import ./ties { Ties }
-import ./widths { Neck }
+import ./widths
 
 // `faces`, `shapes` and `frames` have an item for each face, and `cuts` for each of the `ordered`
 // openings. The pieces, the outline and the cuts are in the sheet's coordinates.
@@ -108,13 +107,11 @@ pub fn unfold(part: Part) -> Pattern {
   shapes = relief.shapes(faces, sheet)
   frames = layout.lay_out(faces, sheet.correction)
   pieces = placement.place_pieces(faces, shapes, frames, sheet)
-  if overlap.find_clash(pieces) is some(clash) {
-    fail clash_refusal(faces, clash, "overlaps or touches", "in the flat pattern")
-  }
+  if overlap.find_clash(pieces) is some(clash) { fail blame.flat_clash(faces, clash) }
 
   windows = folded.place_openings(faces, part.openings, sheet)
   if folded.find_clash(folded.fold(faces, shapes, sheet), windows) is some(clash) {
-    fail clash_refusal(faces, clash, "overlaps", "once the part is folded")
+    fail blame.folded_clash(faces, clash)
   }
 
   traced = outline.trace(pieces.map(piece => piece.rect))
@@ -141,11 +138,11 @@ pub fn unfold(part: Part) -> Pattern {
   legs.check(faces, sheet.least_leg)
   if widths.thinnest(pattern.outline, pattern.cuts, sheet.least_width, Ties.of(part))
       is some(neck) {
-    fail pattern.thin_refusal(neck)
+    fail blame.thin_metal(pattern, neck)
   }
 
   if beam.find_narrow_gap(pattern.outline, sheet.kerf) is some(gap) {
-    fail pattern.gap_refusal(gap)
+    fail blame.narrow_gap(pattern, gap)
   }
 
   pattern
@@ -176,31 +173,19 @@ fn Pattern.place_opening(self, opening: Opening, sides: [Rect], around: Boxes) -
     }
   }
 
-  face = @faces[opening.face]
-  cut = cut_for(opening, face, @frames[opening.face], @sheet.kerf)
-  if not face.area.touches(Rect.between(opening.center, opening.center)) {
-    x = "{mm(face.area.x.low)} to {mm(face.area.x.high)}"
-    y = "{mm(face.area.y.low)} to {mm(face.area.y.high)}"
-    fail opening_refusal(opening, face, "is off that face, where x is {x} and y is {y}")
+  cut = @cut_for(opening)
+  if not @faces[opening.face].area.touches(Rect.between(opening.center, opening.center)) {
+    fail blame.bad_opening(self, opening, :off_face)
   }
 
   if cut.find_near_bend(@pieces, @sheet.hole_clearance) is some(strip) {
-    gap = cut.gap_to(strip.rect)
-    where_it_is = if gap < 0 { "cuts into" } else { "is {mm(gap)} from" }
-    bend = "the bend of flap {@faces[strip.face].name}"
-    fail opening_refusal(
-      opening,
-      face,
-      "{where_it_is} {bend}, and has to stay {mm(@sheet.hole_clearance)} clear",
-    )
+    fail blame.bad_opening(self, opening, :near_bend(strip.face, cut.gap_to(strip.rect)))
   }
 
-  if not cut.is_enclosed(@pieces, sides) {
-    fail opening_refusal(opening, face, "breaks through an edge or a relief")
-  }
+  if not cut.is_enclosed(@pieces, sides) { fail blame.bad_opening(self, opening, :breaks_out) }
 
   if cut.find_touching(@cuts, around) is some(index) {
-    fail opening_refusal(opening, face, "runs into {opening_line(@ordered[index])}")
+    fail blame.bad_opening(self, opening, :touches(@ordered[index]))
   }
 
   cut
@@ -208,90 +193,15 @@ fn Pattern.place_opening(self, opening: Opening, sides: [Rect], around: Boxes) -
 
 // The opening as it lies on the sheet. Fails if its dimensions don't make a shape that the beam can
 // cut.
-fn cut_for(opening: Opening, face: Face, frame: Frame, kerf: Int) -> Cut {
+fn Pattern.cut_for(self, opening: Opening) -> Cut {
   (width, height, diameter) = opening.form.dimensions()
-  if opening.form is :hole(_) and diameter <= kerf {
-    fail opening_refusal(opening, face, too_small("diameter", kerf))
-  }
-
-  if width <= kerf {
-    fail opening_refusal(opening, face, too_small("width", kerf))
-  }
-
-  if height <= kerf {
-    fail opening_refusal(opening, face, too_small("height", kerf))
-  }
-
+  if width <= @sheet.kerf { fail blame.bad_opening(self, opening, :too_narrow) }
+  if height <= @sheet.kerf { fail blame.bad_opening(self, opening, :too_low) }
   if not (0 <= diameter <= min(width, height)) {
-    fail opening_refusal(opening, face, "needs a radius from 0 to half its smaller dimension")
+    fail blame.bad_opening(self, opening, :bad_radius)
   }
 
+  frame = @frames[opening.face]
   (x, y) = if frame.is_turned { (height, width) } else { (width, height) }
   Cut { face: opening.face, center: frame.point(opening.center), width: x, height: y, diameter }
-}
-
-fn too_small(dimension: Str, kerf: Int) -> Text {
-  limit = if kerf == 0 { "0" } else { "{mm(kerf)}, which is the kerf" }
-  "needs a {dimension} of more than {limit}"
-}
-
-fn opening_line(opening: Opening) -> Text { "the {opening.form.kind()} on line {opening.line}" }
-
-fn opening_place(opening: Opening, face: Face) -> Text {
-  "x={mm(opening.center.x)} y={mm(opening.center.y)} on {face.name}"
-}
-
-fn opening_refusal(opening: Opening, face: Face, fault: Str) -> Refusal {
-  Refusal {
-    line: opening.line,
-    reason: "the {opening.form.kind()} at {opening_place(opening, face)} {fault}",
-  }
-}
-
-fn Pattern.thin_refusal(self, neck: Neck) -> Refusal {
-  width = mm(neck.width)
-  limit = "and the least width is {mm(@sheet.least_width)}"
-  match neck.place {
-    :within_outline(middle) => {
-      face = @face_at(middle)
-      Refusal { line: face.line, reason: "{face.name} has metal only {width} wide, {limit}" }
-    }
-    :beside_opening(index) => {
-      opening = @ordered[index]
-      opening_refusal(opening, @faces[opening.face], "is {width} from an edge or a relief, {limit}")
-    }
-    :between_openings(earlier, later) => {
-      (other, opening) = (@ordered[earlier], @ordered[later])
-      neighbor = "{opening_line(other)}, at {opening_place(other, @faces[other.face])}"
-      opening_refusal(opening, @faces[opening.face], "is {width} from {neighbor}, {limit}")
-    }
-  }
-}
-
-// The face that has the square hundredth above and to the right of a point in the metal.
-fn Pattern.face_at(self, point: Point) -> Face {
-  spot = Rect.between(point, Point { x: point.x + 1, y: point.y + 1 })
-  piece = @pieces.first_where(piece => piece.rect.overlaps(spot)) else panic("it's in the metal")
-  @faces[piece.face]
-}
-
-fn Pattern.gap_refusal(self, gap: Gap) -> Refusal {
-  clash = Clash.of(@face_beside(gap.from), @face_beside(gap.to))
-  (earlier, later) = (@faces[clash.earlier], @faces[clash.later])
-  place = "the gap between {later.name} and {earlier.name}"
-  Refusal {
-    line: later.line,
-    reason: "{place} is {mm(gap.width())}, and {too_small("width", @sheet.kerf)}",
-  }
-}
-
-// The first face that reaches a point of the outline.
-fn Pattern.face_beside(self, point: Point) -> Size {
-  spot = Rect.between(point, point)
-  @pieces.first_where(piece => piece.rect.touches(spot))?.face else panic("it's on the outline")
-}
-
-fn clash_refusal(faces: [Face], clash: Clash, verb: Str, place: Str) -> Refusal {
-  flap = faces[clash.later]
-  Refusal { line: flap.line, reason: "flap {flap.name} {verb} {faces[clash.earlier].name} {place}" }
 }

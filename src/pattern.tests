@@ -1,5 +1,7 @@
 import ./geometry { Point }
+import ./length { mm }
 import ./part { Flap }
+import ./refusal { Refusal }
 import ./samples { base_with, flap, rect, tray_with, with_kerf }
 
 fn verdict(part: Part) -> Text {
