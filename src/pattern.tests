@@ -1,6 +1,6 @@
 import ./geometry { Point }
 import ./length { mm }
-import ./part { Flap }
+import ./part { Flap, Form }
 import ./refusal { Refusal }
 import ./samples { base_with, flap, rect, tray_with, with_kerf }
 
