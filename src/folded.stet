@@ -111,13 +111,10 @@ pub data Window { cut: Cut, through: Span, x: Axis, y: Axis, z: Axis }
 pub fn place_openings(faces: [Face], ordered: [Opening], sheet: Sheet) -> List<Window> {
   poses = poses_of(faces, sheet)
   ordered.filter_map(opening => {
-    (width, height, diameter) = opening.form.dimensions()
-    if min(width, height) <= 0 or not (0 <= diameter <= min(width, height)) { return none }
-
     pose = poses[opening.face]
     center = Point { x: pose.x.ruler.at(opening.center.x), y: pose.y.ruler.at(opening.center.y) }
     Window {
-      cut: Cut { face: opening.face, center, width, height, diameter },
+      cut: try Cut.at(opening.face, center, opening.form.dimensions()),
       through: pose.z.ruler.span(Span { low: 0, high: sheet.thickness }),
       x: pose.x.axis,
       y: pose.y.axis,

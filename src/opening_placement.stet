@@ -74,14 +74,12 @@ pub fn place(pattern: Pattern, opening: Opening, sides: [Rect], around: Boxes) -
 // The opening as it lies on the sheet. Fails if its dimensions don't make a shape that the beam can
 // cut.
 fn cut_for(pattern: Pattern, opening: Opening) -> Cut {
-  (width, height, diameter) = opening.form.dimensions()
-  if width <= pattern.sheet.kerf { fail blame.bad_opening(pattern, opening, :too_narrow) }
-  if height <= pattern.sheet.kerf { fail blame.bad_opening(pattern, opening, :too_low) }
-  if not (0 <= diameter <= min(width, height)) {
-    fail blame.bad_opening(pattern, opening, :bad_radius)
-  }
+  (ordered, kerf) = (opening.form.dimensions(), pattern.sheet.kerf)
+  if ordered.width <= kerf { fail blame.bad_opening(pattern, opening, :too_narrow) }
+  if ordered.height <= kerf { fail blame.bad_opening(pattern, opening, :too_low) }
 
   frame = pattern.frames[opening.face]
-  (x, y) = if frame.is_turned { (height, width) } else { (width, height) }
-  Cut { face: opening.face, center: frame.point(opening.center), width: x, height: y, diameter }
+  on_sheet = if frame.is_turned { ordered.turned() } else { ordered }
+  Cut.at(opening.face, frame.point(opening.center), on_sheet)
+    else fail blame.bad_opening(pattern, opening, :bad_radius)
 }

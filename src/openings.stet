@@ -7,12 +7,21 @@ import ./boxes { Boxes }
 import ./geometry { Point, Rect, Span, square }
 import ./outline { Outline }
 import ./overlap { Piece }
+import ./part { Dimensions }
 
 // An opening in the sheet's coordinates, and the face that it's in. Each kind is a rectangle whose
 // corners are arcs of this `diameter`, so it's all that lies within half of that from its core: the
 // smaller rectangle between the arcs' centers. A hole's core is a point, and a slot's is a line.
 pub data Cut { face: Size, center: Point, width: Int, height: Int, diameter: Int }
   where width > 0, height > 0, 0 <= diameter <= width, diameter <= height
+
+// Returns none if the dimensions make no shape.
+pub fn Cut.at(face: Size, center: Point, dimensions: Dimensions) -> Cut? {
+  Dimensions { width, height, diameter } = dimensions
+  if min(width, height) <= 0 or not (0 <= diameter <= min(width, height)) { return none }
+
+  Cut { face, center, width, height, diameter }
+}
 
 pub spec fn Cut.is_wider_than(self, kerf: Int) -> Bool { min(@width, @height) > kerf }
 

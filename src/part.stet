@@ -37,13 +37,20 @@ pub fn Form.kind(self) -> Str {
   }
 }
 
-// Its width, its height, and the diameter of the arcs at its corners.
-pub fn Form.dimensions(self) -> (Int, Int, Int) {
+// Any form is a rectangle whose corners are arcs of this `diameter`. These are as they were
+// ordered, so they may make no shape.
+pub data Dimensions { width: Int, height: Int, diameter: Int }
+
+pub fn Form.dimensions(self) -> Dimensions {
   match self {
-    :hole(diameter) => (diameter, diameter, diameter)
-    :slot(width, height) => (width, height, min(width, height))
-    :cutout(width, height, radius) => (width, height, 2 * radius)
+    :hole(diameter) => Dimensions { width: diameter, height: diameter, diameter }
+    :slot(width, height) => Dimensions { width, height, diameter: min(width, height) }
+    :cutout(width, height, radius) => Dimensions { width, height, diameter: 2 * radius }
   }
+}
+
+pub fn Dimensions.turned(self) -> Dimensions {
+  Dimensions { ..self, width: @height, height: @width }
 }
 
 // An opening, in the coordinates of its face. All those of a row or a grid have the same line.
