@@ -37,23 +37,9 @@ pub fn path_around(blank: Outline, kerf: Int) -> List<Point> {
   claim every i in 0..result.size { is_moved_out(blank.corners, result, i, kerf) }
 
   List.filled_by(blank.corners.size, i => {
-    (corner, way) = (blank.corners[i], outward(blank.corners, i))
+    (corner, way) = (blank.corners[i], blank.turn(i).outward())
     Point { x: 2 * corner.x + way.x * kerf, y: 2 * corner.y + way.y * kerf }
   })
-}
-
-fn neighbors(corners: [Point], index: Size) -> (Point, Point) {
-  last = corners.size - 1
-  (
-    corners[if index == 0 { last } else { index - 1 }],
-    corners[if index == last { 0 } else { index + 1 }],
-  )
-}
-
-// The diagonal that leads away from the metal at a corner.
-fn outward(corners: [Point], index: Size) -> Point {
-  (from, to) = neighbors(corners, index)
-  Point { x: (to.y - from.y).sign(), y: (from.x - to.x).sign() }
 }
 
 // Two points of the outline that face each other across the air.
@@ -86,9 +72,10 @@ fn gaps_within(blank: Outline, kerf: Int) -> List<Gap> {
   sides = blank.sides()
   var gaps = List<Gap>()
   for i, corner in blank.corners {
-    if not is_outside_corner(blank.corners, i) { continue }
+    turn = blank.turn(i)
+    if turn.is_inside() { continue }
 
-    way = outward(blank.corners, i)
+    way = turn.outward()
     reach = Rect.between(corner, Point { x: corner.x + way.x * kerf, y: corner.y + way.y * kerf })
     for side in sides {
       if not side.touches(reach) { continue }
@@ -103,10 +90,4 @@ fn gaps_within(blank: Outline, kerf: Int) -> List<Gap> {
   }
 
   gaps
-}
-
-// Whether the outline turns left here.
-fn is_outside_corner(corners: [Point], index: Size) -> Bool {
-  ((from, to), at) = (neighbors(corners, index), corners[index])
-  (at.x - from.x).sign() * (to.y - at.y).sign() > (at.y - from.y).sign() * (to.x - at.x).sign()
 }

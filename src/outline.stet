@@ -58,6 +58,47 @@ pub proof fn doubling_keeps_it_simple(corners: [Point], doubled: [Point]) {
   }
 }
 
+// A corner of a closed path, between the one before it and the one after.
+pub data Turn { from: Point, at: Point, to: Point }
+
+fn turn_at(corners: [Point], index: Size) -> Turn {
+  last = corners.size - 1
+  Turn {
+    from: corners[if index == 0 { last } else { index - 1 }],
+    at: corners[index],
+    to: corners[if index == last { 0 } else { index + 1 }],
+  }
+}
+
+pub fn Outline.turn(self, index: Size) -> Turn { turn_at(@corners, index) }
+
+fn Turn.is_right_angle(self) -> Bool {
+  @from != @at
+    and @at != @to
+    and ((@from.y == @at.y and @at.x == @to.x) or (@from.x == @at.x and @at.y == @to.y))
+}
+
+// The side that leaves the corner, as a rectangle with no thickness.
+pub fn Turn.side(self) -> Rect { Rect.between(@at, @to) }
+
+// An outline runs counterclockwise, so the metal is on its left.
+fn left_of(from: Point, to: Point) -> Point {
+  Point { x: (from.y - to.y).sign(), y: (to.x - from.x).sign() }
+}
+
+// The step that leads into the metal from the side that leaves the corner.
+pub fn Turn.inward_from_side(self) -> Point { left_of(@at, @to) }
+
+// The diagonal steps that lead from the corner into the metal, and away from it.
+pub fn Turn.inward(self) -> Point { left_of(@from, @to) }
+pub fn Turn.outward(self) -> Point { left_of(@to, @from) }
+
+// An outline turns right at an inside corner, and left at an outside one.
+pub fn Turn.is_inside(self) -> Bool {
+  (a, b) = (left_of(@from, @at), left_of(@at, @to))
+  a.x * b.y < a.y * b.x
+}
+
 // Returns the outline with these corners, or none if such a path would cross or touch itself.
 pub fn Outline.of(take corners: List<Point>) -> Outline? {
   claim (result is not none) == is_simple_loop(old corners)
@@ -65,23 +106,17 @@ pub fn Outline.of(take corners: List<Point>) -> Outline? {
   count = corners.size
   if count < 4 { return none }
 
-  for j in 0..count {
-    previous = corners[if j == 0 { count - 1 } else { j - 1 }]
-    next = corners[if j + 1 == count { 0 } else { j + 1 }]
-    if not turns_square(previous, corners[j], next) { return none }
+  sides = List.filled_by(count, i => turn_at(corners, i).side())
+  for j, side in sides {
+    if not turn_at(corners, j).is_right_angle() { return none }
 
-    side = Rect.between(corners[j], next)
     first_stranger = if j == count - 1 { 1 } else { 0 }
     for i in first_stranger..j - 1 {
-      if Rect.between(corners[i], corners[i + 1]).touches(side) { return none }
+      if sides[i].touches(side) { return none }
     }
   }
 
   Outline { corners }
-}
-
-fn turns_square(a: Point, b: Point, c: Point) -> Bool {
-  a != b and b != c and ((a.y == b.y and b.x == c.x) or (a.x == b.x and b.y == c.y))
 }
 
 // Traces around rectangles that don't overlap, counterclockwise from the left end of the lowest
@@ -143,7 +178,7 @@ pub spec fn Outline.has_sides(self, sides: [Rect]) -> Bool {
 pub fn Outline.sides(self) -> List<Rect> {
   claim @has_sides(result)
 
-  List.filled_by(@corners.size, i => Rect.between(@corners[i], @corners[(i + 1) % @corners.size]))
+  List.filled_by(@corners.size, i => @turn(i).side())
 }
 
 pub fn Outline.bounds(self) -> Rect {

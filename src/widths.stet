@@ -110,19 +110,13 @@ fn neck_between(a: Kind, b: Kind, under: Int) -> Neck? {
   }
 }
 
-// The outline runs counterclockwise, so the metal is on the left of each side.
-fn left_of(from: Point, to: Point) -> Point {
-  Point { x: (from.y - to.y).sign(), y: (to.x - from.x).sign() }
-}
-
 fn sides(outline: Outline) -> List<Border> {
   claim result.size == outline.corners.size
   claim every i, border in result { border.is_side(outline.corners, i) }
 
-  corners = outline.corners
-  List.filled_by(corners.size, i => {
-    next = corners[(i + 1) % corners.size]
-    Border { rect: Rect.between(corners[i], next), inward: left_of(corners[i], next) }
+  List.filled_by(outline.corners.size, i => {
+    turn = outline.turn(i)
+    Border { rect: turn.side(), inward: turn.inward_from_side() }
   })
 }
 
@@ -137,15 +131,11 @@ fn inside_corners(outline: Outline) -> List<Border> {
     }
   }
 
-  corners = outline.corners
   var borders = List<Border>()
-  for i, corner in corners {
-    a = left_of(corners[(i + corners.size - 1) % corners.size], corner)
-    b = left_of(corner, corners[(i + 1) % corners.size])
-    turns_right = a.x * b.y < a.y * b.x
-    if turns_right {
-      inward = Point { x: a.x + b.x, y: a.y + b.y }
-      borders.push(Border { rect: Rect.between(corner, corner), inward })
+  for i, corner in outline.corners {
+    turn = outline.turn(i)
+    if turn.is_inside() {
+      borders.push(Border { rect: Rect.between(corner, corner), inward: turn.inward() })
     }
   }
 
