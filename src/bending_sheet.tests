@@ -4,6 +4,7 @@ import ./page_reader { tables_of }
 import ./part { Part }
 import ./random_parts
 import ./samples { base_with, flap, steel }
+import ./sizing
 import ./sketches
 
 fn z_bracket() -> Part {
@@ -59,7 +60,7 @@ test "the sheet has a row for each line of openings, as it was ordered on its fa
     cutout on=base x=90 y=10 width=5 height=4
     size a
     """)
-  html = page("p", 1, pattern.unfold(wanted.part(wanted.sizes[0], steel)))
+  html = page("p", 1, pattern.unfold(sizing.part_for(wanted, wanted.sizes[0], steel)))
   [_, _, openings] = tables_of(html) else panic("there are three tables")
   expect openings == [
     ["wall", "cutout", "50.00 by 20.00, radius 3.00", "1", "x=30.00 y=16.00", "x=30.00 y=16.00"],
@@ -74,7 +75,7 @@ test "the sheet has a row for each line of openings, as it was ordered on its fa
 fn page_for(text: Str, thickness: Int = 100) -> Text {
   wanted = order.parse(text)
   sheet = Sheet { ..steel, thickness, radius: thickness, correction: thickness * 9 / 5 }
-  page("p", 1, pattern.unfold(wanted.part(wanted.sizes[wanted.sizes.size - 1], sheet)))
+  page("p", 1, pattern.unfold(sizing.part_for(wanted, wanted.sizes[wanted.sizes.size - 1], sheet)))
 }
 
 test "a long shelf shows all four of its numbers, at full size" {

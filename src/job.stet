@@ -6,6 +6,7 @@ import ./length { mm }
 import ./order { Order, OrderedSize }
 import ./pattern { Pattern }
 import ./refusal { Refusal }
+import ./sizing
 
 // The files for one size, which share the name `stem`.
 pub data Output { stem: Text, cutting_svg: Text, bending_sheet: Text, summary: Text }
@@ -15,13 +16,14 @@ pub data RefusedSizes { refusals: List<Refusal> }
 
 pub fn prepare(order: Order, sheet: Sheet) -> List<Output> {
   claim if succeeds { result.size == order.sizes.size }
-  claim if succeeds { pattern.unfold never failed and Order.part never failed }
-  claim if fails { pattern.unfold failed or Order.part failed }
+  claim if succeeds { pattern.unfold never failed and sizing.part_for never failed }
+  claim if fails { pattern.unfold failed or sizing.part_for failed }
 
   // Each size's files are drawn from that size's own pattern.
   claim if succeeds {
     every i, size in order.sizes {
-      if order.part(size, sheet) returns part and pattern.unfold(part) returns unfolded {
+      if sizing.part_for(order, size, sheet) returns part
+          and pattern.unfold(part) returns unfolded {
         result[i] == output_for(order, size, unfolded)
       }
     }
@@ -31,14 +33,14 @@ pub fn prepare(order: Order, sheet: Sheet) -> List<Output> {
   for done, size in order.sizes {
     invariant if refusals.is_empty() {
       outputs.size == done and every i in 0..done {
-        if order.part(order.sizes[i], sheet) returns part
+        if sizing.part_for(order, order.sizes[i], sheet) returns part
             and pattern.unfold(part) returns unfolded {
           outputs[i] == output_for(order, order.sizes[i], unfolded)
         }
       }
     }
 
-    unfolded = pattern.unfold(order.part(size, sheet)) catch e {
+    unfolded = pattern.unfold(sizing.part_for(order, size, sheet)) catch e {
       refusals.push(Refusal { line: e.line, reason: "size {size.name}: {e.reason}" })
       continue
     }

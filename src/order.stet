@@ -1,31 +1,39 @@
-// An order: the description of one part, and the sizes of it that are wanted.
-import ./bend_table { Sheet, SheetChoice }
+// Reads an order: the description of one part, and the sizes of it that are wanted. Its formulas
+// are left for sizing.stet to work out.
+import ./bend_table { SheetChoice }
 import ./edges { Edge }
 import ./formula { Formula }
-import ./length { Length, mm }
-import ./part { Direction, Flap, Form, Hinge, Opening, Part }
+import ./length { Length }
+import ./part { Direction, Hinge }
 import ./refusal { Refusal }
-import ./rows { Row }
 import ./statement { Statement }
 
 // The most that the rows and grids of one size may make, in all.
-const most_in_rows = 100_000
+pub const most_in_rows = 100_000
 
 pub type Order {
   pub readonly name: Text,
   pub readonly sheet: SheetChoice,
   pub readonly sizes: List<OrderedSize> = [],
-  base: BaseLine,
-  flaps: List<FlapLine> = [],
-  openings: List<OpeningLine> = [],
+  pub readonly base: BaseLine,
+  pub readonly flaps: List<FlapLine> = [],
+  pub readonly openings: List<OpeningLine> = [],
 }
 
 pub data OrderedSize { name: Text, line: Int, quantity: Int, dimensions: Map<Text, Length> }
 
-data BaseLine { line: Int, width: Formula, depth: Formula }
-data FlapLine { name: Text, line: Int, hinge: Hinge, height: Formula, from: Formula?, to: Formula? }
+pub data BaseLine { line: Int, width: Formula, depth: Formula }
 
-data OpeningLine {
+pub data FlapLine {
+  name: Text,
+  line: Int,
+  hinge: Hinge,
+  height: Formula,
+  from: Formula?,
+  to: Formula?,
+}
+
+pub data OpeningLine {
   line: Int,
   face: Size,
   x: Formula,
@@ -36,14 +44,14 @@ data OpeningLine {
 }
 
 // A grid counts as a row, and so does a row that comes to just one opening.
-fn OpeningLine.is_row(self) -> Bool { @along_x is not none or @along_y is not none }
+pub fn OpeningLine.is_row(self) -> Bool { @along_x is not none or @along_y is not none }
 
 // The settings that make a row along one axis. `amount` is a count or a pitch.
-data Repeat { axis: Text, to: Formula, spacing: Spacing, amount: Formula }
+pub data Repeat { axis: Text, to: Formula, spacing: Spacing, amount: Formula }
 
-type Spacing = count | max_pitch | pitch
+pub type Spacing = count | max_pitch | pitch
 
-type WrittenForm =
+pub type WrittenForm =
   | hole(diameter: Formula)
   | slot(width: Formula, height: Formula)
   | cutout(width: Formula, height: Formula, radius: Formula?)
@@ -197,7 +205,7 @@ fn read_repeat(edit source: Statement, axis: Str) -> Repeat? {
 }
 
 // This is also what's said of a count that's too large to be read, so it gives the limit.
-fn bad_count(key: Str, written: Str) -> Text {
+pub fn bad_count(key: Str, written: Str) -> Text {
   "{key}={written} should come to a whole number, from 2 up to the limit of {most_in_rows} openings"
 }
 
@@ -248,119 +256,4 @@ fn Order.check_dimensions(self) {
       fail Refusal { line: size.line, reason: "nothing in the part uses {name}" }
     }
   }
-}
-
-// The part at one of the order's sizes.
-pub fn Order.part(self, size: OrderedSize, sheet: Sheet) -> Part {
-  var dimensions = copy size.dimensions
-  dimensions["thickness"] = @sheet.thickness
-
-  Part {
-    sheet,
-    base_line: @base.line,
-    width: value(@base.width, @base.line, dimensions),
-    depth: value(@base.depth, @base.line, dimensions),
-    flaps: @flaps.map(flap => Flap {
-      name: flap.name,
-      line: flap.line,
-      hinge: flap.hinge,
-      height: value(flap.height, flap.line, dimensions),
-      from: flap.from.map(from => value(from, flap.line, dimensions)),
-      to: flap.to.map(to => value(to, flap.line, dimensions)),
-    }),
-    openings: openings_at(@openings, dimensions),
-    has_rows: @openings.any(written => written.is_row()),
-  }
-}
-
-// Every opening that the lines make, in the order that they're checked.
-fn openings_at(lines: [OpeningLine], dimensions: Map<Text, Length>) -> List<Opening> {
-  var openings = List<Opening>(), in_rows = 0
-  for written in lines {
-    line = written.line
-    (x, y) = (value(written.x, line, dimensions), value(written.y, line, dimensions))
-    form = written.form.at(line, dimensions)
-    along_x = row_from(x, written.along_x, line, dimensions)
-    along_y = row_from(y, written.along_y, line, dimensions)
-
-    if written.is_row() { in_rows += along_x.count * along_y.count }
-    if in_rows > most_in_rows {
-      reason =
-        "this line brings the rows and grids to {in_rows} openings, and the limit is {most_in_rows}"
-      fail Refusal { line, reason }
-    }
-
-    for center in rows.grid(along_x, along_y) {
-      openings.push(Opening { line, face: written.face, center, form })
-    }
-  }
-
-  openings
-}
-
-// An opening that isn't repeated along an axis is a row of one.
-fn row_from(first: Length, written: Repeat?, line: Int, dimensions: Map<Text, Length>) -> Row {
-  repeat = written else return Row { first, last: first, count: 1 }
-  axis = repeat.axis
-  to = setting("to_{axis}", repeat.to, line, dimensions)
-  if to < first {
-    fail Refusal { line, reason: "to_{axis}={mm(to)} can't be less than {axis}={mm(first)}" }
-  }
-
-  key = "{repeat.spacing.name}_{axis}"
-  match repeat.spacing {
-    :count => Row { first, last: to, count: count_of(key, repeat.amount, line, dimensions) }
-    :max_pitch => rows.with_max_pitch(first, to, pitch_of(key, repeat.amount, line, dimensions))
-    :pitch => rows.with_pitch(first, to, pitch_of(key, repeat.amount, line, dimensions))
-  }
-}
-
-// A formula works in hundredths, so a count of 4 comes to 400.
-fn count_of(key: Str, written: Formula, line: Int, dimensions: Map<Text, Length>) -> Size {
-  refusal = Refusal { line, reason: bad_count(key, written.text) }
-  hundredths = written.evaluate(dimensions) catch fault {
-    fail if fault is :missing(_) { setting_refusal(key, written, line, fault) } else { refusal }
-  }
-
-  if hundredths < 200 or hundredths % 100 != 0 { fail refusal }
-  hundredths / 100
-}
-
-fn pitch_of(key: Str, written: Formula, line: Int, dimensions: Map<Text, Length>) -> Length {
-  pitch = setting(key, written, line, dimensions)
-  if pitch <= 0 {
-    fail Refusal { line, reason: "{key}={written.text} must be more than 0" }
-  }
-
-  pitch
-}
-
-fn WrittenForm.at(self, line: Int, dimensions: Map<Text, Length>) -> Form {
-  match self {
-    :hole(diameter) => :hole(value(diameter, line, dimensions))
-    :slot(width, height) =>
-      :slot(setting("width", width, line, dimensions), setting("height", height, line, dimensions))
-    :cutout(width, height, radius) => :cutout(
-      setting("width", width, line, dimensions),
-      setting("height", height, line, dimensions),
-      if radius is some(given) { setting("radius", given, line, dimensions) } else { 0 },
-    )
-  }
-}
-
-fn value(written: Formula, line: Int, dimensions: Map<Text, Length>) -> Length {
-  written.evaluate(dimensions) catch fault {
-    fail Refusal { line, reason: fault.reason(written.text) }
-  }
-}
-
-// The same, with a refusal that names the setting.
-fn setting(key: Str, written: Formula, line: Int, dimensions: Map<Text, Length>) -> Length {
-  written.evaluate(dimensions) catch fault { fail setting_refusal(key, written, line, fault) }
-}
-
-fn setting_refusal(key: Str, written: Formula, line: Int, fault: formula.Fault) -> Refusal {
-  named = "{key}={written.text}"
-  reason = fault.reason(named)
-  Refusal { line, reason: if fault is :missing(_) { "{reason}, for {named}" } else { reason } }
 }
