@@ -1,12 +1,11 @@
 // The page that goes to the press brake with each size.
 import markup
 import ./bends { Bend }
-import ./drawing
 import ./geometry { Point, Rect }
-import ./labels { Labeling, fineness }
 import ./length { mm }
 import ./part { Form }
 import ./pattern { Pattern }
+import ./sketch
 
 const style: Html = embed "style.html"
 
@@ -23,7 +22,7 @@ pub fn page(title: Str, quantity: Int, pattern: Pattern) -> Text {
     <p><b>Make {quantity}</b> from {sheet.material}, {mm(sheet.thickness)} thick. All lengths are in mm.<br>
     The blank is {mm(bounds.x.length())} by {mm(bounds.y.length())}.<br>
     Every bend is 90°, with an inside radius of {mm(sheet.radius)} and a correction of {mm(sheet.correction)}.{kerf_note(sheet.kerf)}</p>
-    {sketch(pattern, all_bends)}
+    {sketch.svg(pattern, all_bends)}
     <p>The blank is shown as it's cut. Up (blue, dashed) is toward you, and down (red, dotted) is away.</p>
     <h2>Bends, outermost first</h2>
     <p>This sequence is a guide, and isn't checked for collisions.</p>{lip_note(all_bends)}
@@ -124,75 +123,3 @@ fn dimensions_of(form: Form) -> Text {
 }
 
 fn position(center: Point) -> Text { "x={mm(center.x)} y={mm(center.y)}" }
-
-// The blank with its bends numbered. It's scaled to fit the page, so lines and labels are sized in
-// units that grow with the blank.
-fn sketch(pattern: Pattern, all_bends: [Bend]) -> Html {
-  bounds = pattern.outline.bounds()
-  unit = max(bounds.x.length(), bounds.y.length()).ceil_div(500)
-  margin = 12 * unit
-  picture = bounds.grown(margin)
-
-  var lines = List<Html>()
-  for bend in all_bends {
-    corners = bend.line.corners()
-    start = drawing.to_svg(corners[0], bounds)
-    end = drawing.to_svg(corners[2], bounds)
-    dash = if bend.hinge.direction == :up { 6 } else { 1 }
-    lines.push("""
-      <line x1="{mm(start.x)}" y1="{mm(start.y)}" x2="{mm(end.x)}" y2="{mm(end.y)}" stroke="{color_of(bend)}" stroke-dasharray="{mm(dash * unit)} {mm(2 * unit)}"/>
-
-      """)
-  }
-
-  labeling = labels.arrange(all_bends.map(bend => bend.line), picture, 8 * unit * fineness)
-  """
-    <svg viewBox="{mm(-margin)} {mm(-margin)} {mm(picture.x.length())} {mm(picture.y.length())}" stroke-width="{mm(unit)}" font-size="{fine_mm(font_size(labeling))}" text-anchor="middle">
-    <path d="{drawing.outline_path(pattern, kerf: 0)}" fill="#e8eaed" stroke="black"/>
-    <g fill="white" stroke="black">
-    {drawing.opening_shapes(pattern, kerf: 0)}</g>
-    {lines}{numbers(all_bends, labeling, bounds.scaled(fineness))}</svg>
-    """
-}
-
-fn color_of(bend: Bend) -> Str {
-  if bend.hinge.direction == :up { "#0b57d0" } else { "#c5221f" }
-}
-
-// A disc has room for two digits, so from 100 bends on, the digits are smaller.
-fn font_size(labeling: Labeling) -> Int {
-  digits = max("{labeling.labels.size}".size, 2)
-  11 * labeling.radius / (4 * digits)
-}
-
-// A disc is solid, so that it isn't mistaken for a hole.
-fn numbers(all_bends: [Bend], labeling: Labeling, fine_bounds: Rect) -> List<Html> {
-  (radius, to_baseline) = (labeling.radius, font_size(labeling) * 4 / 11)
-  var shapes = List<Html>()
-  for index, label in labeling.labels {
-    color = color_of(all_bends[index])
-    anchor = drawing.to_svg(label.anchor, fine_bounds)
-    center = drawing.to_svg(label.center, fine_bounds)
-    (x, y) = (fine_mm(center.x), fine_mm(center.y))
-    if anchor != center {
-      shapes.push("""
-        <line x1="{fine_mm(anchor.x)}" y1="{fine_mm(anchor.y)}" x2="{x}" y2="{y}" stroke="{color}" stroke-width="{fine_mm(radius / 8)}"/>
-
-        """)
-    }
-
-    shapes.push("""
-      <circle cx="{x}" cy="{y}" r="{fine_mm(radius)}" fill="{color}"/><text x="{x}" y="{fine_mm(center.y + to_baseline)}" fill="white">{index + 1}</text>
-
-      """)
-  }
-
-  shapes
-}
-
-type TenThousandths = Decimal(4)
-
-// One of a label's lengths in millimeters, with only two decimal places if that's exact.
-fn fine_mm(length: Int) -> Text {
-  if length % fineness == 0 { "{mm(length / fineness)}" } else { "{TenThousandths.units(length)}" }
-}

@@ -10,6 +10,8 @@ pub const fineness = 100
 // leader joins the two.
 pub data Label { anchor: Point, center: Point }
 
+pub fn Label.has_leader(self) -> Bool { @anchor != @center }
+
 // There's a label for each bend line, and their discs all have this radius.
 pub data Labeling { radius: Int, labels: List<Label> }
 

@@ -1,6 +1,7 @@
 // Reads a size's two files as the shop would, and checks each figure against the part that was
 // ordered. The checks see only their text and the plain model, and never the program's pattern.
 import html { Tag }
+import ./bend_numbers
 import ./bending_sheet
 import ./drawing
 import ./edges { Edge }
@@ -10,7 +11,6 @@ import ./part { Part }
 import ./pattern
 import ./random_parts { Recipe }
 import ./samples
-import ./sketches
 
 // The model, with its blank's corners and the box around them.
 data Blank { plain: Model, corners: Set<Spot>, box: Bounds }
@@ -332,7 +332,7 @@ fn expect_sketch(blank: Blank, bends: [Listed], page: Str) {
     expect attribute(lines[i], "stroke") == if is_up { "#0b57d0" } else { "#c5221f" }
   }
 
-  _ = sketches.expect_numbers(page)
+  _ = bend_numbers.expect_numbers(page)
 }
 
 // A table with a row for each line that has openings, or no table at all.
