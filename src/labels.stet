@@ -54,27 +54,39 @@ fn place_all(lines: [Rect], picture: Rect, radius: Int) -> List<Label>? {
 
   // Neighboring bends are often parallel and close, so their labels are staggered.
   homes = List.filled_by(lines.size, index => point_along(lines[index], 3 + index % 3))
+  scene = Scene { lines, homes, picture, radius }
   var labels = List<Label>()
-  for index, line in lines {
+  for index in 0..lines.size {
     invariant can_be_read(labels, radius, lines[..index], picture)
 
-    // Among thousands of labels, it's much quicker to let the nearby ones rule a choice out first.
-    nearby = labels.filter(other => not is_beyond(other.center, homes[index], 10 * radius))
-
-    // The homes of the labels still to come stay uncovered, so that a leader can start there.
-    label = try choices(line, homes[index], radius).first_where(label => {
-      is_in_picture(label.center, radius, picture)
-        and nearby.all(other => label.is_clear_of(other, radius))
-        and homes[index + 1..].all(home => is_beyond(home, label.center, radius))
-        and labels.all(other => label.is_clear_of(other, radius))
-        and (label.center == label.anchor
-          or not lines.any(other => label.seems_to_be_on(other, radius)))
-    })
-
-    labels.push(label)
+    labels.push(try scene.best_label(index, labels))
   }
 
   labels
+}
+
+// What labels of this radius are placed among. A line's home is where its label would rather be.
+data Scene { lines: [Rect], homes: [Point], picture: Rect, radius: Int }
+
+// The first of a line's choices that has room, once the lines before it have these labels.
+fn Scene.best_label(self, index: Size, placed: [Label]) -> Label? {
+  home = @homes[index]
+  nearby = placed.filter(other => not is_beyond(other.center, home, 2 * longest_step * @radius))
+  for label in choices(@lines[index], home, @radius) {
+    if not is_in_picture(label.center, @radius, @picture) { continue }
+
+    // Among thousands of labels, it's much quicker to let the nearby ones rule a choice out first.
+    if not label.is_clear_of_all(nearby, @radius) { continue }
+
+    // The homes of the labels still to come stay uncovered, so that a leader can start there.
+    if label.covers_any(@homes[index + 1..], @radius) { continue }
+    if not label.is_clear_of_all(placed, @radius) { continue }
+    if label.has_leader() and label.seems_to_be_on_any(@lines, @radius) { continue }
+
+    return label
+  }
+
+  none
 }
 
 fn point_along(line: Rect, eighths: Int) -> Point {
@@ -86,7 +98,8 @@ fn point_along(line: Rect, eighths: Int) -> Point {
 
 // Where a leader may go, in radii, with the shortest first. They all slant, so that none is
 // mistaken for a bend or an edge.
-const leaders: List<Point> = slanting_steps(5)
+const leaders: List<Point> = slanting_steps(longest_step)
+const longest_step = 5
 
 fn slanting_steps(longest: Int) -> List<Point> {
   var steps = List<Point>()
@@ -118,14 +131,25 @@ fn is_in_picture(center: Point, radius: Int, picture: Rect) -> Bool {
   })
 }
 
-fn Label.seems_to_be_on(self, line: Rect, radius: Int) -> Bool {
-  boxes.is_near(Rect.between(@center, @center), line.scaled(fineness), radius / 2)
+fn Label.covers_any(self, points: [Point], radius: Int) -> Bool {
+  points.any(point => not is_beyond(point, @center, radius))
+}
+
+// A reader takes a number to belong to a line that runs under the middle half of its disc, whatever
+// its leader says.
+fn Label.seems_to_be_on_any(self, lines: [Rect], radius: Int) -> Bool {
+  middle = Rect.between(@center, @center)
+  lines.any(line => boxes.is_near(middle, line.scaled(fineness), radius / 2))
 }
 
 fn is_beyond(a: Point, b: Point, distance: Int) -> Bool {
   claim result == are_apart(a, b, distance)
 
   square(a.x - b.x) + square(a.y - b.y) > square(distance)
+}
+
+fn Label.is_clear_of_all(self, others: [Label], radius: Int) -> Bool {
+  others.all(other => @is_clear_of(other, radius))
 }
 
 // A leader that went under another disc would seem to be that one's.
@@ -139,8 +163,12 @@ fn Label.is_clear_of(self, other: Label, radius: Int) -> Bool {
 
 // Whether the leader goes under a disc that's clear of its own.
 fn Label.leads_under(self, disc: Point, radius: Int) -> Bool {
+  // A leader is one of `leaders` times the radius, or nothing, so these divisions are exact.
+  // Working with that small step keeps the products below from overflowing.
   step = Point { x: (@center.x - @anchor.x) / radius, y: (@center.y - @anchor.y) / radius }
   (x, y) = (disc.x - @anchor.x, disc.y - @anchor.y)
+
+  // How far the disc is along the leader and to one side of it, each times the step's length.
   (along, across) = (x * step.x + y * step.y, x * step.y - y * step.x)
   step_squared = step.x * step.x + step.y * step.y
   if along <= 0 { return not is_beyond(@anchor, disc, radius) }
