@@ -1,25 +1,40 @@
 # flatpattern
 
-Unfolds sheet metal trays and brackets from their finished dimensions, allowing for the metal in the
-bends and adding reliefs. For each size ordered, it writes a cutting outline for the laser
-(`PART-SIZE.svg`) and a bending sheet to print for the press brake (`PART-SIZE.html`).
+flatpattern is a command for the estimator at a laser cutting shop. Trays and brackets are ordered by
+their finished dimensions, but have to be cut flat. It unfolds such a part, allows for the metal in
+the bends, and adds reliefs, which are small notches that keep a bend from tearing.
 
-Build it with `stet build`, and then:
+## Running it
 
+The command reads an order, which describes one part and the sizes wanted, and the shop's table of bend
+corrections. To build it and unfold the sample bracket, run these from the top of the project:
+
+    $ stet build
     $ tmp/main examples/bracket.part --table examples/bends.csv --out tmp/cut
     bracket-short: cut 10, blank 60.00 x 82.80 mm
     bracket-tall: cut 4, blank 60.00 x 130.30 mm
 
+For each size, it writes a cutting outline for the laser, such as `tmp/cut/bracket-short.svg`, and a
+bending sheet to print for the press brake, such as `tmp/cut/bracket-short.html`.
+
 Use a folder for each order. It's made if it's missing. A run replaces files of the same name with no
 warning and leaves the rest, including those of a size that's no longer ordered.
 
-If any size can't be made, it names the place, writes nothing and exits with 1. It exits with 2 for
-a wrong option or a file that it can't read, and with 3 if it can't write.
+If any size can't be made, the command names the place and writes nothing:
 
     $ sed 's/H=35/H=20/' examples/bracket.part > tmp/low.part
     $ tmp/main tmp/low.part --table examples/bends.csv --out tmp/cut
     flatpattern: tmp/low.part:6: size short: the hole at x=30.00 y=10.00 on wall is 2.75 from the bend of flap wall, and has to stay 4.00 clear
     flatpattern: the order is refused, and nothing was written
+
+| Exit code | Meaning |
+|-|-|
+| 0 | Every size's files were written. |
+| 1 | The order or the bend table was refused, and nothing was written. |
+| 2 | An option was wrong or a file couldn't be read, and nothing was written. |
+| 3 | Not all the files could be written. |
+| 101 | Standard output was full, so the files were written but their summary was lost. A panic, which would be a bug, has this code too. |
+| 141 | Standard output was a pipe that had been closed. The files were written. |
 
 ## An order
 
@@ -147,17 +162,13 @@ on that flap is bent, from the outside of the lip.
 On the sketch, each bend's number is centered on its line, or joined to it by a solid leader. On a
 crowded sketch the numbers shrink, so one with hundreds of bends has to be enlarged to be read.
 
-## What's proved, and what's tested
+## What's proved
 
-The proofs cover the geometry, from a part's dimensions to the pieces of its blank, its bend lines and
-the beam's path. Every rule below also relies on these jobs, which are only tested:
-- reading the order and the bend table, which includes formulas and the defaults for blank cells
-- tracing the outline around those pieces, and knowing which side of it is metal
-- measuring the blank's overall size, and each bend line's distance from its left or bottom
-- writing the two files, which includes drawing the cutting file with the table's kerf, and never as a
-  mirror image
+`stet prove --thorough` proves these rules for every input. They cover the geometry, from a part's
+dimensions to the pieces of its blank, its bend lines and the beam's path. They rely on the jobs before
+and after that, which are listed under [What's only tested](#whats-only-tested).
 
-Proved, for every accepted part:
+Every accepted part keeps these rules:
 - **Faces.** Each has the dimensions that the order gives, and lies on the sheet where its parent's
   edge and the correction put it. Its flat metal is the ordered rectangle, cut back only at edges that
   have a bend, and by no more than a relief's depth.
@@ -165,36 +176,32 @@ Proved, for every accepted part:
   dimensions added together. Each flat length on the bending sheet runs between bend lines, or to an
   edge that has none, and its row adds up to the ordered dimension.
 - **Bends.** Each flap has a strip of the right width to bend, with its bend line down the middle. Each
-  is listed once, the outermost first, and so before the face that it's on. A bend's length, and that
-  it's joined to metal all along it, are only tested.
-- **Reliefs.** The face that a flap is on has no flat metal in the bend, or against its ends for half a
-  thickness past the curve. A relief's width is only tested, and so is a bend that ends just where the
-  next flap starts.
-- **Overlaps.** No two pieces of the blank use the same metal, and no two have metal in the same space
-  once it's folded. Two faces run into each other only inside a single opening of either one. Working
-  out where the pieces and the openings are once it's folded is only tested.
+  is listed once, the outermost first, and so before the face that it's on.
+- **Reliefs.** The face that a flap is on has no flat metal in the bend. Nor has it any against the
+  bend's ends for half a thickness past the curve, leaving aside an end where the next flap starts.
+- **Overlaps.** No two pieces of the blank use the same metal. Given where the pieces and the openings
+  lie once it's folded, no two have metal in the same space, and two faces run into each other only
+  inside a single opening of either one.
 - **Openings.** Each is in its own face, with the ordered center, width, height and corners. It's at
   least the clearance from every bend of that face, and doesn't touch the outline. No two touch, and
   none is inside another.
 - **Rows.** A spread row's ends are exact, and its other centers are within half a hundredth of even
   spacing, with ties as above. A `max_pitch` is kept even after rounding, by the fewest openings that
   could keep it. A `pitch` is exact, and stops only where the next center would pass the end. A grid has
-  each of its centers, in order, and no others. Turning a line's settings into a row, turning its centers
-  into openings, and the limit of 100000 are only tested.
+  each of its centers, in order, and no others.
 - **Legs.** Both faces at each bend measure at least the least leg.
 - **Width.** Each opening's true edge is at least the least width from the outline and from every other
   opening. Any two sides or inside corners that face each other across metal are at least that far apart.
 - **Kerf.** Each side of the beam's path is half the kerf outside its side of the outline, and the path
-  never crosses or touches itself. That the beam burns no other part of the blank on its way round is
-  only tested. Each opening is wider than the kerf, and the beam cuts it to its ordered center and size,
-  and burns nothing outside it. Its corners are as ordered, unless they're sharper than the beam.
+  never crosses or touches itself. Each opening is wider than the kerf, and the beam cuts it to its
+  ordered center and size, and burns nothing outside it. Its corners are as ordered, unless they're
+  sharper than the beam.
 - **Bend numbers.** The disc that's found for each is wholly in the picture, touches no other, and is
-  tied to a point of its own bend line. Only tested are that room is always found, that the sketch draws
-  the discs and leaders there, that the digits fit their discs, and that no leader goes under another disc.
+  tied to a point of its own bend line.
 
-Proved of refusals:
+Refusals keep these rules:
 - Nothing is written, not even the folder, until every size has been accepted. Each size's files are
-  drawn from that size's own pattern. Saving them under the right names is only tested.
+  then drawn from that size's own pattern.
 - An opening that's on its face, has a possible size and radius, is wider than the kerf and keeps the
   rules under Openings can be refused only for the least width. A bend that's found to be too near is
   too near.
@@ -203,36 +210,55 @@ Proved of refusals:
   since a bend counts as the whole square around its curve, and two openings don't count as one.
 - The checks for a short leg and thin metal refuse a part only if it's under the limit that they're
   given. The check for a narrow gap refuses only if the beam's path wouldn't be one clean loop, and never
-  with a kerf of 0. That these checks are given the table's own figures, and nothing stricter, is only
-  tested.
+  with a kerf of 0.
 
-Checked on every run: the outline is one closed path that never crosses or touches itself. The check
-is proved to let no other path through, and the program would stop before writing one. That it never
-has to stop is only tested.
+One more rule is checked on every run: the outline is one closed path that never crosses or touches
+itself. The check is proved to let no other path through, and the program would stop before writing one.
 
-Also only tested:
-- where a flap ends if it has no `from` or `to`
-- that any other part which keeps the rules is accepted
-- each refusal's line, words and figures, and that it names the thinnest metal or the narrowest gap
-- the sequence of flaps that are equally far out, and the bending sheet's table of openings
-- that a run never replaces its own inputs
-- that a kill, a disk fault or a second run can't leave a bending sheet beside the wrong outline
+## What's only tested
 
-Besides fixed cases, the tests make small random parts with openings and grids of them, some with a
-kerf, and:
-- bend each blank, and compare it and its openings with what was ordered (src/workshop.tests)
-- compare each verdict, word for word, with the faults that a plain model finds, also for tabs that only
-  just fit an opening or only just don't (src/verdicts.tests)
-- try every short cut across a blank, which has to be refused just when one would take a piece off, and
-  check that the two limits don't change a cutting file (src/limits.tests)
-- read the SVG and the bending sheet back, and compare their figures with the model's
-  (src/read_back.tests)
-- stretch them until their bends are crowded, and read each number from the sketch
-  (src/bending_sheet.tests)
-- run the command on whole orders of them, in three sizes (src/main.tests)
+`stet test --thorough --scripts` tries these on many cases, but none of them is proved.
+
+Every proved rule relies on these four jobs:
+- The order and the bend table are read correctly, including formulas and the defaults for blank cells.
+- The outline is traced around the blank's pieces, with the metal on the side that the checks expect,
+  and it always passes its own check.
+- The blank's overall size is measured correctly, and so is each bend line's distance from its left or
+  bottom.
+- The two files show what was worked out, and are saved under the right names. The cutting file is drawn
+  with the table's kerf, and is never a mirror image.
+
+The proofs also leave these out:
+- **Faces.** A flap with no `from` or `to` ends where this page says.
+- **Bends.** Each has the right length, and is joined to metal all along it. Flaps that are equally far
+  out are listed in the right sequence.
+- **Reliefs.** Each has the right width, and a bend that ends just where the next flap starts has one.
+- **Overlaps.** The pieces and the openings are put in the right places once the part is folded.
+- **Openings and rows.** A line's settings make the right row, its centers become openings, and the limit
+  of 100000 is kept. The bending sheet's table of openings is right.
+- **Kerf.** The beam burns no other part of the blank on its way round the outline.
+- **Bend numbers.** Room is always found, and the sketch draws the discs and leaders there. The digits
+  fit their discs, and no leader goes under another disc.
+- **Refusals.** The checks are given the table's own figures, and any part that keeps the rules is
+  accepted. Each refusal has the right line, words and figures, and names the thinnest metal or the
+  narrowest gap.
+- **Files.** A run never replaces its own inputs. A kill, a disk fault or a second run can't leave a
+  bending sheet beside the wrong outline.
+
+Fixed orders go through the command in src/main.tests, src/part_rules.tests and src/file_safety.tests,
+and the largest in test/run.sh. Other tests make small random parts, some with openings, limits or a kerf:
+- src/workshop.tests bends each blank, and compares it and its openings with what was ordered.
+- src/verdicts.tests compares each verdict, word for word, with the faults that a plain model finds. That
+  includes tabs that only just fit an opening, or only just don't.
+- src/limits.tests tries every short cut across a blank, which has to be refused just when one would take
+  a piece off. It also checks that the two limits don't change a cutting file.
+- src/read_back.tests reads both files back, and compares their figures with the model's.
+- src/sketch.tests stretches the parts until their bends are crowded, and reads each number.
+- src/random_orders.tests runs the command on whole orders of them, in three sizes.
+
+## What isn't checked
 
 The model follows this page and NOTES.md, so it can't show that their rules suit a shop.
 
-None of these rules counts the metal that a round beam leaves in an inside corner. Nor does the program
-check that the press brake's tools can reach each bend, or that flaps clear each other while they're
-being bent.
+No rule counts the metal that a round beam leaves in an inside corner. Nor does the program check that
+the press brake's tools can reach each bend, or that flaps clear each other while they're being bent.
